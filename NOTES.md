@@ -1,0 +1,19 @@
+# Notes
+
+## Open questions
+- **What if one frame takes longer than the airtime limit?** It can happen when a device slows
+  down. The limit wins: no burst is built, the caller is told how long the frame needs, and
+  nothing overtakes it.
+- **Is a frame ever given up on?** SPEC.md gives no retry limit or lifetime, so the buffer never
+  drops one by itself.
+- **May a sleeping phone fill the whole pool?** SPEC.md gives no share, so by default it may.
+
+## Rules that must always hold
+1. No burst takes longer than its airtime limit at that device's current speed.
+2. No burst reaches beyond its device's window.
+3. Missed frames go ahead of new ones.
+4. An acknowledged frame is released once, and is never sent again.
+5. No frame is lost, copied or sent to another guest. It stays in the pool until it's
+   acknowledged or the caller takes it back.
+6. Nothing is sent to a sleeping phone, and its frames are all there when it wakes.
+7. The pool never grows. A frame that doesn't fit is handed back.
