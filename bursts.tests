@@ -1,0 +1,135 @@
+// At this speed a byte takes 1 us, so a frame of 96 bytes and its delimiter take 100 us.
+const slow = Speed { kbit_per_second: 8_000, preamble: 40us }
+const everything = u64.max_value()
+
+type Letters = TransmitBuffer<Text>
+
+fn queue(edit buffer: Letters, device: Device, letters: Str) {
+  for letter in letters.chars { buffer.enqueue(device, 96, "{letter}") }
+}
+
+fn build(edit buffer: Letters, device: Device, limit: Duration = 1s) -> Burst {
+  buffer.build_burst(device, limit) else panic("expected a burst")
+}
+
+// A burst's frames, with retries in upper case.
+fn spell(buffer: Letters, burst: Burst) -> Text {
+  var letters = ""
+  for sub in buffer.chain(burst) {
+    if sub.is_retry { letters.add(sub.frame.upper_ascii()) } else { letters.add(sub.frame) }
+  }
+
+  letters
+}
+
+fn spell_next(edit buffer: Letters, device: Device, limit: Duration = 1s) -> Text {
+  burst = build(edit buffer, device, limit)
+  spell(buffer, burst)
+}
+
+// Returns the frames that were released.
+fn reply(edit buffer: Letters, burst: Burst, bitmap: u64) -> Text {
+  var released = ""
+  buffer.acknowledge(burst, bitmap, (take letter) => released.add(letter))
+  released
+}
+
+test "a burst is filled right up to its airtime limit" {
+  var buffer = Letters.new(8, 1)
+  phone = buffer.connect(slow)
+  queue(edit buffer, phone, "abcde")
+  (limit, letters, taken) = each((340us, "abc", 340us), (339us, "ab", 240us), (1s, "abcde", 540us))
+  burst = build(edit buffer, phone, limit)
+  expect spell(buffer, burst) == letters and burst.airtime == taken
+}
+
+test "missed frames lead the next burst, and hold the window back" {
+  var buffer = Letters.new(8, 1)
+  phone = buffer.connect(slow, window_size: 4)
+  queue(edit buffer, phone, "abcdefgh")
+  first = build(edit buffer, phone)
+  expect spell(buffer, first) == "abcd"
+  expect reply(edit buffer, first, 0b1011) == "abd"
+
+  second = build(edit buffer, phone)
+  expect spell(buffer, second) == "Cef" and second.start == 2 and second.frames == 0b1101
+  expect reply(edit buffer, second, 0b1100) == "ef"
+
+  third = build(edit buffer, phone)
+  expect spell(buffer, third) == "C"
+  expect reply(edit buffer, third, 0b1) == "c"
+  expect spell_next(edit buffer, phone) == "gh"
+}
+
+test "a device has one burst in flight at a time" {
+  var buffer = Letters.new(8, 1)
+  phone = buffer.connect(slow)
+  expect buffer.build_burst(phone, 1s) is none
+  queue(edit buffer, phone, "ab")
+  burst = build(edit buffer, phone, 140us)
+  expect buffer.build_burst(phone, 1s) is none
+  expect reply(edit buffer, burst, 0) == ""
+  expect buffer.chain(burst) fails :burst_over
+  expect spell_next(edit buffer, phone) == "Ab"
+}
+
+test "a repeated reply releases nothing more, even with every bit set" {
+  var buffer = Letters.new(8, 1)
+  phone = buffer.connect(slow)
+  queue(edit buffer, phone, "abcd")
+  first = build(edit buffer, phone, 240us)
+  expect reply(edit buffer, first, everything) == "ab"
+  second = build(edit buffer, phone)
+  expect reply(edit buffer, first, everything) == ""
+  expect spell(buffer, second) == "cd"
+}
+
+test "a late reply takes its frames out of the burst in flight" {
+  var buffer = Letters.new(8, 1)
+  phone = buffer.connect(slow)
+  queue(edit buffer, phone, "abc")
+  first = build(edit buffer, phone, 240us)
+  _ = reply(edit buffer, first, 0)
+  second = build(edit buffer, phone)
+  expect reply(edit buffer, first, 0b01) == "a"
+  expect spell(buffer, second) == "Bc"
+  expect reply(edit buffer, second, 0b111) == "bc"
+}
+
+test "a frame that's too long for the limit is reported, and isn't overtaken" {
+  var buffer = Letters.new(8, 1)
+  phone = buffer.connect(slow)
+  buffer.enqueue(phone, 1496, "a")
+  queue(edit buffer, phone, "b")
+  expect buffer.build_burst(phone, each(1539us, 0us, -1s)) fails :needs_airtime(1540us)
+  expect spell_next(edit buffer, phone, 1540us) == "a"
+}
+
+test "devices share the pool, and a frame that doesn't fit is handed back" {
+  var buffer = Letters.new(3, 2)
+  phone = buffer.connect(slow)
+  laptop = buffer.connect(slow)
+  expect buffer.connect(slow) fails :too_many_devices
+  queue(edit buffer, phone, "ab")
+  queue(edit buffer, laptop, "x")
+  expect buffer.enqueue(laptop, 96, "y") fails Refused { reason: :pool_full, frame: "y" }
+
+  burst = build(edit buffer, phone)
+  expect reply(edit buffer, burst, 0b10) == "b"
+  expect buffer.room() == 1 and buffer.frame_count(phone) == 1
+  queue(edit buffer, laptop, "y")
+  expect spell_next(edit buffer, laptop) == "xy"
+}
+
+// This test would stop compiling if the package ever copied a frame.
+unique type Descriptor { address: Int }
+
+test "a frame needn't be copyable" {
+  var buffer = TransmitBuffer<Descriptor>.new(1, 1), freed = List<Descriptor>()
+  phone = buffer.connect(slow)
+  buffer.enqueue(phone, 1500, Descriptor { address: 0x8000 })
+  burst = try buffer.build_burst(phone, 4ms)
+  expect buffer.chain(burst).map(sub => sub.frame.address) == [0x8000]
+  buffer.acknowledge(burst, 1, (take descriptor) => freed.push(descriptor))
+  expect freed.map(descriptor => descriptor.address) == [0x8000]
+}

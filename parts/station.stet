@@ -1,0 +1,45 @@
+// What the buffer keeps for one connected device.
+import ./airtime { Speed }
+import ./pool { Entry, Pool, Queue }
+import ./window { Window }
+
+// The backlog has the frames that are beyond the window. It's empty whenever the window has room.
+pub data Station {
+  serial: Int,
+  speed: Speed,
+  window: Window,
+  backlog: Queue = Queue.new(),
+  burst_count: Int = 0,
+  is_awaiting_reply: Bool = false,
+}
+
+pub fn Station.frame_count(self) -> Int { @window.held.count_ones() + @backlog.size }
+
+// Whether it has frames, and may be sent them now.
+pub fn Station.is_ready(self) -> Bool { @window.held != 0 and not @is_awaiting_reply }
+
+// Whether this is its latest burst, and nothing has ended that yet.
+pub fn Station.is_in_flight(self, burst_number: Int) -> Bool {
+  @is_awaiting_reply and burst_number == @burst_count
+}
+
+pub fn Station.add<Frame: Owned>(edit self, edit pool: Pool<Frame>, entry: Entry) {
+  if @window.has_room() { @window.add(entry) } else { pool.push(edit @backlog, entry) }
+}
+
+// Hands over these frames of the window, oldest first, and refills the window from the backlog.
+pub fn Station.release<Frame: Owned>(
+  edit self,
+  edit pool: Pool<Frame>,
+  frames: u64,
+  release: fn(take Frame),
+) {
+  var rest = frames
+  while rest != 0 {
+    release(pool.release(@window.entry(rest.trailing_zeros())))
+    rest &= rest - 1
+  }
+
+  @window.remove(frames)
+  while @window.has_room() and pool.pop(edit @backlog) is some(entry) { @window.add(entry) }
+}
