@@ -1,0 +1,148 @@
+// Runs the package and the plain version side by side, and compares all that a caller can see.
+import bursts { Burst, Device, Speed, TransmitBuffer }
+import random
+import ./plain { PlainBurst, PlainDevice }
+
+const pool_size = 150
+const guest_count = 3
+
+type Guest = Int where 0 <= it < guest_count
+type Age = Int where 0 <= it <= 3  // How many bursts ago, so anything but 0 makes a late reply.
+
+type Step =
+  | enqueue(Guest, u8, u16)  // How many frames, and how large.
+  | build(Guest, u16)        // The limit in microseconds.
+  | reply(Guest, Age, u64)
+
+data Pair { device: Device, plain: PlainDevice, history: List<(Burst, PlainBurst)> = [] }
+
+// A frame is just its id.
+type Rig { buffer: TransmitBuffer<Int>, pairs: List<Pair> = [], next_id: Int = 0 }
+
+fn Rig.new() -> Rig {
+  var rig = Rig { buffer: TransmitBuffer<Int>.new(pool_size, guest_count) }
+  for (kbit_per_second, window_size) in [(300_000, 64), (54_000, 5), (6_500, 1)] {
+    pair = rig.connect(kbit_per_second, window_size)
+    rig.pairs.push(pair)
+  }
+
+  rig
+}
+
+fn Rig.connect(edit self, kbit_per_second: Int, window_size: Int) -> Pair {
+  Pair {
+    device: @buffer.connect(Speed { kbit_per_second, preamble: 36us }, window_size),
+    plain: PlainDevice { kbit_per_second, preamble_micros: 36, window_size },
+  }
+}
+
+fn Rig.plain_room(self) -> Int { pool_size - @pairs.sum(pair => pair.plain.frames.size) }
+
+fn Rig.enqueue(edit self, guest: Guest, size: Int) {
+  id = @next_id
+  @next_id += 1
+  if @plain_room() == 0 {
+    expect @buffer.enqueue(@pairs[guest].device, size, id) fails bursts.Refused {
+      reason: :pool_full,
+      ..,
+    }
+  } else {
+    @buffer.enqueue(@pairs[guest].device, size, id)
+    @pairs[guest].plain.enqueue(id, size)
+  }
+}
+
+fn Rig.build(edit self, guest: Guest, limit: Duration) {
+  edit pair = @pairs[guest]
+  match pair.plain.build(limit.micros()) {
+    :nothing => expect @buffer.build_burst(pair.device, limit) is none
+    :too_long(micros) => {
+      _ = @buffer.build_burst(pair.device, limit) catch problem {
+        expect problem == :needs_airtime(micros * 1us)
+        return
+      }
+
+      panic("a frame that's over the limit wasn't reported")
+    }
+    :built(expected) => {
+      burst = @buffer.build_burst(pair.device, limit) else panic("no burst was built")
+      expect burst.device == pair.device and burst.start == expected.frames[0].sequence
+      expect burst.speed.kbit_per_second == pair.plain.kbit_per_second
+      expect burst.bytes == expected.bytes and burst.airtime.micros() == expected.micros
+      expect numbers(burst.start, burst.frames) == expected.frames.map(frame => frame.sequence)
+      missed = expected.frames.filter(frame => frame.first_sent_in is not none)
+      expect numbers(burst.start, burst.retries) == missed.map(frame => frame.sequence)
+      pair.history.push((burst, expected))
+    }
+  }
+}
+
+fn numbers(start: Int, bitmap: u64) -> List<Int> {
+  var found = List<Int>()
+  for bit in 0..64 {
+    if (bitmap >> bit) % 2 == 1 { found.push(start + bit) }
+  }
+
+  found
+}
+
+fn Rig.reply(edit self, guest: Guest, age: Age, bitmap: u64) {
+  edit pair = @pairs[guest]
+  (burst, plain_burst) = pair.history.get(pair.history.size - 1 - age) else return
+  var released = List<Int>()
+  @buffer.acknowledge(burst, bitmap, (take id) => released.push(id))
+  expect released == pair.plain.acknowledge(plain_burst, bitmap)
+}
+
+fn Rig.compare(self) {
+  expect @buffer.room() == @plain_room()
+  for pair in @pairs {
+    expect @buffer.frame_count(pair.device) == pair.plain.frames.size
+    for (burst, plain_burst) in pair.history.last_items(2) {
+      if pair.plain.chain(plain_burst) is some(frames) {
+        chain = @buffer.chain(burst).list()
+        expect chain.size == frames.size
+        for i, frame in frames {
+          expect chain[i].frame == frame.id and chain[i].sequence == frame.sequence
+          expect chain[i].size == frame.size
+          expect chain[i].is_retry == (frame.first_sent_in is not none)
+        }
+      } else {
+        expect @buffer.chain(burst) fails :burst_over
+      }
+    }
+  }
+}
+
+fn Rig.run(edit self, step: Step) {
+  match step {
+    :enqueue(guest, count, size) => for i in 0..Int(count) { @enqueue(guest, size + i) }
+    :build(guest, micros) => @build(guest, Int(micros) * 1us)
+    :reply(guest, age, bitmap) => @reply(guest, age, bitmap)
+  }
+
+  @compare()
+}
+
+test "it agrees with the plain version" (steps: List<Step>) {
+  var rig = Rig.new()
+  for step in steps { rig.run(step) }
+}
+
+// Generated lists are too short to take a window round its ring, so this draws likely traffic.
+fn likely_step(edit rng: random.Rng) -> Step {
+  guest = if rng.chance(0.6) { 0 } else { rng.below(guest_count) }
+  match rng.below(100) {
+    0..=19 => :enqueue(guest, u8(rng.below(if guest == 0 { 70 } else { 3 })), u16(rng.below(1500)))
+    20..=54 => :build(guest, u16(rng.below(4000)))
+    55..=64 => :reply(guest, rng.below(4), rng.next())
+    65..=79 => :reply(guest, 0, u64.max_value())
+    else => :reply(guest, 0, rng.next() | rng.next() | rng.next())
+  }
+}
+
+test "it agrees with the plain version over a long run" (seed: u32) {
+  set_time_limit(120s)
+  var rig = Rig.new(), rng = random.new(seed)
+  for _ in 0..600 { rig.run(likely_step(edit rng)) }
+}

@@ -1,0 +1,73 @@
+// A plain version of one device's queue, written from SPEC.md with a list and no bitmaps, rings or
+// budgets. It calls nothing in the package.
+
+pub data PlainFrame { id: Int, sequence: Int, size: Int, first_sent_in: Int? = none }
+
+pub data PlainBurst { number: Int, frames: List<PlainFrame>, bytes: Int, micros: Int }
+
+pub type Outcome = nothing | too_long(Int) | built(PlainBurst)
+
+pub data PlainDevice {
+  kbit_per_second: Int,
+  preamble_micros: Int,
+  window_size: Int,
+  frames: List<PlainFrame> = [],
+  next_sequence: Int = 0,
+  burst_count: Int = 0,
+  in_flight: Int? = none,
+}
+
+pub fn PlainDevice.enqueue(edit self, id: Int, size: Int) {
+  @frames.push(PlainFrame { id, sequence: @next_sequence, size })
+  @next_sequence += 1
+}
+
+pub fn PlainDevice.is_ready(self) -> Bool { not @frames.is_empty() and @in_flight is none }
+
+fn bytes_of(frames: [PlainFrame]) -> Int { frames.sum(frame => 4 + (frame.size + 3) / 4 * 4) }
+
+fn PlainDevice.micros_of(self, frames: [PlainFrame]) -> Int {
+  bits = 8 * bytes_of(frames)
+  @preamble_micros + (bits * 1000 + @kbit_per_second - 1) / @kbit_per_second
+}
+
+pub fn PlainDevice.build(edit self, limit_micros: Int) -> Outcome {
+  if not @is_ready() { return :nothing }
+
+  missed = @frames.filter(frame => frame.first_sent_in is not none)
+  new = @frames.filter(frame => frame.first_sent_in is none)
+  var chosen = (missed + new).filter(frame => frame.sequence < @frames[0].sequence + @window_size)
+  while @micros_of(chosen) > limit_micros {
+    if chosen.size == 1 { return :too_long(@micros_of(chosen)) }
+    _ = chosen.pop()
+  }
+
+  @burst_count += 1
+  number = @burst_count
+  @in_flight = number
+  for edit frame in @frames {
+    if frame.first_sent_in is none and chosen.has(frame) { frame.first_sent_in = number }
+  }
+
+  :built(PlainBurst { number, bytes: bytes_of(chosen), micros: @micros_of(chosen), frames: chosen })
+}
+
+// The frames of a burst that may still go on the air, or none if it's over.
+pub fn PlainDevice.chain(self, burst: PlainBurst) -> List<PlainFrame>? {
+  if @in_flight != burst.number { return none }
+  burst.frames.filter(sent => @frames.any(frame => frame.id == sent.id))
+}
+
+// Returns the ids of the frames that are released.
+pub fn PlainDevice.acknowledge(edit self, burst: PlainBurst, bitmap: u64) -> List<Int> {
+  var released = List<Int>()
+  for frame in @frames {
+    bit = frame.sequence - burst.frames[0].sequence
+    was_sent = frame.first_sent_in is some(number) and number <= burst.number
+    if was_sent and bit < 64 and (bitmap >> bit) % 2 == 1 { released.push(frame.id) }
+  }
+
+  @frames.retain(frame => not released.has(frame.id))
+  if @in_flight == burst.number { @in_flight = none }
+  released
+}
