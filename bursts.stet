@@ -99,6 +99,26 @@ pub fn TransmitBuffer.connect(edit self, speed: Speed, window_size: WindowSize =
   Device { index, serial: @connection_count }
 }
 
+// Sets the speed of the device's later bursts. A burst in flight was sized for the old speed, so a
+// change ends it, and its frames count as missed unless its reply still comes.
+pub fn TransmitBuffer.set_speed(edit self, device: Device, speed: Speed) fails Problem {
+  edit station = station_of(edit @stations, device)
+  if speed != station.speed { station.is_awaiting_reply = false }
+  station.speed = speed
+}
+
+// Holds the device's frames until it wakes, and ends any burst in flight as `set_speed` does.
+pub fn TransmitBuffer.sleep(edit self, device: Device) fails Problem {
+  edit station = station_of(edit @stations, device)
+  station.is_asleep = true
+  station.is_awaiting_reply = false
+}
+
+pub fn TransmitBuffer.wake(edit self, device: Device) fails Problem {
+  edit station = station_of(edit @stations, device)
+  station.is_asleep = false
+}
+
 // Queues a frame. The size comes first, so `enqueue(device, bytes.size, bytes)` can move the bytes.
 pub fn TransmitBuffer.enqueue(edit self, device: Device, size: FrameSize, take frame: Frame)
     fails Refused<Frame> {
@@ -109,7 +129,7 @@ pub fn TransmitBuffer.enqueue(edit self, device: Device, size: FrameSize, take f
 }
 
 // Builds the longest burst that fits the limit and the window, with missed frames first. Returns
-// none if the device has no frames or hasn't replied to its last burst.
+// none if the device has no frames, is asleep or hasn't replied to its last burst.
 //
 // If not even the first frame fits, this fails with :needs_airtime and changes nothing.
 pub fn TransmitBuffer.build_burst(edit self, device: Device, airtime_limit: Duration) -> Burst?

@@ -121,6 +121,49 @@ test "devices share the pool, and a frame that doesn't fit is handed back" {
   expect spell_next(edit buffer, laptop) == "xy"
 }
 
+test "a sleeping phone's frames wait in the pool, and others' still go" {
+  var buffer = Letters.new(4, 2)
+  phone = buffer.connect(slow, window_size: 2)
+  laptop = buffer.connect(slow)
+  buffer.sleep(phone)
+  queue(edit buffer, phone, "abc")
+  queue(edit buffer, laptop, "x")
+  expect buffer.room() == 0 and buffer.build_burst(phone, 1s) is none
+  expect spell_next(edit buffer, laptop) == "x"
+  buffer.wake(phone)
+  expect spell_next(edit buffer, phone) == "ab"
+}
+
+test "a phone that falls asleep during a burst gets the rest when it wakes" {
+  var buffer = Letters.new(4, 1)
+  phone = buffer.connect(slow)
+  queue(edit buffer, phone, "abc")
+  burst = build(edit buffer, phone, 240us)
+  buffer.sleep(phone)
+  expect buffer.chain(burst) fails :burst_over
+  did_reply = each(true, false)
+  if did_reply { expect reply(edit buffer, burst, 0b01) == "a" }
+  buffer.wake(phone)
+  expect spell_next(edit buffer, phone) == if did_reply { "Bc" } else { "ABc" }
+}
+
+test "missed frames are fitted again at the new speed" {
+  var buffer = Letters.new(8, 1)
+  phone = buffer.connect(slow)
+  queue(edit buffer, phone, "abcde")
+  burst = build(edit buffer, phone, 440us)
+  buffer.set_speed(phone, slow)
+  expect spell(buffer, burst) == "abcd"
+
+  buffer.set_speed(phone, Speed { kbit_per_second: 4_000 })
+  expect buffer.chain(burst) fails :burst_over
+  halved = build(edit buffer, phone, 440us)
+  expect spell(buffer, halved) == "AB" and halved.airtime == 440us
+  expect reply(edit buffer, halved, 0b11) == "ab"
+  buffer.set_speed(phone, slow)
+  expect spell_next(edit buffer, phone, 440us) == "CDe"
+}
+
 // This test would stop compiling if the package ever copied a frame.
 unique type Descriptor { address: Int }
 

@@ -11,12 +11,15 @@ pub data Station {
   backlog: Queue = Queue.new(),
   burst_count: Int = 0,
   is_awaiting_reply: Bool = false,
+  is_asleep: Bool = false,
 }
 
 pub fn Station.frame_count(self) -> Int { @window.held.count_ones() + @backlog.size }
 
 // Whether it has frames, and may be sent them now.
-pub fn Station.is_ready(self) -> Bool { @window.held != 0 and not @is_awaiting_reply }
+pub fn Station.is_ready(self) -> Bool {
+  @window.held != 0 and not @is_awaiting_reply and not @is_asleep
+}
 
 // Whether this is its latest burst, and nothing has ended that yet.
 pub fn Station.is_in_flight(self, burst_number: Int) -> Bool {

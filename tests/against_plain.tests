@@ -1,5 +1,5 @@
 // Runs the package and the plain version side by side, and compares all that a caller can see.
-import bursts { Burst, Device, Speed, TransmitBuffer }
+import bursts { Burst, Device, KbitPerSecond, Speed, TransmitBuffer }
 import random
 import ./plain { PlainBurst, PlainDevice }
 
@@ -13,6 +13,9 @@ type Step =
   | enqueue(Guest, u8, u16)  // How many frames, and how large.
   | build(Guest, u16)        // The limit in microseconds.
   | reply(Guest, Age, u64)
+  | set_speed(Guest, KbitPerSecond)
+  | sleep(Guest)
+  | wake(Guest)
 
 data Pair { device: Device, plain: PlainDevice, history: List<(Burst, PlainBurst)> = [] }
 
@@ -119,6 +122,18 @@ fn Rig.run(edit self, step: Step) {
     :enqueue(guest, count, size) => for i in 0..Int(count) { @enqueue(guest, size + i) }
     :build(guest, micros) => @build(guest, Int(micros) * 1us)
     :reply(guest, age, bitmap) => @reply(guest, age, bitmap)
+    :set_speed(guest, kbit_per_second) => {
+      @buffer.set_speed(@pairs[guest].device, Speed { kbit_per_second, preamble: 36us })
+      @pairs[guest].plain.set_speed(kbit_per_second)
+    }
+    :sleep(guest) => {
+      @buffer.sleep(@pairs[guest].device)
+      @pairs[guest].plain.sleep()
+    }
+    :wake(guest) => {
+      @buffer.wake(@pairs[guest].device)
+      @pairs[guest].plain.is_asleep = false
+    }
   }
 
   @compare()
@@ -137,6 +152,9 @@ fn likely_step(edit rng: random.Rng) -> Step {
     20..=54 => :build(guest, u16(rng.below(4000)))
     55..=64 => :reply(guest, rng.below(4), rng.next())
     65..=79 => :reply(guest, 0, u64.max_value())
+    80..=82 => :set_speed(guest, 1_000 << rng.below(11))
+    83 => :sleep(guest)
+    84..=88 => :wake(guest)
     else => :reply(guest, 0, rng.next() | rng.next() | rng.next())
   }
 }

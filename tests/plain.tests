@@ -15,6 +15,7 @@ pub data PlainDevice {
   next_sequence: Int = 0,
   burst_count: Int = 0,
   in_flight: Int? = none,
+  is_asleep: Bool = false,
 }
 
 pub fn PlainDevice.enqueue(edit self, id: Int, size: Int) {
@@ -22,7 +23,19 @@ pub fn PlainDevice.enqueue(edit self, id: Int, size: Int) {
   @next_sequence += 1
 }
 
-pub fn PlainDevice.is_ready(self) -> Bool { not @frames.is_empty() and @in_flight is none }
+pub fn PlainDevice.is_ready(self) -> Bool {
+  not @frames.is_empty() and @in_flight is none and not @is_asleep
+}
+
+pub fn PlainDevice.set_speed(edit self, kbit_per_second: Int) {
+  if kbit_per_second != @kbit_per_second { @in_flight = none }
+  @kbit_per_second = kbit_per_second
+}
+
+pub fn PlainDevice.sleep(edit self) {
+  @is_asleep = true
+  @in_flight = none
+}
 
 fn bytes_of(frames: [PlainFrame]) -> Int { frames.sum(frame => 4 + (frame.size + 3) / 4 * 4) }
 
