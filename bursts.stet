@@ -99,6 +99,14 @@ pub fn TransmitBuffer.connect(edit self, speed: Speed, window_size: WindowSize =
   Device { index, serial: @connection_count }
 }
 
+// Removes a device, and passes each of its frames to `release`, oldest first. Its handle and its
+// bursts never work again, even if another device takes its place.
+pub fn TransmitBuffer.disconnect(edit self, device: Device, release: fn(take Frame)) fails Problem {
+  edit station = station_of(edit @stations, device)
+  while station.window.held != 0 { station.release(edit @pool, station.window.held, release) }
+  @stations[device.index] = none
+}
+
 // Sets the speed of the device's later bursts. A burst in flight was sized for the old speed, so a
 // change ends it, and its frames count as missed unless its reply still comes.
 pub fn TransmitBuffer.set_speed(edit self, device: Device, speed: Speed) fails Problem {
@@ -188,6 +196,15 @@ pub fn TransmitBuffer.acknowledge(edit self, burst: Burst, bitmap: u64, release:
   arrived = station.window.held_among(burst.start, bitmap)
   station.release(edit @pool, arrived & station.window.held_before(burst.first_unsent), release)
   if station.is_in_flight(burst.number) { station.is_awaiting_reply = false }
+}
+
+// Gives up on the device's oldest frame, and returns it, so that the window can move on. It's for a
+// frame that's missed again and again or can't fit the limit, or to make room in the pool.
+pub fn TransmitBuffer.drop_oldest(edit self, device: Device) -> Frame? fails Problem {
+  edit station = station_of(edit @stations, device)
+  var oldest: Frame? = none
+  station.release(edit @pool, station.window.held & 1, (take frame) => { oldest = frame })
+  oldest
 }
 
 // One frame of a burst, borrowed from the pool.

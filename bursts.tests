@@ -164,6 +164,43 @@ test "missed frames are fitted again at the new speed" {
   expect spell_next(edit buffer, phone, 440us) == "CDe"
 }
 
+test "dropping the oldest frame lets the rest through" {
+  var buffer = Letters.new(8, 1)
+  phone = buffer.connect(slow, window_size: 2)
+  expect buffer.drop_oldest(phone) is none
+  buffer.enqueue(phone, 1496, "a")
+  queue(edit buffer, phone, "bcd")
+  expect buffer.build_burst(phone, 1ms) fails :needs_airtime(1540us)
+  expect buffer.drop_oldest(phone) == "a"
+  burst = build(edit buffer, phone, 1ms)
+  expect spell(buffer, burst) == "bc" and burst.start == 1
+
+  // It may be in flight, and then it isn't released again by the reply.
+  expect buffer.drop_oldest(phone) == "b"
+  expect reply(edit buffer, burst, 0b11) == "c"
+}
+
+test "a guest who leaves gets every frame back, and can't reach the next guest's" {
+  var buffer = Letters.new(8, 1), returned = ""
+  leaving = buffer.connect(slow, window_size: 2)
+  queue(edit buffer, leaving, "abcde")
+  old_burst = build(edit buffer, leaving)
+  buffer.disconnect(leaving, (take letter) => returned.add(letter))
+  expect returned == "abcde" and buffer.room() == 8
+
+  arriving = buffer.connect(slow)
+  queue(edit buffer, arriving, "xy")
+  burst = build(edit buffer, arriving)
+  expect buffer.enqueue(leaving, 96, "f") fails Refused { reason: :not_connected, frame: "f" }
+  expect buffer.chain(old_burst) fails :not_connected
+  expect reply(edit buffer, old_burst, everything) fails :not_connected
+  expect buffer.build_burst(leaving, 1s) fails :not_connected
+  expect buffer.drop_oldest(leaving) fails :not_connected
+  expect buffer.sleep(leaving) fails :not_connected
+  expect buffer.disconnect(leaving, (take _) => {}) fails :not_connected
+  expect spell(buffer, burst) == "xy"
+}
+
 // This test would stop compiling if the package ever copied a frame.
 unique type Descriptor { address: Int }
 

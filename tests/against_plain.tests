@@ -1,5 +1,5 @@
 // Runs the package and the plain version side by side, and compares all that a caller can see.
-import bursts { Burst, Device, KbitPerSecond, Speed, TransmitBuffer }
+import bursts { Burst, Device, KbitPerSecond, Speed, TransmitBuffer, WindowSize }
 import random
 import ./plain { PlainBurst, PlainDevice }
 
@@ -16,6 +16,8 @@ type Step =
   | set_speed(Guest, KbitPerSecond)
   | sleep(Guest)
   | wake(Guest)
+  | drop_oldest(Guest)
+  | reconnect(Guest, WindowSize)
 
 data Pair { device: Device, plain: PlainDevice, history: List<(Burst, PlainBurst)> = [] }
 
@@ -97,6 +99,20 @@ fn Rig.reply(edit self, guest: Guest, age: Age, bitmap: u64) {
   expect released == pair.plain.acknowledge(plain_burst, bitmap)
 }
 
+fn Rig.drop_oldest(edit self, guest: Guest) {
+  edit pair = @pairs[guest]
+  expect @buffer.drop_oldest(pair.device) == pair.plain.frames.first()?.id
+  if not pair.plain.frames.is_empty() { _ = pair.plain.frames.remove(0) }
+}
+
+fn Rig.reconnect(edit self, guest: Guest, window_size: WindowSize) {
+  var released = List<Int>()
+  @buffer.disconnect(@pairs[guest].device, (take id) => released.push(id))
+  expect released == @pairs[guest].plain.frames.map(frame => frame.id)
+  pair = @connect(150_000, window_size)
+  @pairs[guest] = pair
+}
+
 fn Rig.compare(self) {
   expect @buffer.room() == @plain_room()
   for pair in @pairs {
@@ -134,6 +150,8 @@ fn Rig.run(edit self, step: Step) {
       @buffer.wake(@pairs[guest].device)
       @pairs[guest].plain.is_asleep = false
     }
+    :drop_oldest(guest) => @drop_oldest(guest)
+    :reconnect(guest, window_size) => @reconnect(guest, window_size)
   }
 
   @compare()
@@ -155,6 +173,8 @@ fn likely_step(edit rng: random.Rng) -> Step {
     80..=82 => :set_speed(guest, 1_000 << rng.below(11))
     83 => :sleep(guest)
     84..=88 => :wake(guest)
+    89..=90 => :drop_oldest(guest)
+    91 if rng.chance(0.3) => :reconnect(guest, rng.between(1, 64))
     else => :reply(guest, 0, rng.next() | rng.next() | rng.next())
   }
 }
