@@ -30,6 +30,7 @@ pub type Problem =
   | not_connected
   | too_many_devices
   | pool_full
+  | device_full
   | burst_over
   | needs_airtime(Duration)
 
@@ -39,6 +40,7 @@ Problem is Shown {
       :not_connected => "the device isn't connected"
       :too_many_devices => "the buffer already has max_devices devices"
       :pool_full => "the pool already has pool_size frames"
+      :device_full => "the device already has max_frames frames"
       :needs_airtime(needed) => "the next frame needs {needed} of airtime, which is over the limit"
       :burst_over => "the burst is no longer in flight"
     }
@@ -91,11 +93,24 @@ pub fn TransmitBuffer.frame_count(self, device: Device) -> Int fails Problem {
 }
 
 // Adds a device. Its frames are numbered from 0, in the order that they're queued.
-pub fn TransmitBuffer.connect(edit self, speed: Speed, window_size: WindowSize = 64) -> Device
-    fails Problem {
+//
+// `max_frames` is the most of the pool that it may hold. Without one, a phone that sleeps through a
+// download can fill the pool, and then everyone's frames are refused.
+pub fn TransmitBuffer.connect(
+  edit self,
+  speed: Speed,
+  window_size: WindowSize = 64,
+  max_frames: Size? = none,
+) -> Device fails Problem {
   index = @stations.find_where(place => place is none) else fail :too_many_devices
   @connection_count += 1
-  @stations[index] = Station { serial: @connection_count, speed, window: Window.new(window_size) }
+  @stations[index] = Station {
+    serial: @connection_count,
+    speed,
+    max_frames,
+    window: Window.new(window_size),
+  }
+
   Device { index, serial: @connection_count }
 }
 
@@ -131,6 +146,7 @@ pub fn TransmitBuffer.wake(edit self, device: Device) fails Problem {
 pub fn TransmitBuffer.enqueue(edit self, device: Device, size: FrameSize, take frame: Frame)
     fails Refused<Frame> {
   edit station = station_of(edit @stations, device) catch reason { fail Refused { reason, frame } }
+  if station.is_full() { fail Refused { reason: :device_full, frame } }
   if @pool.room == 0 { fail Refused { reason: :pool_full, frame } }
   entry = @pool.store(u32(size), frame)
   station.add(edit @pool, entry)

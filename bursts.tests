@@ -201,6 +201,23 @@ test "a guest who leaves gets every frame back, and can't reach the next guest's
   expect spell(buffer, burst) == "xy"
 }
 
+test "max_frames keeps a sleeping phone from filling the pool" {
+  var buffer = Letters.new(4, 2)
+  phone = buffer.connect(slow, window_size: 2, max_frames: 3)
+  laptop = buffer.connect(slow)
+  buffer.sleep(phone)
+  queue(edit buffer, phone, "abc")
+  expect buffer.enqueue(phone, 96, "d") fails Refused { reason: :device_full, frame: "d" }
+  queue(edit buffer, laptop, "x")
+
+  // A frame counts until it's acknowledged, and not just until it's sent.
+  buffer.wake(phone)
+  burst = build(edit buffer, phone)
+  expect buffer.enqueue(phone, 96, "d") fails Refused { reason: :device_full, .. }
+  expect reply(edit buffer, burst, 0b10) == "b"
+  queue(edit buffer, phone, "d")
+}
+
 // This test would stop compiling if the package ever copied a frame.
 unique type Descriptor { address: Int }
 

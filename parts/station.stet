@@ -7,6 +7,7 @@ import ./window { Window }
 pub data Station {
   serial: Int,
   speed: Speed,
+  max_frames: Size?,
   window: Window,
   backlog: Queue = Queue.new(),
   burst_count: Int = 0,
@@ -15,6 +16,8 @@ pub data Station {
 }
 
 pub fn Station.frame_count(self) -> Int { @window.held.count_ones() + @backlog.size }
+
+pub fn Station.is_full(self) -> Bool { @max_frames is some(limit) and @frame_count() >= limit }
 
 // Whether it has frames, and may be sent them now.
 pub fn Station.is_ready(self) -> Bool {
