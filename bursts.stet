@@ -8,6 +8,7 @@ pub module
 import ./parts/airtime
 import ./parts/pool { Pool }
 import ./parts/station { Station }
+import ./parts/turns { Turns }
 import ./parts/window { Window }
 
 pub type Speed = airtime.Speed
@@ -72,6 +73,7 @@ pub type Burst {
 pub type TransmitBuffer<Frame: Owned> {
   pool: Pool<Frame>,
   stations: List<Station?>,
+  turns: Turns,  // Each method that changes a station tells this whether it's ready.
   connection_count: Int,
 }
 
@@ -80,6 +82,7 @@ pub fn TransmitBuffer.new(pool_size: PoolSize, max_devices: Size) -> TransmitBuf
   TransmitBuffer {
     pool: Pool<Frame>.new(pool_size),
     stations: List<Station?>.filled(max_devices, none),
+    turns: Turns.new(max_devices),
     connection_count: 0,
   }
 }
@@ -120,6 +123,7 @@ pub fn TransmitBuffer.disconnect(edit self, device: Device, release: fn(take Fra
   edit station = station_of(edit @stations, device)
   while station.window.held != 0 { station.release(edit @pool, station.window.held, release) }
   @stations[device.index] = none
+  @turns.set_ready(device.index, false)
 }
 
 // Sets the speed of the device's later bursts. A burst in flight was sized for the old speed, so a
@@ -128,6 +132,7 @@ pub fn TransmitBuffer.set_speed(edit self, device: Device, speed: Speed) fails P
   edit station = station_of(edit @stations, device)
   if speed != station.speed { station.is_awaiting_reply = false }
   station.speed = speed
+  @turns.set_ready(device.index, station.is_ready())
 }
 
 // Holds the device's frames until it wakes, and ends any burst in flight as `set_speed` does.
@@ -135,11 +140,13 @@ pub fn TransmitBuffer.sleep(edit self, device: Device) fails Problem {
   edit station = station_of(edit @stations, device)
   station.is_asleep = true
   station.is_awaiting_reply = false
+  @turns.set_ready(device.index, station.is_ready())
 }
 
 pub fn TransmitBuffer.wake(edit self, device: Device) fails Problem {
   edit station = station_of(edit @stations, device)
   station.is_asleep = false
+  @turns.set_ready(device.index, station.is_ready())
 }
 
 // Queues a frame. The size comes first, so `enqueue(device, bytes.size, bytes)` can move the bytes.
@@ -150,6 +157,15 @@ pub fn TransmitBuffer.enqueue(edit self, device: Device, size: FrameSize, take f
   if @pool.room == 0 { fail Refused { reason: :pool_full, frame } }
   entry = @pool.store(u32(size), frame)
   station.add(edit @pool, entry)
+  @turns.set_ready(device.index, station.is_ready())
+}
+
+// The next device that's awake, has frames and has no burst in flight. Each call moves on from the
+// last one's answer, so no ready device is named twice while another waits.
+pub fn TransmitBuffer.next_ready(edit self) -> Device? {
+  index = try @turns.next()
+  station = @stations[index] else panic("a device that left is still ready")
+  Device { index, serial: station.serial }
 }
 
 // Builds the longest burst that fits the limit and the window, with missed frames first. Returns
@@ -172,6 +188,7 @@ pub fn TransmitBuffer.build_burst(edit self, device: Device, airtime_limit: Dura
   window.mark_sent(selection.frames)
   station.burst_count += 1
   station.is_awaiting_reply = true
+  @turns.set_ready(device.index, station.is_ready())
   Burst {
     device,
     speed,
@@ -212,6 +229,7 @@ pub fn TransmitBuffer.acknowledge(edit self, burst: Burst, bitmap: u64, release:
   arrived = station.window.held_among(burst.start, bitmap)
   station.release(edit @pool, arrived & station.window.held_before(burst.first_unsent), release)
   if station.is_in_flight(burst.number) { station.is_awaiting_reply = false }
+  @turns.set_ready(burst.device.index, station.is_ready())
 }
 
 // Gives up on the device's oldest frame, and returns it, so that the window can move on. It's for a
@@ -220,6 +238,7 @@ pub fn TransmitBuffer.drop_oldest(edit self, device: Device) -> Frame? fails Pro
   edit station = station_of(edit @stations, device)
   var oldest: Frame? = none
   station.release(edit @pool, station.window.held & 1, (take frame) => { oldest = frame })
+  @turns.set_ready(device.index, station.is_ready())
   oldest
 }
 

@@ -218,6 +218,19 @@ test "max_frames keeps a sleeping phone from filling the pool" {
   queue(edit buffer, phone, "d")
 }
 
+test "a device whose frame can't be sent doesn't hold up the others" {
+  var buffer = Letters.new(8, 3)
+  stuck = buffer.connect(slow)
+  _ = buffer.connect(slow)
+  laptop = buffer.connect(slow)
+  expect buffer.next_ready() is none
+  buffer.enqueue(stuck, 1496, "a")
+  queue(edit buffer, laptop, "x")
+  expect buffer.next_ready() == stuck
+  expect buffer.build_burst(stuck, 1ms) fails :needs_airtime(1540us)
+  expect buffer.next_ready() == laptop
+}
+
 // This test would stop compiling if the package ever copied a frame.
 unique type Descriptor { address: Int }
 

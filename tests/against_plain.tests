@@ -113,6 +113,15 @@ fn Rig.reconnect(edit self, guest: Guest, window_size: WindowSize) {
   @pairs[guest] = pair
 }
 
+// One round of turns names each ready device once, and no other.
+fn Rig.compare_turns(edit self) {
+  ready = @pairs.filter_map(pair => if pair.plain.is_ready() { pair.device } else { none })
+  var named = List<Device?>()
+  for _ in ready { named.push(@buffer.next_ready()) }
+  expect ready.all(device => named.has(device))
+  expect @buffer.next_ready() == if named.is_empty() { none } else { named[0] }
+}
+
 fn Rig.compare(self) {
   expect @buffer.room() == @plain_room()
   for pair in @pairs {
@@ -155,6 +164,7 @@ fn Rig.run(edit self, step: Step) {
   }
 
   @compare()
+  @compare_turns()
 }
 
 test "it agrees with the plain version" (steps: List<Step>) {
