@@ -6,6 +6,7 @@
 pub module
 
 import ./parts/airtime
+import ./parts/backlogs { Backlogs }
 import ./parts/pool { Pool }
 import ./parts/station { Station }
 import ./parts/turns { Turns }
@@ -72,6 +73,7 @@ pub type Burst {
 
 pub type TransmitBuffer<Frame: Owned> {
   pool: Pool<Frame>,
+  backlogs: Backlogs,
   stations: List<Station?>,
   turns: Turns,  // Each method that changes a station tells this whether it's ready.
   connection_count: Int,
@@ -81,6 +83,7 @@ pub type TransmitBuffer<Frame: Owned> {
 pub fn TransmitBuffer.new(pool_size: PoolSize, max_devices: Size) -> TransmitBuffer<Frame> {
   TransmitBuffer {
     pool: Pool<Frame>.new(pool_size),
+    backlogs: Backlogs.new(pool_size, max_devices),
     stations: List<Station?>.filled(max_devices, none),
     turns: Turns.new(max_devices),
     connection_count: 0,
@@ -121,7 +124,10 @@ pub fn TransmitBuffer.connect(
 // bursts never work again, even if another device takes its place.
 pub fn TransmitBuffer.disconnect(edit self, device: Device, release: fn(take Frame)) fails Problem {
   edit station = station_of(edit @stations, device)
-  while station.window.held != 0 { station.release(edit @pool, station.window.held, release) }
+  while station.window.held != 0 {
+    station.release(edit @pool, edit @backlogs, station.window.held, release)
+  }
+
   @stations[device.index] = none
   @turns.set_ready(device.index, false)
 }
@@ -156,7 +162,7 @@ pub fn TransmitBuffer.enqueue(edit self, device: Device, size: FrameSize, take f
   if station.is_full() { fail Refused { reason: :device_full, frame } }
   if @pool.room == 0 { fail Refused { reason: :pool_full, frame } }
   entry = @pool.store(u32(size), frame)
-  station.add(edit @pool, entry)
+  station.add(edit @backlogs, entry)
   @turns.set_ready(device.index, station.is_ready())
 }
 
@@ -226,8 +232,9 @@ pub fn TransmitBuffer.chain(self, burst: Burst) -> Chain<Frame> fails Problem {
 pub fn TransmitBuffer.acknowledge(edit self, burst: Burst, bitmap: u64, release: fn(take Frame))
     fails Problem {
   edit station = station_of(edit @stations, burst.device)
-  arrived = station.window.held_among(burst.start, bitmap)
-  station.release(edit @pool, arrived & station.window.held_before(burst.first_unsent), release)
+  was_sent = station.window.held_before(burst.first_unsent)
+  arrived = was_sent & station.window.held_among(burst.start, bitmap)
+  station.release(edit @pool, edit @backlogs, arrived, release)
   if station.is_in_flight(burst.number) { station.is_awaiting_reply = false }
   @turns.set_ready(burst.device.index, station.is_ready())
 }
@@ -237,7 +244,8 @@ pub fn TransmitBuffer.acknowledge(edit self, burst: Burst, bitmap: u64, release:
 pub fn TransmitBuffer.drop_oldest(edit self, device: Device) -> Frame? fails Problem {
   edit station = station_of(edit @stations, device)
   var oldest: Frame? = none
-  station.release(edit @pool, station.window.held & 1, (take frame) => { oldest = frame })
+  first = station.window.held & 1
+  station.release(edit @pool, edit @backlogs, first, (take frame) => { oldest = frame })
   @turns.set_ready(device.index, station.is_ready())
   oldest
 }

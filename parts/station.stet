@@ -1,6 +1,7 @@
 // What the buffer keeps for one connected device.
 import ./airtime { Speed }
-import ./pool { Entry, Pool, Queue }
+import ./backlogs { Backlogs, Queue }
+import ./pool { Entry, Pool }
 import ./window { Window }
 
 // The backlog has the frames that are beyond the window. It's empty whenever the window has room.
@@ -29,14 +30,15 @@ pub fn Station.is_in_flight(self, burst_number: Int) -> Bool {
   @is_awaiting_reply and burst_number == @burst_count
 }
 
-pub fn Station.add<Frame: Owned>(edit self, edit pool: Pool<Frame>, entry: Entry) {
-  if @window.has_room() { @window.add(entry) } else { pool.push(edit @backlog, entry) }
+pub fn Station.add(edit self, edit backlogs: Backlogs, entry: Entry) {
+  if @window.has_room() { @window.add(entry) } else { backlogs.push(edit @backlog, entry) }
 }
 
 // Hands over these frames of the window, oldest first, and refills the window from the backlog.
 pub fn Station.release<Frame: Owned>(
   edit self,
   edit pool: Pool<Frame>,
+  edit backlogs: Backlogs,
   frames: u64,
   release: fn(take Frame),
 ) {
@@ -47,5 +49,5 @@ pub fn Station.release<Frame: Owned>(
   }
 
   @window.remove(frames)
-  while @window.has_room() and pool.pop(edit @backlog) is some(entry) { @window.add(entry) }
+  while @window.has_room() and backlogs.pop(edit @backlog) is some(entry) { @window.add(entry) }
 }
