@@ -16,13 +16,16 @@ pub type WindowSize = Int where 1 <= it <= max_size
 pub type Sequence = Int where it >= 0
 
 pub type Window {
-  size: WindowSize,
+  pub readonly size: WindowSize,
   pub readonly start: Sequence = 0,  // The oldest frame that's held, or `end` if there's none.
   pub readonly end: Sequence = 0,  // The number that the next frame will get.
   pub readonly first_new: Sequence = 0,  // No frame from this one on has been sent.
   pub readonly held: u64 = 0,  // The frames that haven't been released.
   entries: [Entry; max_size] = [no_entry; max_size],  // A ring, indexed by sequence number.
 }
+  claim @start <= @end <= @start + @size and @first_new <= @end
+  claim @held.bit_width() <= @end - @start
+  claim if @held == 0 { @start == @end } else { @held & 1 == 1 }
 
 // The frames that go in a burst, and the bytes that they take up.
 pub data Selection { frames: u64, bytes: BurstSize }
@@ -45,10 +48,24 @@ pub fn Window.entry(self, bit: Size) -> Entry { @entries[(@start + bit) % max_si
 // Takes frames from the oldest on, and stops at the first that doesn't fit. To pass over that one
 // for a smaller one could put a new frame ahead of a missed one.
 pub fn Window.select(self, budget: BurstSize) -> Selection {
+  claim result.bytes <= budget and result.bytes == @bytes_of(result.frames)
+  claim is_oldest_part(result.frames, @held)
+
+  // It takes as many as it can.
+  spec left = @held ^ result.frames
+  claim left == 0 or result.bytes + size_on_air(@entry(left.trailing_zeros()).size) > budget
+
+  proof no_frames(self, max_size)
   var rest = @held, bytes = 0
   while rest != 0 {
+    invariant bytes <= budget and bytes == @bytes_of(@held ^ rest)
+    invariant is_oldest_part(@held ^ rest, @held)
+    decreases rest
+
     with_next = bytes + size_on_air(@entry(rest.trailing_zeros()).size)
     if with_next > budget { break }
+    proof taking_the_next_frame(@held, rest)
+    proof one_more_frame(self, @held ^ rest, @held ^ (rest & (rest - 1)), rest.trailing_zeros(), 64)
     bytes = with_next
     rest &= rest - 1
   }
@@ -57,6 +74,8 @@ pub fn Window.select(self, budget: BurstSize) -> Selection {
 }
 
 pub fn Window.mark_sent(edit self, frames: u64) {
+  require frames & ~@held == 0
+
   @first_new = max(@first_new, @start + frames.bit_width())
 }
 
@@ -77,6 +96,10 @@ pub fn Window.held_among(self, earlier_start: Sequence, bitmap: u64) -> u64 {
 
 // Forgets these frames, and slides up to the oldest one that's left.
 pub fn Window.remove(edit self, frames: u64) {
+  claim every sequence: Int {
+    @holds(sequence) == ((old self).holds(sequence) and not has_bit(frames, sequence - old @start))
+  }
+
   left = @held & ~frames
   if left == 0 {
     @start = @end
@@ -85,4 +108,55 @@ pub fn Window.remove(edit self, frames: u64) {
     @start += left.trailing_zeros()
     @held = left >> left.trailing_zeros()
   }
+}
+
+pub spec fn Window.holds(self, sequence: Int) -> Bool { has_bit(@held, sequence - @start) }
+
+// What these frames take up on the air, one after another.
+pub spec fn Window.bytes_of(self, frames: u64) -> Int { @bytes_below(frames, max_size) }
+
+spec fn Window.bytes_below(self, frames: u64, count: Int) -> Int {
+  if count <= 0 { return 0 }
+  bit = count - 1
+  @bytes_below(frames, bit) + if has_bit(frames, bit) { @bytes_at(bit) } else { 0 }
+}
+
+spec fn Window.bytes_at(self, bit: Int) -> Int {
+  size_on_air(@entries[(@start + bit).floor_mod(max_size)].size)
+}
+
+// Whether `part` has all the frames of `whole` up to some point, and no others.
+pub spec fn is_oldest_part(part: u64, whole: u64) -> Bool {
+  left = whole ^ part
+  part & ~whole == 0 and (left == 0 or part < left & ~(left -% 1))
+}
+
+// Clearing the lowest bit of `rest` moves just that frame into the part that's taken.
+proof fn taking_the_next_frame(held: u64, rest: u64) {
+  require rest != 0, is_oldest_part(held ^ rest, held)
+
+  spec taken = held ^ (rest & (rest - 1))
+  claim is_oldest_part(taken, held) by bits
+  claim not has_bit(held ^ rest, rest.trailing_zeros()) by bits
+  claim every bit in 0..64 {
+    has_bit(taken, bit) == (has_bit(held ^ rest, bit) or bit == rest.trailing_zeros())
+  } by bits
+}
+
+proof fn no_frames(window: Window, count: Int) {
+  claim window.bytes_below(0, count) == 0
+
+  if count > 0 { no_frames(window, count - 1) }
+}
+
+proof fn one_more_frame(window: Window, before: u64, after: u64, added: Int, count: Int) {
+  require 0 <= added < 64, count <= 64, not has_bit(before, added)
+  require every bit in 0..64 {
+    has_bit(after, bit) == (has_bit(before, bit) or bit == added)
+  }
+
+  claim window.bytes_below(after, count)
+    == window.bytes_below(before, count) + if added < count { window.bytes_at(added) } else { 0 }
+
+  if count > 0 { one_more_frame(window, before, after, added, count - 1) }
 }
