@@ -180,18 +180,31 @@ pub fn TransmitBuffer.next_ready(edit self) -> Device? {
 // If not even the first frame fits, this fails with :needs_airtime and changes nothing.
 pub fn TransmitBuffer.build_burst(edit self, device: Device, airtime_limit: Duration) -> Burst?
     fails Problem {
+  claim if succeeds and result is some(burst) {
+    (old self).station(device) is some(before)
+      and not before.is_asleep
+      and fits_airtime(burst, before, airtime_limit)
+      and fits_window(burst, before)
+      and window.skips_none(burst.frames, before.window.held)
+  }
+
+  // A device that's ready gets a burst, unless not even its first frame fits.
+  claim if (old self).station(device) is some(before) and before.is_ready() {
+    first_size = airtime.size_on_air(before.window.entry(0).size)
+    (succeeds and result is not none) == (before.speed.airtime(first_size) <= airtime_limit)
+  }
+
   edit station = station_of(edit @stations, device)
   if not station.is_ready() { return none }
 
   speed = station.speed
-  edit window = station.window
-  selection = window.select(speed.byte_budget(airtime_limit))
+  selection = station.window.select(speed.byte_budget(airtime_limit))
   if selection.frames == 0 {
-    fail :needs_airtime(speed.airtime(airtime.size_on_air(window.entry(0).size)))
+    fail :needs_airtime(speed.airtime(airtime.size_on_air(station.window.entry(0).size)))
   }
 
-  retries = selection.frames & window.held_before(window.first_new)
-  window.mark_sent(selection.frames)
+  retries = selection.frames & station.window.held_before(station.window.first_new)
+  station.window.mark_sent(selection.frames)
   station.burst_count += 1
   station.is_awaiting_reply = true
   @turns.set_ready(device.index, station.is_ready())
@@ -231,6 +244,16 @@ pub fn TransmitBuffer.chain(self, burst: Burst) -> Chain<Frame> fails Problem {
 // a later burst. Bits for frames that hadn't been sent by the end of its burst are ignored.
 pub fn TransmitBuffer.acknowledge(edit self, burst: Burst, bitmap: u64, release: fn(take Frame))
     fails Problem {
+  // The frames that leave the window are exactly those that were sent and are acknowledged.
+  claim if succeeds {
+    (old self).station(burst.device) is some(before)
+      and @station(burst.device) is some(after)
+      and every sequence in 0..before.window.end {
+        is_acknowledged = sequence < burst.first_unsent and has_bit(bitmap, sequence - burst.start)
+        after.window.holds(sequence) == (before.window.holds(sequence) and not is_acknowledged)
+      }
+  }
+
   edit station = station_of(edit @stations, burst.device)
   was_sent = station.window.held_before(burst.first_unsent)
   arrived = was_sent & station.window.held_among(burst.start, bitmap)
@@ -286,4 +309,29 @@ fn station_of(stations: [Station?], device: Device) -> edit Station fails Proble
   edit station = place else fail :not_connected
   if station.serial != device.serial { fail :not_connected }
   station
+}
+
+// The claims above are written in terms of these definitions, which are never compiled.
+
+spec fn TransmitBuffer.station(self, device: Device) -> Station? {
+  station = try (try @stations.get(device.index))
+  if station.serial == device.serial { station } else { none }
+}
+
+// There's time for the preamble and every bit, at the speed that the device has now.
+spec fn fits_airtime(burst: Burst, station: Station, limit: Duration) -> Bool {
+  sending = burst.airtime.micros() - station.speed.preamble.micros()
+  burst.speed == station.speed
+    and burst.airtime <= limit
+    and burst.bytes == station.window.bytes_of(burst.frames)
+    and burst.bytes * 8 * 1000 <= sending * station.speed.kbit_per_second
+}
+
+// It has only frames that are still held, and none that's a whole window past the oldest of those.
+spec fn fits_window(burst: Burst, station: Station) -> Bool {
+  burst.start == station.window.start and has_bit(burst.frames, 0) and every bit in 0..64 {
+    if has_bit(burst.frames, bit) {
+      bit < station.window.size and station.window.holds(burst.start + bit)
+    }
+  }
 }

@@ -42,12 +42,26 @@ pub fn Station.release<Frame: Owned>(
   frames: u64,
   release: fn(take Frame),
 ) {
+  claim @serial == old @serial
+  claim every sequence in 0..old @window.end {
+    @window.holds(sequence)
+      == ((old @window).holds(sequence) and not has_bit(frames, sequence - old @window.start))
+  }
+
   var rest = frames
   while rest != 0 {
+    decreases rest
+
     release(pool.release(@window.entry(rest.trailing_zeros())))
     rest &= rest - 1
   }
 
   @window.remove(frames)
-  while @window.has_room() and backlogs.pop(edit @backlog) is some(entry) { @window.add(entry) }
+  spec slid = @window
+  while @window.has_room() and backlogs.pop(edit @backlog) is some(entry) {
+    invariant @window.end >= slid.end
+    invariant every sequence in 0..slid.end { @window.holds(sequence) == slid.holds(sequence) }
+
+    @window.add(entry)
+  }
 }

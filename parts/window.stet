@@ -36,6 +36,9 @@ pub fn Window.has_room(self) -> Bool { @end - @start < @size }
 
 pub fn Window.add(edit self, entry: Entry) {
   require @has_room()
+  claim every sequence: Int {
+    @holds(sequence) == ((old self).holds(sequence) or sequence == old @end)
+  }
 
   @entries[@end % max_size] = entry
   @held |= u64(1) << (@end - @start)
@@ -49,7 +52,11 @@ pub fn Window.entry(self, bit: Size) -> Entry { @entries[(@start + bit) % max_si
 // for a smaller one could put a new frame ahead of a missed one.
 pub fn Window.select(self, budget: BurstSize) -> Selection {
   claim result.bytes <= budget and result.bytes == @bytes_of(result.frames)
-  claim is_oldest_part(result.frames, @held)
+  claim result.frames & ~@held == 0
+  claim @has_all(result.frames) and skips_none(result.frames, @held)
+  claim if result.frames != 0 {
+    has_bit(result.frames, 0) and result.bytes >= size_on_air(@entry(0).size)
+  }
 
   // It takes as many as it can.
   spec left = @held ^ result.frames
@@ -60,6 +67,7 @@ pub fn Window.select(self, budget: BurstSize) -> Selection {
   while rest != 0 {
     invariant bytes <= budget and bytes == @bytes_of(@held ^ rest)
     invariant is_oldest_part(@held ^ rest, @held)
+    invariant rest == @held or bytes >= size_on_air(@entry(0).size)
     decreases rest
 
     with_next = bytes + size_on_air(@entry(rest.trailing_zeros()).size)
@@ -70,6 +78,7 @@ pub fn Window.select(self, budget: BurstSize) -> Selection {
     rest &= rest - 1
   }
 
+  proof oldest_part_skips_none(@held ^ rest, @held)
   Selection { frames: @held ^ rest, bytes }
 }
 
@@ -81,6 +90,10 @@ pub fn Window.mark_sent(edit self, frames: u64) {
 
 // The held frames whose numbers are less than this one.
 pub fn Window.held_before(self, sequence: Sequence) -> u64 {
+  claim every bit in 0..64 {
+    has_bit(result, bit) == (has_bit(@held, bit) and @start + bit < sequence)
+  }
+
   count = sequence - @start
   if count <= 0 { return 0 }
   if count >= max_size { @held } else { @held & ((u64(1) << count) - 1) }
@@ -89,6 +102,9 @@ pub fn Window.held_before(self, sequence: Sequence) -> u64 {
 // The held frames among those of a bitmap that was made when the window began at `earlier_start`.
 pub fn Window.held_among(self, earlier_start: Sequence, bitmap: u64) -> u64 {
   require earlier_start <= @start
+  claim every bit in 0..64 {
+    has_bit(result, bit) == (has_bit(@held, bit) and has_bit(bitmap, @start + bit - earlier_start))
+  }
 
   moved = @start - earlier_start
   if moved >= max_size { 0 } else { @held & (bitmap >> moved) }
@@ -125,10 +141,34 @@ spec fn Window.bytes_at(self, bit: Int) -> Int {
   size_on_air(@entries[(@start + bit).floor_mod(max_size)].size)
 }
 
+// Whether these frames are all held, and inside the window.
+pub spec fn Window.has_all(self, frames: u64) -> Bool {
+  every bit in 0..64 {
+    if has_bit(frames, bit) { bit < @size and has_bit(@held, bit) }
+  }
+}
+
+// Whether each of the frames that's taken comes with every older one that's held.
+pub spec fn skips_none(taken: u64, held: u64) -> Bool {
+  every newer in 0..64 {
+    every older in 0..64 {
+      if older < newer and has_bit(taken, newer) and has_bit(held, older) { has_bit(taken, older) }
+    }
+  }
+}
+
 // Whether `part` has all the frames of `whole` up to some point, and no others.
-pub spec fn is_oldest_part(part: u64, whole: u64) -> Bool {
+spec fn is_oldest_part(part: u64, whole: u64) -> Bool {
   left = whole ^ part
   part & ~whole == 0 and (left == 0 or part < left & ~(left -% 1))
+}
+
+proof fn oldest_part_skips_none(part: u64, whole: u64) {
+  require is_oldest_part(part, whole)
+  claim skips_none(part, whole) by bits
+  claim every bit in 0..64 {
+    if has_bit(part, bit) { bit < whole.bit_width() and has_bit(whole, bit) }
+  } by bits
 }
 
 // Clearing the lowest bit of `rest` moves just that frame into the part that's taken.
