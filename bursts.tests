@@ -231,6 +231,38 @@ test "a device whose frame can't be sent doesn't hold up the others" {
   expect buffer.next_ready() == laptop
 }
 
+test "a window of the largest frames fits at the lowest speed and at the highest" {
+  var buffer = Letters.new(65, 1)
+  (kbit_per_second, micros) = each((1, 2_199_023_257_600_040), (0xffff_ffff, 512_041))
+  phone = buffer.connect(Speed { kbit_per_second })
+  for _ in 0..65 { buffer.enqueue(phone, 0xffff_ffff, "a") }
+  burst = build(edit buffer, phone, Duration.from_seconds(Int.max_value()))
+  expect burst.frames == everything and burst.airtime.micros() == micros
+  expect reply(edit buffer, burst, everything).size == 64
+}
+
+test "a buffer with no room refuses everything" {
+  var no_devices = Letters.new(1, 0), no_frames = Letters.new(0, 1)
+  expect no_devices.connect(slow) fails :too_many_devices
+  expect no_devices.next_ready() is none
+  phone = no_frames.connect(slow)
+  expect no_frames.enqueue(phone, 0, "") fails Refused { reason: :pool_full, .. }
+}
+
+test "a reply from thousands of frames ago acknowledges nothing" {
+  var buffer = Letters.new(64, 1)
+  phone = buffer.connect(slow)
+  queue(edit buffer, phone, "a".repeat(64))
+  first = build(edit buffer, phone)
+  var latest = first
+  for _ in 0..70 {
+    expect reply(edit buffer, latest, everything).size == 64
+    queue(edit buffer, phone, "b".repeat(64))
+    latest = build(edit buffer, phone)
+    expect reply(edit buffer, first, everything) == ""
+  }
+}
+
 // This test would stop compiling if the package ever copied a frame.
 unique type Descriptor { address: Int }
 
