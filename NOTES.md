@@ -17,3 +17,10 @@
    acknowledged or the caller takes it back.
 6. Nothing is sent to a sleeping phone, and its frames are all there when it wakes.
 7. The pool never grows. A frame that doesn't fit is handed back.
+
+## Other rules
+- A burst stops at the first frame that doesn't fit, even if a smaller one behind it would.
+- A reply may acknowledge a frame from an earlier burst that its own burst left out.
+- Setting the speed that a device already has, or waking one that's awake, changes nothing.
+- If the device is at its `max_frames` and the pool is full too, the reason given is `:device_full`.
+- A dropped frame's sequence number isn't used again. A burst's `start` tells the device to skip it.

@@ -187,6 +187,7 @@ test "a guest who leaves gets every frame back, and can't reach the next guest's
   old_burst = build(edit buffer, leaving)
   buffer.disconnect(leaving, (take letter) => returned.add(letter))
   expect returned == "abcde" and buffer.room() == 8
+  expect buffer.wake(leaving) fails :not_connected
 
   arriving = buffer.connect(slow)
   queue(edit buffer, arriving, "xy")
@@ -262,6 +263,9 @@ test "a reply from thousands of frames ago acknowledges nothing" {
     expect reply(edit buffer, first, everything) == ""
   }
 }
+
+expect "{Problem.needs_airtime(2ms)}"
+  == "the next frame needs 2ms of airtime, which is over the limit"
 
 // This test would stop compiling if the package ever copied a frame.
 unique type Descriptor { address: Int }

@@ -59,6 +59,7 @@ pub fn Station.release<Frame: Owned>(
   @window.remove(frames)
   spec slid = @window
   while @window.has_room() and backlogs.pop(edit @backlog) is some(entry) {
+    // Refilling only gives out new numbers, so it can't bring back a frame that was released.
     invariant @window.end >= slid.end
     invariant every sequence in 0..slid.end { @window.holds(sequence) == slid.holds(sequence) }
 
