@@ -164,6 +164,16 @@ test "missed frames are fitted again at the new speed" {
   expect spell_next(edit buffer, phone, 440us) == "CDe"
 }
 
+test "a new preamble alone ends the burst in flight" {
+  var buffer = Letters.new(8, 1)
+  phone = buffer.connect(slow)
+  queue(edit buffer, phone, "ab")
+  burst = build(edit buffer, phone, 240us)
+  buffer.set_speed(phone, Speed { ..slow, preamble: 41us })
+  expect buffer.chain(burst) fails :burst_over
+  expect spell_next(edit buffer, phone, 240us) == "A"
+}
+
 test "dropping the oldest frame lets the rest through" {
   var buffer = Letters.new(8, 1)
   phone = buffer.connect(slow, window_size: 2)
@@ -219,6 +229,12 @@ test "max_frames keeps a sleeping phone from filling the pool" {
   queue(edit buffer, phone, "d")
 }
 
+test "a max_frames of 0 refuses every frame, whether or not the pool has room" {
+  var buffer = Letters.new(each(0, 4), 1)
+  phone = buffer.connect(slow, max_frames: 0)
+  expect buffer.enqueue(phone, 96, "a") fails Refused { reason: :device_full, frame: "a" }
+}
+
 test "a device whose frame can't be sent doesn't hold up the others" {
   var buffer = Letters.new(8, 3)
   stuck = buffer.connect(slow)
@@ -240,6 +256,19 @@ test "a window of the largest frames fits at the lowest speed and at the highest
   burst = build(edit buffer, phone, Duration.from_seconds(Int.max_value()))
   expect burst.frames == everything and burst.airtime.micros() == micros
   expect reply(edit buffer, burst, everything).size == 64
+}
+
+test "every bit of a frame's size counts, even after it has waited beyond the window" {
+  var buffer = Letters.new(2, 1)
+  size = 1 << each(2..32)
+  phone = buffer.connect(slow, window_size: 1)
+  for _ in 0..2 { buffer.enqueue(phone, size, "a") }
+  for _ in 0..2 {
+    burst = build(edit buffer, phone, 1h)
+    expect burst.airtime == (44 + size) * 1us
+    expect buffer.chain(burst).map(sub => sub.size) == [size]
+    expect reply(edit buffer, burst, 1) == "a"
+  }
 }
 
 test "a buffer with no room refuses everything" {

@@ -1,5 +1,5 @@
 // Runs the package and the plain version side by side, and compares all that a caller can see.
-import bursts { Burst, Device, KbitPerSecond, Speed, TransmitBuffer, WindowSize }
+import bursts { Burst, Device, KbitPerSecond, Problem, Speed, TransmitBuffer, WindowSize }
 import random
 import ./plain { PlainBurst, PlainDevice }
 
@@ -10,14 +10,15 @@ type Guest = Int where 0 <= it < guest_count
 type Age = Int where 0 <= it <= 3  // How many bursts ago, so anything but 0 makes a late reply.
 
 type Step =
-  | enqueue(Guest, u8, u16)  // How many frames, and how large.
-  | build(Guest, u16)        // The limit in microseconds.
+  | enqueue(Guest, u8, u32)  // How many frames, and how large.
+  | build(Guest, u32)        // The limit in microseconds.
   | reply(Guest, Age, u64)
   | set_speed(Guest, KbitPerSecond)
+  | set_preamble(Guest, u16)  // In microseconds.
   | sleep(Guest)
   | wake(Guest)
   | drop_oldest(Guest)
-  | reconnect(Guest, WindowSize)
+  | reconnect(Guest, WindowSize, u8?)  // With its max_frames.
 
 data Pair { device: Device, plain: PlainDevice, history: List<(Burst, PlainBurst)> = [] }
 
@@ -27,34 +28,44 @@ type Rig { buffer: TransmitBuffer<Int>, pairs: List<Pair> = [], next_id: Int = 0
 fn Rig.new() -> Rig {
   var rig = Rig { buffer: TransmitBuffer<Int>.new(pool_size, guest_count) }
   for (kbit_per_second, window_size) in [(300_000, 64), (54_000, 5), (6_500, 1)] {
-    pair = rig.connect(kbit_per_second, window_size)
+    pair = rig.connect(kbit_per_second, window_size, none)
     rig.pairs.push(pair)
   }
 
   rig
 }
 
-fn Rig.connect(edit self, kbit_per_second: Int, window_size: Int) -> Pair {
+fn Rig.connect(edit self, kbit_per_second: Int, window_size: Int, max_frames: Size?) -> Pair {
   Pair {
-    device: @buffer.connect(Speed { kbit_per_second, preamble: 36us }, window_size),
-    plain: PlainDevice { kbit_per_second, preamble_micros: 36, window_size },
+    device: @buffer.connect(Speed { kbit_per_second, preamble: 36us }, window_size, max_frames),
+    plain: PlainDevice { kbit_per_second, preamble_micros: 36, window_size, max_frames },
   }
 }
 
 fn Rig.plain_room(self) -> Int { pool_size - @pairs.sum(pair => pair.plain.frames.size) }
 
+fn Rig.plain_refusal(self, guest: Guest) -> Problem? {
+  if @pairs[guest].plain.is_full() { return :device_full }
+  if @plain_room() == 0 { :pool_full } else { none }
+}
+
 fn Rig.enqueue(edit self, guest: Guest, size: Int) {
   id = @next_id
   @next_id += 1
-  if @plain_room() == 0 {
-    expect @buffer.enqueue(@pairs[guest].device, size, id) fails bursts.Refused {
-      reason: :pool_full,
-      ..,
-    }
-  } else {
-    @buffer.enqueue(@pairs[guest].device, size, id)
-    @pairs[guest].plain.enqueue(id, size)
+  refusal = @plain_refusal(guest)
+  @buffer.enqueue(@pairs[guest].device, size, id) catch refused {
+    expect refused.reason == refusal and refused.frame == id
+    return
   }
+
+  expect refusal is none
+  @pairs[guest].plain.enqueue(id, size)
+}
+
+fn Rig.set_speed(edit self, guest: Guest, kbit_per_second: Int, preamble_micros: Int) {
+  edit pair = @pairs[guest]
+  @buffer.set_speed(pair.device, Speed { kbit_per_second, preamble: preamble_micros * 1us })
+  pair.plain.set_speed(kbit_per_second, preamble_micros)
 }
 
 fn Rig.build(edit self, guest: Guest, limit: Duration) {
@@ -73,6 +84,7 @@ fn Rig.build(edit self, guest: Guest, limit: Duration) {
       burst = @buffer.build_burst(pair.device, limit) else panic("no burst was built")
       expect burst.device == pair.device and burst.start == expected.frames[0].sequence
       expect burst.speed.kbit_per_second == pair.plain.kbit_per_second
+      expect burst.speed.preamble.micros() == pair.plain.preamble_micros
       expect burst.bytes == expected.bytes and burst.airtime.micros() == expected.micros
       expect numbers(burst.start, burst.frames) == expected.frames.map(frame => frame.sequence)
       missed = expected.frames.filter(frame => frame.first_sent_in is not none)
@@ -105,11 +117,11 @@ fn Rig.drop_oldest(edit self, guest: Guest) {
   if not pair.plain.frames.is_empty() { _ = pair.plain.frames.remove(0) }
 }
 
-fn Rig.reconnect(edit self, guest: Guest, window_size: WindowSize) {
+fn Rig.reconnect(edit self, guest: Guest, window_size: WindowSize, max_frames: Size?) {
   var released = List<Int>()
   @buffer.disconnect(@pairs[guest].device, (take id) => released.push(id))
   expect released == @pairs[guest].plain.frames.map(frame => frame.id)
-  pair = @connect(150_000, window_size)
+  pair = @connect(150_000, window_size, max_frames)
   @pairs[guest] = pair
 }
 
@@ -144,13 +156,11 @@ fn Rig.compare(self) {
 
 fn Rig.run(edit self, step: Step) {
   match step {
-    :enqueue(guest, count, size) => for i in 0..Int(count) { @enqueue(guest, size + i) }
+    :enqueue(guest, count, size) => for i in 0..count { @enqueue(guest, size +% u32(i)) }
     :build(guest, micros) => @build(guest, Int(micros) * 1us)
     :reply(guest, age, bitmap) => @reply(guest, age, bitmap)
-    :set_speed(guest, kbit_per_second) => {
-      @buffer.set_speed(@pairs[guest].device, Speed { kbit_per_second, preamble: 36us })
-      @pairs[guest].plain.set_speed(kbit_per_second)
-    }
+    :set_speed(guest, rate) => @set_speed(guest, rate, @pairs[guest].plain.preamble_micros)
+    :set_preamble(guest, micros) => @set_speed(guest, @pairs[guest].plain.kbit_per_second, micros)
     :sleep(guest) => {
       @buffer.sleep(@pairs[guest].device)
       @pairs[guest].plain.sleep()
@@ -160,7 +170,7 @@ fn Rig.run(edit self, step: Step) {
       @pairs[guest].plain.is_asleep = false
     }
     :drop_oldest(guest) => @drop_oldest(guest)
-    :reconnect(guest, window_size) => @reconnect(guest, window_size)
+    :reconnect(guest, window_size, cap) => @reconnect(guest, window_size, cap.map(n => Size(n)))
   }
 
   @compare()
@@ -176,15 +186,19 @@ test "it agrees with the plain version" (steps: List<Step>) {
 fn likely_step(edit rng: random.Rng) -> Step {
   guest = if rng.chance(0.6) { 0 } else { rng.below(guest_count) }
   match rng.below(100) {
-    0..=19 => :enqueue(guest, u8(rng.below(if guest == 0 { 70 } else { 3 })), u16(rng.below(1500)))
-    20..=54 => :build(guest, u16(rng.below(4000)))
+    0..=19 => :enqueue(guest, u8(rng.below(if guest == 0 { 70 } else { 3 })), u32(rng.below(1500)))
+    20..=54 => :build(guest, u32(rng.below(4000)))
     55..=64 => :reply(guest, rng.below(4), rng.next())
     65..=79 => :reply(guest, 0, u64.max_value())
     80..=82 => :set_speed(guest, 1_000 << rng.below(11))
     83 => :sleep(guest)
     84..=88 => :wake(guest)
     89..=90 => :drop_oldest(guest)
-    91 if rng.chance(0.3) => :reconnect(guest, rng.between(1, 64))
+    91 if rng.chance(0.3) => :reconnect(guest, rng.between(1, 64), none)
+    92 if guest != 0 => :reconnect(guest, rng.between(1, 64), u8(rng.below(8)))
+    93 => :set_preamble(guest, u16(rng.between(35, 37)))
+    94 if guest != 0 => :enqueue(guest, 1, u32.wrap(rng.next()) >> rng.below(32))
+    95 => :build(guest, u32.max_value())
     else => :reply(guest, 0, rng.next() | rng.next() | rng.next())
   }
 }

@@ -11,6 +11,7 @@ pub data PlainDevice {
   kbit_per_second: Int,
   preamble_micros: Int,
   window_size: Int,
+  max_frames: Int?,
   frames: List<PlainFrame> = [],
   next_sequence: Int = 0,
   burst_count: Int = 0,
@@ -23,13 +24,19 @@ pub fn PlainDevice.enqueue(edit self, id: Int, size: Int) {
   @next_sequence += 1
 }
 
+pub fn PlainDevice.is_full(self) -> Bool { @max_frames is some(most) and @frames.size == most }
+
 pub fn PlainDevice.is_ready(self) -> Bool {
   not @frames.is_empty() and @in_flight is none and not @is_asleep
 }
 
-pub fn PlainDevice.set_speed(edit self, kbit_per_second: Int) {
-  if kbit_per_second != @kbit_per_second { @in_flight = none }
+pub fn PlainDevice.set_speed(edit self, kbit_per_second: Int, preamble_micros: Int) {
+  if kbit_per_second != @kbit_per_second or preamble_micros != @preamble_micros {
+    @in_flight = none
+  }
+
   @kbit_per_second = kbit_per_second
+  @preamble_micros = preamble_micros
 }
 
 pub fn PlainDevice.sleep(edit self) {
