@@ -248,6 +248,24 @@ test "a device whose frame can't be sent doesn't hold up the others" {
   expect buffer.next_ready() == laptop
 }
 
+test "each of 2,000 devices can have frames beyond its window, and gets its own in its turn" {
+  var buffer = Letters.new(4000, 2000), devices = List<Device>()
+  for _ in 0..2000 { devices.push(buffer.connect(slow, window_size: 1)) }
+  for round in ["a", "b"] {
+    for i, device in devices { buffer.enqueue(device, 96, "{round}{i}") }
+  }
+
+  for round in ["a", "b"] {
+    for i, device in devices {
+      expect buffer.next_ready() == device
+      burst = build(edit buffer, device)
+      expect reply(edit buffer, burst, 1) == "{round}{i}"
+    }
+  }
+
+  expect buffer.next_ready() is none and buffer.room() == 4000
+}
+
 test "a window of the largest frames fits at the lowest speed and at the highest" {
   var buffer = Letters.new(65, 1)
   (kbit_per_second, micros) = each((1, 2_199_023_257_600_040), (0xffff_ffff, 512_041))

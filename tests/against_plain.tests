@@ -3,31 +3,30 @@ import bursts { Burst, Device, KbitPerSecond, Problem, Speed, TransmitBuffer, Wi
 import random
 import ./plain { PlainBurst, PlainDevice }
 
-const pool_size = 150
-const guest_count = 3
-
-type Guest = Int where 0 <= it < guest_count
+type Guest = Size  // Its position in the rig.
+type OneOfThree = Int where 0 <= it < 3
 type Age = Int where 0 <= it <= 3  // How many bursts ago, so anything but 0 makes a late reply.
 
 type Step =
-  | enqueue(Guest, u8, u32)  // How many frames, and how large.
-  | build(Guest, u32)        // The limit in microseconds.
-  | reply(Guest, Age, u64)
-  | set_speed(Guest, KbitPerSecond)
-  | set_preamble(Guest, u16)  // In microseconds.
-  | sleep(Guest)
-  | wake(Guest)
-  | drop_oldest(Guest)
-  | reconnect(Guest, WindowSize, u8?)  // With its max_frames.
+  | enqueue(u8, u32)  // How many frames, and how large.
+  | build(u32)        // The limit in microseconds.
+  | reply(Age, u64)
+  | set_speed(KbitPerSecond)
+  | set_preamble(u16)  // In microseconds.
+  | sleep
+  | wake
+  | drop_oldest
+  | reconnect(WindowSize, u8?)  // With its max_frames.
 
 data Pair { device: Device, plain: PlainDevice, history: List<(Burst, PlainBurst)> = [] }
 
 // A frame is just its id.
-type Rig { buffer: TransmitBuffer<Int>, pairs: List<Pair> = [], next_id: Int = 0 }
+type Rig { buffer: TransmitBuffer<Int>, pool_size: Int, pairs: List<Pair> = [], next_id: Int = 0 }
 
-fn Rig.new() -> Rig {
-  var rig = Rig { buffer: TransmitBuffer<Int>.new(pool_size, guest_count) }
-  for (kbit_per_second, window_size) in [(300_000, 64), (54_000, 5), (6_500, 1)] {
+fn Rig.new(pool_size: Int = 150, guest_count: Size = 3) -> Rig {
+  var rig = Rig { buffer: TransmitBuffer<Int>.new(pool_size, guest_count), pool_size }
+  for guest in 0..guest_count {
+    (kbit_per_second, window_size) = [(300_000, 64), (54_000, 5), (6_500, 1)][guest % 3]
     pair = rig.connect(kbit_per_second, window_size, none)
     rig.pairs.push(pair)
   }
@@ -42,7 +41,7 @@ fn Rig.connect(edit self, kbit_per_second: Int, window_size: Int, max_frames: Si
   }
 }
 
-fn Rig.plain_room(self) -> Int { pool_size - @pairs.sum(pair => pair.plain.frames.size) }
+fn Rig.plain_room(self) -> Int { @pool_size - @pairs.sum(pair => pair.plain.frames.size) }
 
 fn Rig.plain_refusal(self, guest: Guest) -> Problem? {
   if @pairs[guest].plain.is_full() { return :device_full }
@@ -134,7 +133,8 @@ fn Rig.compare_turns(edit self) {
   expect @buffer.next_ready() == if named.is_empty() { none } else { named[0] }
 }
 
-fn Rig.compare(self) {
+fn Rig.compare(edit self) {
+  @compare_turns()
   expect @buffer.room() == @plain_room()
   for pair in @pairs {
     expect @buffer.frame_count(pair.device) == pair.plain.frames.size
@@ -154,57 +154,74 @@ fn Rig.compare(self) {
   }
 }
 
-fn Rig.run(edit self, step: Step) {
+fn Rig.run(edit self, guest: Guest, step: Step) {
   match step {
-    :enqueue(guest, count, size) => for i in 0..count { @enqueue(guest, size +% u32(i)) }
-    :build(guest, micros) => @build(guest, Int(micros) * 1us)
-    :reply(guest, age, bitmap) => @reply(guest, age, bitmap)
-    :set_speed(guest, rate) => @set_speed(guest, rate, @pairs[guest].plain.preamble_micros)
-    :set_preamble(guest, micros) => @set_speed(guest, @pairs[guest].plain.kbit_per_second, micros)
-    :sleep(guest) => {
+    :enqueue(count, size) => for i in 0..count { @enqueue(guest, size +% u32(i)) }
+    :build(micros) => @build(guest, Int(micros) * 1us)
+    :reply(age, bitmap) => @reply(guest, age, bitmap)
+    :set_speed(rate) => @set_speed(guest, rate, @pairs[guest].plain.preamble_micros)
+    :set_preamble(micros) => @set_speed(guest, @pairs[guest].plain.kbit_per_second, micros)
+    :sleep => {
       @buffer.sleep(@pairs[guest].device)
       @pairs[guest].plain.sleep()
     }
-    :wake(guest) => {
+    :wake => {
       @buffer.wake(@pairs[guest].device)
       @pairs[guest].plain.is_asleep = false
     }
-    :drop_oldest(guest) => @drop_oldest(guest)
-    :reconnect(guest, window_size, cap) => @reconnect(guest, window_size, cap.map(n => Size(n)))
+    :drop_oldest => @drop_oldest(guest)
+    :reconnect(window_size, cap) => @reconnect(guest, window_size, cap.map(n => Size(n)))
   }
-
-  @compare()
-  @compare_turns()
 }
 
-test "it agrees with the plain version" (steps: List<Step>) {
+test "it agrees with the plain version" (steps: List<(OneOfThree, Step)>) {
   var rig = Rig.new()
-  for step in steps { rig.run(step) }
+  for (guest, step) in steps {
+    rig.run(guest, step)
+    rig.compare()
+  }
 }
 
 // Generated lists are too short to take a window round its ring, so this draws likely traffic.
-fn likely_step(edit rng: random.Rng) -> Step {
-  guest = if rng.chance(0.6) { 0 } else { rng.below(guest_count) }
+fn likely_step(edit rng: random.Rng, is_busy: Bool) -> Step {
   match rng.below(100) {
-    0..=19 => :enqueue(guest, u8(rng.below(if guest == 0 { 70 } else { 3 })), u32(rng.below(1500)))
-    20..=54 => :build(guest, u32(rng.below(4000)))
-    55..=64 => :reply(guest, rng.below(4), rng.next())
-    65..=79 => :reply(guest, 0, u64.max_value())
-    80..=82 => :set_speed(guest, 1_000 << rng.below(11))
-    83 => :sleep(guest)
-    84..=88 => :wake(guest)
-    89..=90 => :drop_oldest(guest)
-    91 if rng.chance(0.3) => :reconnect(guest, rng.between(1, 64), none)
-    92 if guest != 0 => :reconnect(guest, rng.between(1, 64), u8(rng.below(8)))
-    93 => :set_preamble(guest, u16(rng.between(35, 37)))
-    94 if guest != 0 => :enqueue(guest, 1, u32.wrap(rng.next()) >> rng.below(32))
-    95 => :build(guest, u32.max_value())
-    else => :reply(guest, 0, rng.next() | rng.next() | rng.next())
+    0..=19 => :enqueue(u8(rng.below(if is_busy { 70 } else { 3 })), u32(rng.below(1500)))
+    20..=54 => :build(u32(rng.below(4000)))
+    55..=64 => :reply(rng.below(4), rng.next())
+    65..=79 => :reply(0, u64.max_value())
+    80..=82 => :set_speed(1_000 << rng.below(11))
+    83 => :sleep
+    84..=88 => :wake
+    89..=90 => :drop_oldest
+    91 if rng.chance(0.3) => :reconnect(rng.between(1, 64), none)
+    92 if not is_busy => :reconnect(rng.between(1, 64), u8(rng.below(8)))
+    93 => :set_preamble(u16(rng.between(35, 37)))
+    94 if not is_busy => :enqueue(1, u32.wrap(rng.next()) >> rng.below(32))
+    95 => :build(u32.max_value())
+    else => :reply(0, rng.next() | rng.next() | rng.next())
   }
 }
 
 test "it agrees with the plain version over a long run" (seed: u32) {
   set_time_limit(120s)
   var rig = Rig.new(), rng = random.new(seed)
-  for _ in 0..600 { rig.run(likely_step(edit rng)) }
+  for _ in 0..600 {
+    guest = if rng.chance(0.6) { 0 } else { rng.below(3) }
+    rig.run(guest, likely_step(edit rng, guest == 0))
+    rig.compare()
+  }
+}
+
+// There are more guests than fit in two words of a bitmap, and many have frames beyond their
+// window.
+test "it agrees with the plain version in a crowd" {
+  var rig = Rig.new(each(300, 3000), 150), rng = random.new(each(0..3))
+  for guest in 0..150 { rig.run(guest, :enqueue(7, 200)) }
+  for _ in 0..40 {
+    for _ in 0..150 {
+      rig.run(rng.below(150), likely_step(edit rng, rng.chance(0.1)))
+    }
+
+    rig.compare()
+  }
 }
