@@ -5,12 +5,12 @@
 
 pub module
 
-import ./parts/airtime
-import ./parts/backlogs { Backlogs }
-import ./parts/pool { Pool }
-import ./parts/station { Station }
-import ./parts/turns { Turns }
-import ./parts/window { Window }
+import ./airtime
+import ./backlogs { Backlogs }
+import ./pool { Pool }
+import ./station { Station }
+import ./turns { Turns }
+import ./window { Window }
 
 pub type Speed = airtime.Speed
 pub type KbitPerSecond = airtime.KbitPerSecond
