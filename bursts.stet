@@ -78,6 +78,8 @@ pub type TransmitBuffer<Frame: Owned> {
   turns: Turns,  // Each method that changes a station tells this whether it's ready.
   connection_count: Int,
 }
+  claim @turns.capacity() >= @stations.size
+  claim every index: Size { @turns.is_ready(index) == is_ready_at(@stations, index) }
 
 // Takes all the memory that the buffer will ever use.
 pub fn TransmitBuffer.new(pool_size: PoolSize, max_devices: Size) -> TransmitBuffer<Frame> {
@@ -125,6 +127,11 @@ pub fn TransmitBuffer.connect(
 pub fn TransmitBuffer.disconnect(edit self, device: Device, release: fn(take Frame)) fails Problem {
   edit station = station_of(edit @stations, device)
   while station.window.held != 0 {
+    invariant @stations.size == old @stations.size
+    invariant every other in 0..@stations.size {
+      other == device.index or @stations[other] == (old @stations)[other]
+    }
+
     station.release(edit @pool, edit @backlogs, station.window.held, release)
   }
 
@@ -169,6 +176,16 @@ pub fn TransmitBuffer.enqueue(edit self, device: Device, size: FrameSize, take f
 // The next device that's awake, has frames and has no burst in flight. Each call moves on from the
 // last one's answer, so no ready device is named twice while another waits.
 pub fn TransmitBuffer.next_ready(edit self) -> Device? {
+  claim if result is some(device) {
+    @station(device) is some(station) and station.is_ready() and @turns.from == device.index + 1
+  }
+
+  claim every other: Size {
+    if is_ready_at(@stations, other) {
+      result is some(device) and not turns.is_sooner(other, device.index, old @turns.from)
+    }
+  }
+
   index = try @turns.next()
   station = @stations[index] else panic("a device that left is still ready")
   Device { index, serial: station.serial }
@@ -316,6 +333,10 @@ fn station_of(stations: [Station?], device: Device) -> edit Station fails Proble
 spec fn TransmitBuffer.station(self, device: Device) -> Station? {
   station = try (try @stations.get(device.index))
   if station.serial == device.serial { station } else { none }
+}
+
+spec fn is_ready_at(stations: [Station?], index: Int) -> Bool {
+  stations.get(index) is some(some(station)) and station.is_ready()
 }
 
 // There's time for the preamble and every bit, at the speed that the device has now.
