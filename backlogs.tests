@@ -2,7 +2,7 @@ type Side = left | right
 type Step = push(Side, u8) | pop(Side, u8)  // With how many times to do it.
 
 test "queues that share the pages each keep their own order" (steps: List<Step>, capacity: u8) {
-  var backlogs = Backlogs.new(capacity, 2), queues = [Queue.new(), Queue.new()]
+  var backlogs = Backlogs.new(capacity, 2), queues = [Queue.new(0), Queue.new(1)]
   var lists = [Deque<Entry>(), Deque<Entry>()], pushed: u32 = 0
   for step in steps {
     match step {
@@ -24,7 +24,8 @@ test "queues that share the pages each keep their own order" (steps: List<Step>,
 test "the pages last when every queue has one frame on its first page and one on its last" {
   full_pages = each(0, 1, 3)
   frames_each = full_pages * page_size + 2
-  var backlogs = Backlogs.new(10 * frames_each, 10), queues = List.filled(10, Queue.new())
+  var backlogs = Backlogs.new(10 * frames_each, 10)
+  var queues = List.filled_by(10, id => Queue.new(id))
   for edit queue in queues {
     for _ in 0..page_size - 1 {
       backlogs.push(edit queue, no_entry)

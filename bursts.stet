@@ -6,7 +6,7 @@
 pub module
 
 import ./airtime
-import ./backlogs { Backlogs }
+import ./backlogs { Backlogs, Queue }
 import ./pool { Pool }
 import ./station { Station }
 import ./turns { Turns }
@@ -80,6 +80,13 @@ pub type TransmitBuffer<Frame: Owned> {
 }
   claim @turns.capacity() >= @stations.size
   claim every index: Size { @turns.is_ready(index) == is_ready_at(@stations, index) }
+  claim @backlogs.lines.size == @stations.size
+  claim every index, place in @stations {
+    match place {
+      some(station) => station.backlog.id == index and station.agrees_with(@backlogs)
+      none => @backlogs.lines[index].entries.size == 0
+    }
+  }
 
 // Takes all the memory that the buffer will ever use.
 pub fn TransmitBuffer.new(pool_size: PoolSize, max_devices: Size) -> TransmitBuffer<Frame> {
@@ -117,6 +124,7 @@ pub fn TransmitBuffer.connect(
     speed,
     max_frames,
     window: Window.new(window_size),
+    backlog: Queue.new(index),
   }
 
   Device { index, serial: @connection_count }
@@ -131,6 +139,9 @@ pub fn TransmitBuffer.disconnect(edit self, device: Device, release: fn(take Fra
     invariant every other in 0..@stations.size {
       other == device.index or @stations[other] == (old @stations)[other]
     }
+
+    invariant station.backlog.id == device.index and station.agrees_with(@backlogs)
+    invariant backlogs.only_changed(device.index, old @backlogs.lines, @backlogs.lines)
 
     station.release(edit @pool, edit @backlogs, station.window.held, release)
   }

@@ -1,6 +1,6 @@
 // What the buffer keeps for one connected device.
 import ./airtime { Speed }
-import ./backlogs { Backlogs, Queue }
+import ./backlogs { Backlogs, Queue, only_changed }
 import ./pool { Entry, Pool }
 import ./window { Window }
 
@@ -10,7 +10,7 @@ pub data Station {
   speed: Speed,
   max_frames: Size?,
   window: Window,
-  backlog: Queue = Queue.new(),
+  backlog: Queue,
   burst_count: Int = 0,
   is_awaiting_reply: Bool = false,
   is_asleep: Bool = false,
@@ -30,18 +30,25 @@ pub fn Station.is_in_flight(self, burst_number: Int) -> Bool {
   @is_awaiting_reply and burst_number == @burst_count
 }
 
-pub fn Station.add(edit self, edit backlogs: Backlogs, entry: Entry) {
+internal fn Station.add(edit self, edit backlogs: Backlogs, entry: Entry) {
+  proved require @agrees_with(backlogs)
+  claim @agrees_with(backlogs) and @backlog.id == old @backlog.id
+  claim only_changed(@backlog.id, old backlogs.lines, backlogs.lines)
+
   if @window.has_room() { @window.add(entry) } else { backlogs.push(edit @backlog, entry) }
 }
 
 // Hands over these frames of the window, oldest first, and refills the window from the backlog.
-pub fn Station.release<Frame: Owned>(
+internal fn Station.release<Frame: Owned>(
   edit self,
   edit pool: Pool<Frame>,
   edit backlogs: Backlogs,
   frames: u64,
   release: fn(take Frame),
 ) {
+  proved require @agrees_with(backlogs)
+  claim @agrees_with(backlogs) and @backlog.id == old @backlog.id
+  claim only_changed(@backlog.id, old backlogs.lines, backlogs.lines)
   claim @serial == old @serial
   claim every sequence in 0..old @window.end {
     @window.holds(sequence)
@@ -62,7 +69,14 @@ pub fn Station.release<Frame: Owned>(
     // Refilling only gives out new numbers, so it can't bring back a frame that was released.
     invariant @window.end >= slid.end
     invariant every sequence in 0..slid.end { @window.holds(sequence) == slid.holds(sequence) }
+    invariant backlogs.has(@backlog) and @backlog.id == old @backlog.id
+    invariant only_changed(@backlog.id, old backlogs.lines, backlogs.lines)
+    decreases @backlog.size
 
     @window.add(entry)
   }
+}
+
+pub spec fn Station.agrees_with(self, backlogs: Backlogs) -> Bool {
+  backlogs.has(@backlog) and (@backlog.size == 0 or not @window.has_room())
 }
