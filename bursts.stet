@@ -7,7 +7,7 @@ pub module
 
 import ./airtime
 import ./backlogs { Backlogs, Queue }
-import ./pool { Pool }
+import ./pool { Pool, Stored }
 import ./station { Station }
 import ./turns { Turns }
 import ./window { Window }
@@ -80,18 +80,20 @@ pub type TransmitBuffer<Frame: Owned> {
 }
   claim @turns.capacity() >= @stations.size
   claim every index: Size { @turns.is_ready(index) == is_ready_at(@stations, index) }
-  claim @backlogs.lines.size == @stations.size
+  claim @backlogs.lines.size == @stations.size and @pool.ledger.size == @stations.size
   claim every index, place in @stations {
     match place {
-      some(station) => station.backlog.id == index and station.agrees_with(@backlogs)
-      none => @backlogs.lines[index].entries.size == 0
+      some(station) => station.backlog.id == index
+        and station.agrees_with(@backlogs)
+        and station.finds_its_frames(@pool, @backlogs)
+      none => @backlogs.lines[index].entries.size == 0 and @pool.ledger[index].size == 0
     }
   }
 
 // Takes all the memory that the buffer will ever use.
 pub fn TransmitBuffer.new(pool_size: PoolSize, max_devices: Size) -> TransmitBuffer<Frame> {
   TransmitBuffer {
-    pool: Pool<Frame>.new(pool_size),
+    pool: Pool<Frame>.new(pool_size, max_devices),
     backlogs: Backlogs.new(pool_size, max_devices),
     stations: List<Station?>.filled(max_devices, none),
     turns: Turns.new(max_devices),
@@ -142,10 +144,13 @@ pub fn TransmitBuffer.disconnect(edit self, device: Device, release: fn(take Fra
 
     invariant station.backlog.id == device.index and station.agrees_with(@backlogs)
     invariant backlogs.only_changed(device.index, old @backlogs.lines, @backlogs.lines)
+    invariant station.finds_its_frames(@pool, @backlogs)
+      and @pool.only_changed(device.index, old @pool)
 
     station.release(edit @pool, edit @backlogs, station.window.held, release)
   }
 
+  @pool.forget(device.index)
   @stations[device.index] = none
   @turns.set_ready(device.index, false)
 }
@@ -179,7 +184,7 @@ pub fn TransmitBuffer.enqueue(edit self, device: Device, size: FrameSize, take f
   edit station = station_of(edit @stations, device) catch reason { fail Refused { reason, frame } }
   if station.is_full() { fail Refused { reason: :device_full, frame } }
   if @pool.room == 0 { fail Refused { reason: :pool_full, frame } }
-  entry = @pool.store(u32(size), frame)
+  entry = @pool.store(device.index, u32(size), frame)
   station.add(edit @backlogs, entry)
   @turns.set_ready(device.index, station.is_ready())
 }

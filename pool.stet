@@ -11,23 +11,71 @@ pub data Entry { slot: u32, size: u32 }
 
 // The first `room` items of `vacant` are the empty slots. They're a stack, so the slot that's
 // filled next is the one likeliest to be in the cache.
-pub type Pool<Frame: Owned> { slots: List<Frame?>, vacant: List<u32>, pub readonly room: Size }
+pub type Pool<Frame: Owned> {
+  slots: List<Frame?>,
+  vacant: List<u32>,
+  pub readonly room: Size,
+
+  // For each device's index, what it stored under each sequence number, or none once that's gone.
+  pub readonly ledger: ProofOnly<List<List<Stored<Frame>?>>>,
+  owners: ProofOnly<List<Owner>>,  // For each slot that's filled.
+}
+  claim @room <= @slots.size and @vacant.size == @slots.size and @owners.size == @slots.size
+  claim @slots.size < 1 << 32
+  claim every j in 0..@room {
+    @slots.get(@vacant[j]) is some(none) and every i in 0..j { @vacant[i] != @vacant[j] }
+  }
+  // Each frame in the ledger is in its slot, and nothing else owns that slot.
+  claim every index, frames in @ledger {
+    every sequence, item in frames {
+      if item is some(stored) {
+        identical(@slots.get(stored.entry.slot), some(some(stored.frame)))
+          and @owners[stored.entry.slot] == Owner { index, sequence }
+      }
+    }
+  }
+  // No slot is filled without an owner, and none is lost.
+  claim every slot, owner in @owners {
+    if @slots[slot] is not none {
+      @ledger.get(owner.index) is some(frames)
+        and frames.get(owner.sequence) is some(some(stored))
+        and stored.entry.slot == slot
+    }
+  }
+  claim @room + @ledger.sum(frames => count_held(frames)) == @slots.size
 
 pub const no_entry = Entry { slot: 0, size: 0 }
 
-pub fn Pool.new(capacity: PoolSize) -> Pool<Frame> {
+// The count of devices is only for the ledger.
+pub fn Pool.new(capacity: PoolSize, _device_count: Size) -> Pool<Frame> {
+  claim result.room == capacity and result.ledger.size == _device_count
+  claim every frames in result.ledger { frames.size == 0 }
+
   Pool {
     slots: List<Frame?>.filled_by(capacity, _ => none),
     vacant: List.filled_by(capacity, i => u32(capacity - 1 - i)),
     room: capacity,
+    ledger: proof_only(range_list(0, _device_count).map(_ => no_frames<Frame>())),
+    owners: proof_only(range_list(0, capacity).map(_ => Owner { index: 0, sequence: 0 })),
   }
 }
 
-pub fn Pool.store(edit self, size: u32, take frame: Frame) -> Entry {
+// Stores the next frame of the device that has this index.
+internal fn Pool.store(edit self, _index: Size, size: u32, take frame: Frame) -> Entry {
+  spec before = (old @ledger)[_index]
   require @room > 0
+  proved require _index < @ledger.size
+  claim result.size == size and @room == old @room - 1
+  claim identical(
+    @ledger,
+    (old @ledger).with_item_at(_index, before + [some(Stored { entry: result, frame })]),
+  )
 
   @room -= 1
   slot = @vacant[@room]
+  spec stored = Stored { entry: Entry { slot, size }, frame }
+  @ledger = proof_only(@ledger.with_item_at(_index, before + [some(stored)]))
+  @owners = proof_only(@owners.with_item_at(slot, Owner { index: _index, sequence: before.size }))
   @slots[slot] = frame
   Entry { slot, size }
 }
@@ -36,9 +84,51 @@ pub fn Pool.frame(self, entry: Entry) -> read Frame {
   @slots[entry.slot] else panic("a frame was read after its release")
 }
 
-pub fn Pool.release(edit self, entry: Entry) -> Frame {
+internal fn Pool.release(edit self, entry: Entry, owner: ProofOnly<Owner>) -> Frame {
+  spec before = (old @ledger)[owner.index]
+  proved require @has(owner, entry)
+  claim before[owner.sequence] is some(stored) and identical(result, stored.frame)
+  claim identical(
+    @ledger,
+    (old @ledger).with_item_at(owner.index, before.with_item_at(owner.sequence, none)),
+  )
+  claim @room == old @room + 1
+
   frame = @slots[entry.slot].take() else panic("a frame was released twice")
   @vacant[@room] = entry.slot
   @room += 1
+  @ledger = proof_only(@ledger.with_item_at(owner.index, before.with_item_at(owner.sequence, none)))
   frame
 }
+
+// Lets the next device that has this index number its frames from 0. It does nothing at run time.
+internal fn Pool.forget(edit self, _index: Size) {
+  proved require @ledger.get(_index) is some(frames) and every item in frames { item is none }
+  claim identical(@ledger, (old @ledger).with_item_at(_index, [])) and @room == old @room
+
+  @ledger = proof_only(@ledger.with_item_at(_index, []))
+}
+
+pub spec data Stored<Frame: Owned> { entry: Entry, frame: Frame }
+
+// A device's index, and the number of one of its frames.
+pub spec data Owner { index: Int, sequence: Int }
+
+pub spec fn Pool.has(self, owner: Owner, entry: Entry) -> Bool {
+  @ledger.get(owner.index) is some(frames)
+    and frames.get(owner.sequence) is some(some(stored))
+    and stored.entry == entry
+}
+
+// Whether no other device's frames differ.
+pub spec fn Pool.only_changed(self, index: Int, before: Pool<Frame>) -> Bool {
+  @ledger.size == before.ledger.size and every other in 0..@ledger.size {
+    other == index or identical(@ledger[other], before.ledger[other])
+  }
+}
+
+pub spec fn count_held<Frame: Owned>(frames: [Stored<Frame>?]) -> Int {
+  frames.count(item => item is not none)
+}
+
+spec fn no_frames<Frame: Owned>() -> [Stored<Frame>?] { [] }

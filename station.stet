@@ -1,7 +1,7 @@
 // What the buffer keeps for one connected device.
 import ./airtime { Speed }
 import ./backlogs { Backlogs, Queue, only_changed }
-import ./pool { Entry, Pool }
+import ./pool { Entry, Owner, Pool, Stored }
 import ./window { Window }
 
 // The backlog has the frames that are beyond the window. It's empty whenever the window has room.
@@ -34,6 +34,15 @@ internal fn Station.add(edit self, edit backlogs: Backlogs, entry: Entry) {
   proved require @agrees_with(backlogs)
   claim @agrees_with(backlogs) and @backlog.id == old @backlog.id
   claim only_changed(@backlog.id, old backlogs.lines, backlogs.lines)
+  claim @next_sequence() == (old self).next_sequence() + 1
+  claim every sequence in 0..@next_sequence() {
+    @entry_of(sequence, backlogs)
+      == if sequence == (old self).next_sequence() {
+        some(entry)
+      } else {
+        (old self).entry_of(sequence, old backlogs)
+      }
+  }
 
   if @window.has_room() { @window.add(entry) } else { backlogs.push(edit @backlog, entry) }
 }
@@ -46,9 +55,14 @@ internal fn Station.release<Frame: Owned>(
   frames: u64,
   release: fn(take Frame),
 ) {
-  proved require @agrees_with(backlogs)
-  claim @agrees_with(backlogs) and @backlog.id == old @backlog.id
-  claim only_changed(@backlog.id, old backlogs.lines, backlogs.lines)
+  spec index = old @backlog.id
+  spec before = (old pool).ledger[index]
+  proved require @agrees_with(backlogs) and @finds_its_frames(pool, backlogs)
+  proved require frames & ~@window.held == 0
+  claim @agrees_with(backlogs) and @backlog.id == index and @finds_its_frames(pool, backlogs)
+  claim only_changed(index, old backlogs.lines, backlogs.lines)
+    and pool.only_changed(index, old pool)
+  claim is_without(pool.ledger[index], before, old @window.start, frames)
   claim @serial == old @serial
   claim every sequence in 0..old @window.end {
     @window.holds(sequence)
@@ -57,26 +71,100 @@ internal fn Station.release<Frame: Owned>(
 
   var rest = frames
   while rest != 0 {
+    invariant rest & ~frames == 0 and pool.only_changed(index, old pool)
+    invariant is_without(pool.ledger[index], before, @window.start, frames ^ rest)
     decreases rest
 
-    release(pool.release(@window.entry(rest.trailing_zeros())))
+    bit = rest.trailing_zeros()
+    proof clearing_the_lowest_bit(@window.held, frames, rest)
+    owner: ProofOnly<Owner> = proof_only(Owner { index, sequence: @window.start + bit })
+    release(pool.release(@window.entry(bit), owner))
     rest &= rest - 1
   }
 
+  @slide(edit backlogs, frames)
+}
+
+// Forgets these frames of the window, and refills it from the backlog.
+fn Station.slide(edit self, edit backlogs: Backlogs, frames: u64) {
+  proved require @agrees_with(backlogs) and frames & ~@window.held == 0
+  claim @agrees_with(backlogs) and @backlog.id == old @backlog.id
+  claim only_changed(@backlog.id, old backlogs.lines, backlogs.lines)
+  claim @next_sequence() == (old self).next_sequence() and @window.end >= old @window.end
+  claim every sequence in 0..@next_sequence() {
+    @entry_of(sequence, backlogs)
+      == if has_bit(frames, sequence - old @window.start) {
+        none
+      } else {
+        (old self).entry_of(sequence, old backlogs)
+      }
+  }
+
   @window.remove(frames)
-  spec slid = @window
+  spec slid = self
   while @window.has_room() and backlogs.pop(edit @backlog) is some(entry) {
-    // Refilling only gives out new numbers, so it can't bring back a frame that was released.
-    invariant @window.end >= slid.end
-    invariant every sequence in 0..slid.end { @window.holds(sequence) == slid.holds(sequence) }
     invariant backlogs.has(@backlog) and @backlog.id == old @backlog.id
     invariant only_changed(@backlog.id, old backlogs.lines, backlogs.lines)
+
+    // A frame keeps its number as it moves from the backlog to the window.
+    invariant @next_sequence() == slid.next_sequence() and @window.end >= slid.window.end
+    invariant every sequence in 0..@next_sequence() {
+      @entry_of(sequence, backlogs) == slid.entry_of(sequence, old backlogs)
+    }
+
     decreases @backlog.size
 
     @window.add(entry)
   }
 }
 
+// The number of the next frame that's queued.
+pub spec fn Station.next_sequence(self) -> Int { @window.end + @backlog.size }
+
+// What the window or the backlog has under this number.
+pub spec fn Station.entry_of(self, sequence: Int, backlogs: Backlogs) -> Entry? {
+  if sequence >= @window.end {
+    (try backlogs.lines.get(@backlog.id)).entries.get(sequence - @window.end)
+  } else if @window.holds(sequence) {
+    @window.entry_of(sequence)
+  } else {
+    none
+  }
+}
+
 pub spec fn Station.agrees_with(self, backlogs: Backlogs) -> Bool {
   backlogs.has(@backlog) and (@backlog.size == 0 or not @window.has_room())
+}
+
+// Whether it has the entry of each frame in its part of the pool's ledger, and no others.
+pub spec fn Station.finds_its_frames<Frame: Owned>(
+  self,
+  pool: Pool<Frame>,
+  backlogs: Backlogs,
+) -> Bool {
+  frames = pool.ledger.get(@backlog.id) else return false
+  frames.size == @next_sequence()
+    and every sequence, item in frames { item?.entry == @entry_of(sequence, backlogs) }
+}
+
+// Whether `after` is `before` without frame `start + i`, for each bit i of the bitmap.
+pub spec fn is_without<Frame: Owned>(
+  after: [Stored<Frame>?],
+  before: [Stored<Frame>?],
+  start: Int,
+  bitmap: u64,
+) -> Bool {
+  after.size == before.size and every sequence, item in after {
+    if has_bit(bitmap, sequence - start) { item is none } else { identical(item, before[sequence]) }
+  }
+}
+
+proof fn clearing_the_lowest_bit(held: u64, frames: u64, rest: u64) {
+  require rest != 0, rest & ~frames == 0, frames & ~held == 0
+
+  spec lowest = rest.trailing_zeros()
+  claim has_bit(held, lowest) and not has_bit(frames ^ rest, lowest) by bits
+  claim every bit in 0..64 {
+    has_bit(frames ^ (rest & (rest - 1)), bit) == (has_bit(frames ^ rest, bit) or bit == lowest)
+  } by bits
 }

@@ -40,6 +40,9 @@ pub fn Window.add(edit self, entry: Entry) {
     @holds(sequence) == ((old self).holds(sequence) or sequence == old @end)
   }
 
+  claim @end == old @end + 1 and @entry_of(old @end) == entry
+  claim every sequence in @start..old @end { @entry_of(sequence) == (old self).entry_of(sequence) }
+
   @entries[@end % max_size] = entry
   @held |= u64(1) << (@end - @start)
   @end += 1
@@ -128,6 +131,8 @@ pub fn Window.remove(edit self, frames: u64) {
 
 pub spec fn Window.holds(self, sequence: Int) -> Bool { has_bit(@held, sequence - @start) }
 
+pub spec fn Window.entry_of(self, sequence: Int) -> Entry { @entries[sequence.floor_mod(max_size)] }
+
 // What these frames take up on the air, one after another.
 pub spec fn Window.bytes_of(self, frames: u64) -> Int { @bytes_below(frames, max_size) }
 
@@ -137,9 +142,7 @@ spec fn Window.bytes_below(self, frames: u64, count: Int) -> Int {
   @bytes_below(frames, bit) + if has_bit(frames, bit) { @bytes_at(bit) } else { 0 }
 }
 
-spec fn Window.bytes_at(self, bit: Int) -> Int {
-  size_on_air(@entries[(@start + bit).floor_mod(max_size)].size)
-}
+spec fn Window.bytes_at(self, bit: Int) -> Int { size_on_air(@entry_of(@start + bit).size) }
 
 // Whether these frames are all held, and inside the window.
 pub spec fn Window.has_all(self, frames: u64) -> Bool {
