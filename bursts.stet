@@ -89,9 +89,19 @@ pub type TransmitBuffer<Frame: Owned> {
       none => @backlogs.lines[index].entries.size == 0 and @pool.ledger[index].size == 0
     }
   }
+  claim every place in @stations {
+    if place is some(station) { station.serial <= @connection_count }
+  }
+  // A call that fails changes nothing.
+  claim every pub method {
+    if fails { identical(self, old self) }
+  }
 
 // Takes all the memory that the buffer will ever use.
 pub fn TransmitBuffer.new(pool_size: PoolSize, max_devices: Size) -> TransmitBuffer<Frame> {
+  claim result.pool.room == pool_size and result.stations.size == max_devices
+  claim every place in result.stations { place is none }
+
   TransmitBuffer {
     pool: Pool<Frame>.new(pool_size, max_devices),
     backlogs: Backlogs.new(pool_size, max_devices),
@@ -119,6 +129,19 @@ pub fn TransmitBuffer.connect(
   window_size: WindowSize = 64,
   max_frames: Size? = none,
 ) -> Device fails Problem {
+  claim fails == every place in old @stations { place is not none }
+  claim if succeeds {
+    not (old self).has_issued(result)
+      and @frames(result).size == 0
+      and @only_changed(result, old self)
+      and @station(result) is some(station)
+      and station.speed == speed
+      and station.window.size == window_size
+      and station.max_frames == max_frames
+      and not station.is_asleep
+      and not station.is_awaiting_reply
+  }
+
   index = @stations.find_where(place => place is none) else fail :too_many_devices
   @connection_count += 1
   @stations[index] = Station {
@@ -135,6 +158,9 @@ pub fn TransmitBuffer.connect(
 // Removes a device, and passes each of its frames to `release`, oldest first. Its handle and its
 // bursts never work again, even if another device takes its place.
 pub fn TransmitBuffer.disconnect(edit self, device: Device, release: fn(take Frame)) fails Problem {
+  claim fails == ((old self).station(device) is none)
+  claim @station(device) is none and @only_changed(device, old self)
+
   edit station = station_of(edit @stations, device)
   while station.window.held != 0 {
     invariant @stations.size == old @stations.size
@@ -158,6 +184,16 @@ pub fn TransmitBuffer.disconnect(edit self, device: Device, release: fn(take Fra
 // Sets the speed of the device's later bursts. A burst in flight was sized for the old speed, so a
 // change ends it, and its frames count as missed unless its reply still comes.
 pub fn TransmitBuffer.set_speed(edit self, device: Device, speed: Speed) fails Problem {
+  claim fails == ((old self).station(device) is none)
+  claim @only_changed(device, old self) and identical(@pool, old @pool)
+  claim if (old self).station(device) is some(before) {
+    @station(device) == Station {
+      ..before,
+      speed,
+      is_awaiting_reply: before.is_awaiting_reply and speed == before.speed,
+    }
+  }
+
   edit station = station_of(edit @stations, device)
   if speed != station.speed { station.is_awaiting_reply = false }
   station.speed = speed
@@ -166,6 +202,12 @@ pub fn TransmitBuffer.set_speed(edit self, device: Device, speed: Speed) fails P
 
 // Holds the device's frames until it wakes, and ends any burst in flight as `set_speed` does.
 pub fn TransmitBuffer.sleep(edit self, device: Device) fails Problem {
+  claim fails == ((old self).station(device) is none)
+  claim @only_changed(device, old self) and identical(@pool, old @pool)
+  claim if (old self).station(device) is some(before) {
+    @station(device) == Station { ..before, is_asleep: true, is_awaiting_reply: false }
+  }
+
   edit station = station_of(edit @stations, device)
   station.is_asleep = true
   station.is_awaiting_reply = false
@@ -173,6 +215,12 @@ pub fn TransmitBuffer.sleep(edit self, device: Device) fails Problem {
 }
 
 pub fn TransmitBuffer.wake(edit self, device: Device) fails Problem {
+  claim fails == ((old self).station(device) is none)
+  claim @only_changed(device, old self) and identical(@pool, old @pool)
+  claim if (old self).station(device) is some(before) {
+    @station(device) == Station { ..before, is_asleep: false }
+  }
+
   edit station = station_of(edit @stations, device)
   station.is_asleep = false
   @turns.set_ready(device.index, station.is_ready())
@@ -181,6 +229,15 @@ pub fn TransmitBuffer.wake(edit self, device: Device) fails Problem {
 // Queues a frame. The size comes first, so `enqueue(device, bytes.size, bytes)` can move the bytes.
 pub fn TransmitBuffer.enqueue(edit self, device: Device, size: FrameSize, take frame: Frame)
     fails Refused<Frame> {
+  claim @only_changed(device, old self) and @keeps_settings(device, old self)
+  claim if fails refused { identical(refused.frame, frame) }
+  claim if succeeds {
+    @frames(device).last() is some(some(stored))
+      and stored.entry.size == size
+      and identical(stored.frame, frame)
+      and identical(@frames(device), (old self).frames(device) + [some(stored)])
+  }
+
   edit station = station_of(edit @stations, device) catch reason { fail Refused { reason, frame } }
   if station.is_full() { fail Refused { reason: :device_full, frame } }
   if @pool.room == 0 { fail Refused { reason: :pool_full, frame } }
@@ -192,6 +249,7 @@ pub fn TransmitBuffer.enqueue(edit self, device: Device, size: FrameSize, take f
 // The next device that's awake, has frames and has no burst in flight. Each call moves on from the
 // last one's answer, so no ready device is named twice while another waits.
 pub fn TransmitBuffer.next_ready(edit self) -> Device? {
+  claim identical(self, TransmitBuffer { ..old self, turns: @turns })
   claim if result is some(device) {
     @station(device) is some(station) and station.is_ready() and @turns.from == device.index + 1
   }
@@ -213,6 +271,8 @@ pub fn TransmitBuffer.next_ready(edit self) -> Device? {
 // If not even the first frame fits, this fails with :needs_airtime and changes nothing.
 pub fn TransmitBuffer.build_burst(edit self, device: Device, airtime_limit: Duration) -> Burst?
     fails Problem {
+  claim @only_changed(device, old self) and identical(@pool, old @pool)
+  claim if succeeds and result is none { identical(self, old self) }
   claim if succeeds and result is some(burst) {
     (old self).station(device) is some(before)
       and not before.is_asleep
@@ -277,6 +337,26 @@ pub fn TransmitBuffer.chain(self, burst: Burst) -> Chain<Frame> fails Problem {
 // a later burst. Bits for frames that hadn't been sent by the end of its burst are ignored.
 pub fn TransmitBuffer.acknowledge(edit self, burst: Burst, bitmap: u64, release: fn(take Frame))
     fails Problem {
+  claim fails == ((old self).station(burst.device) is none)
+  claim @only_changed(burst.device, old self)
+  claim if (old self).station(burst.device) is some(before) {
+    @station(burst.device) is some(after)
+      and after.has_settings_of(before)
+      and after.is_awaiting_reply
+        == (before.is_awaiting_reply and burst.number != before.burst_count)
+  }
+
+  // A frame leaves the pool if it was sent and is acknowledged, and otherwise stays as it is.
+  claim @frames(burst.device).size == (old self).frames(burst.device).size
+  claim every sequence, before in (old self).frames(burst.device) {
+    after = @frames(burst.device)[sequence]
+    if burst.is_acknowledged(sequence, bitmap) and sequence < (old self).window_end(burst.device) {
+      after is none
+    } else {
+      identical(after, before)
+    }
+  }
+
   // The frames that leave the window are exactly those that were sent and are acknowledged.
   claim if succeeds {
     (old self).station(burst.device) is some(before)
@@ -298,10 +378,19 @@ pub fn TransmitBuffer.acknowledge(edit self, burst: Burst, bitmap: u64, release:
 // Gives up on the device's oldest frame, and returns it, so that the window can move on. It's for a
 // frame that's missed again and again or can't fit the limit, or to make room in the pool.
 pub fn TransmitBuffer.drop_oldest(edit self, device: Device) -> Frame? fails Problem {
+  spec before = (old self).frames(device)
+  claim fails == ((old self).station(device) is none)
+  claim @only_changed(device, old self) and @keeps_settings(device, old self)
+  claim if succeeds {
+    match before.find_where(item => item is not none) {
+      some(oldest) => identical(result, before[oldest]?.frame)
+        and identical(@frames(device), before.with_item_at(oldest, none))
+      none => result is none and identical(@frames(device), before)
+    }
+  }
+
   edit station = station_of(edit @stations, device)
-  var oldest: Frame? = none
-  first = station.window.held & 1
-  station.release(edit @pool, edit @backlogs, first, (take frame) => { oldest = frame })
+  oldest = station.take_oldest(edit @pool, edit @backlogs)
   @turns.set_ready(device.index, station.is_ready())
   oldest
 }
@@ -349,6 +438,45 @@ fn station_of(stations: [Station?], device: Device) -> edit Station fails Proble
 spec fn TransmitBuffer.station(self, device: Device) -> Station? {
   station = try (try @stations.get(device.index))
   if station.serial == device.serial { station } else { none }
+}
+
+// What the device has queued, by sequence number, with none for each frame that has left the pool.
+spec fn TransmitBuffer.frames(self, device: Device) -> [Stored<Frame>?] {
+  if @station(device) is none { [] } else { @pool.ledger[device.index] }
+}
+
+spec fn TransmitBuffer.window_end(self, device: Device) -> Int {
+  @station(device)?.window.end else 0
+}
+
+// Whether `connect` may have returned this handle already.
+spec fn TransmitBuffer.has_issued(self, device: Device) -> Bool {
+  device.serial <= @connection_count
+}
+
+// Whether every other device is as it was, with the same frames.
+spec fn TransmitBuffer.only_changed(self, device: Device, before: TransmitBuffer<Frame>) -> Bool {
+  @stations.size == before.stations.size
+    and @connection_count >= before.connection_count
+    and every other: Device {
+      other == device
+        or (@station(other) == before.station(other)
+          and identical(@frames(other), before.frames(other)))
+    }
+}
+
+// Whether nothing about this device has changed, other than which frames it has.
+spec fn TransmitBuffer.keeps_settings(self, device: Device, before: TransmitBuffer<Frame>) -> Bool {
+  match before.station(device) {
+    some(was) => @station(device) is some(now)
+      and now.has_settings_of(was)
+      and now.is_awaiting_reply == was.is_awaiting_reply
+    none => @station(device) is none
+  }
+}
+
+spec fn Burst.is_acknowledged(self, sequence: Int, bitmap: u64) -> Bool {
+  sequence < @first_unsent and has_bit(bitmap, sequence - @start)
 }
 
 spec fn is_ready_at(stations: [Station?], index: Int) -> Bool {

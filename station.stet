@@ -85,6 +85,20 @@ internal fn Station.release<Frame: Owned>(
   @slide(edit backlogs, frames)
 }
 
+internal fn Station.take_oldest<Frame: Owned>(
+  edit self,
+  edit pool: Pool<Frame>,
+  edit backlogs: Backlogs,
+) -> Frame? {
+  proved require @agrees_with(backlogs) and @finds_its_frames(pool, backlogs)
+
+  if @window.held == 0 { return none }
+  owner: ProofOnly<Owner> = proof_only(Owner { index: @backlog.id, sequence: @window.start })
+  oldest = pool.release(@window.entry(0), owner)
+  @slide(edit backlogs, 1)
+  oldest
+}
+
 // Forgets these frames of the window, and refills it from the backlog.
 fn Station.slide(edit self, edit backlogs: Backlogs, frames: u64) {
   proved require @agrees_with(backlogs) and frames & ~@window.held == 0
@@ -116,6 +130,18 @@ fn Station.slide(edit self, edit backlogs: Backlogs, frames: u64) {
 
     @window.add(entry)
   }
+}
+
+// Whether it differs only in which frames it has, and whether it's awaiting a reply.
+pub spec fn Station.has_settings_of(self, before: Station) -> Bool {
+  self == Station {
+    ..before,
+    window: @window,
+    backlog: @backlog,
+    is_awaiting_reply: @is_awaiting_reply,
+  }
+    and @window.size == before.window.size
+    and @window.first_new == before.window.first_new
 }
 
 // The number of the next frame that's queued.
