@@ -5,6 +5,8 @@
 
 pub module
 
+part proofs/bursts
+
 import ./airtime
 import ./backlogs { Backlogs, Queue }
 import ./pool { Pool, Stored }
@@ -281,6 +283,16 @@ pub fn TransmitBuffer.build_burst(edit self, device: Device, airtime_limit: Dura
       and window.skips_none(burst.frames, before.window.held)
   }
 
+  // The same rules again, going by the frames and the sizes that were given to `enqueue`.
+  claim if succeeds and result is some(burst) {
+    burst.device == device
+      and burst.bytes == bytes_on_air(@frames(device), burst.start, burst.frames, 64)
+      and (old self).has_in_window(burst)
+      and (old self).puts_missed_first(device, burst.frames)
+      and (old self).marks_its_retries(burst)
+      and @has_just_sent(burst, old self)
+  }
+
   // A device that's ready gets a burst, unless not even its first frame fits.
   claim if (old self).station(device) is some(before) and before.is_ready() {
     first_size = airtime.size_on_air(before.window.entry(0).size)
@@ -296,6 +308,8 @@ pub fn TransmitBuffer.build_burst(edit self, device: Device, airtime_limit: Dura
     fail :needs_airtime(speed.airtime(airtime.size_on_air(station.window.entry(0).size)))
   }
 
+  proof sizes_agree(station.window, @pool.ledger[device.index], selection.frames, 64)
+  proof missed_frames_are_oldest(old self, device, selection.frames)
   retries = selection.frames & station.window.held_before(station.window.first_new)
   station.window.mark_sent(selection.frames)
   station.burst_count += 1
@@ -472,6 +486,78 @@ spec fn TransmitBuffer.keeps_settings(self, device: Device, before: TransmitBuff
       and now.has_settings_of(was)
       and now.is_awaiting_reply == was.is_awaiting_reply
     none => @station(device) is none
+  }
+}
+
+spec fn TransmitBuffer.has_sent(self, device: Device, sequence: Int) -> Bool {
+  @station(device) is some(station) and sequence < station.window.first_new
+}
+
+// If the bitmap has any new frame, it has every frame that was missed, and has those first.
+spec fn TransmitBuffer.puts_missed_first(self, device: Device, bitmap: u64) -> Bool {
+  start = @station(device)?.window.start else return false
+  every bit in 0..64 {
+    every missed, item in @frames(device) {
+      is_new = has_bit(bitmap, bit) and not @has_sent(device, start + bit)
+      if is_new and item is not none and @has_sent(device, missed) {
+        has_bit(bitmap, missed - start) and missed < start + bit
+      }
+    }
+  }
+}
+
+// It starts at the device's oldest frame, and has only frames that are in the pool and the window.
+spec fn TransmitBuffer.has_in_window(self, burst: Burst) -> Bool {
+  frames = @frames(burst.device)
+  station = @station(burst.device) else return false
+  frames.find_where(item => item is not none) == burst.start and every bit in 0..64 {
+    if has_bit(burst.frames, bit) {
+      bit < station.window.size and frames.get(burst.start + bit) is some(some(_))
+    }
+  }
+}
+
+spec fn TransmitBuffer.marks_its_retries(self, burst: Burst) -> Bool {
+  every bit in 0..64 {
+    has_bit(burst.retries, bit)
+      == (has_bit(burst.frames, bit) and @has_sent(burst.device, burst.start + bit))
+  }
+}
+
+// The burst is in flight, and its frames are the only ones that have come to count as sent.
+spec fn TransmitBuffer.has_just_sent(self, burst: Burst, before: TransmitBuffer<Frame>) -> Bool {
+  was = before.station(burst.device) else return false
+  now = @station(burst.device) else return false
+  was.is_ready()
+    and now
+      == Station { ..was, window: now.window, burst_count: burst.number, is_awaiting_reply: true }
+    and now.window.size == was.window.size
+    and burst.number > was.burst_count
+    and burst.first_unsent == now.window.first_new
+    and every sequence, item in @frames(burst.device) {
+      if item is not none {
+        @has_sent(burst.device, sequence)
+          == (before.has_sent(burst.device, sequence) or burst.has(sequence))
+      }
+    }
+}
+
+spec fn Burst.has(self, sequence: Int) -> Bool { has_bit(@frames, sequence - @start) }
+
+// What frame `start + i` takes up on the air, added up for each bit i of the bitmap.
+spec fn bytes_on_air<Frame: Owned>(
+  frames: [Stored<Frame>?],
+  start: Int,
+  bitmap: u64,
+  count: Int,
+) -> Int {
+  if count <= 0 { return 0 }
+  bit = count - 1
+  earlier = bytes_on_air(frames, start, bitmap, bit)
+  if has_bit(bitmap, bit) and frames.get(start + bit) is some(some(stored)) {
+    earlier + airtime.size_on_air(stored.entry.size)
+  } else {
+    earlier
   }
 }
 

@@ -87,6 +87,14 @@ pub fn Window.select(self, budget: BurstSize) -> Selection {
 
 pub fn Window.mark_sent(edit self, frames: u64) {
   require frames & ~@held == 0
+  claim self == Window { ..old self, first_new: @first_new } and @first_new >= old @first_new
+  claim if skips_none(frames, @held) {
+    every bit in 0..64 {
+      if has_bit(@held, bit) {
+        (@start + bit < @first_new) == (@start + bit < old @first_new or has_bit(frames, bit))
+      }
+    }
+  }
 
   @first_new = max(@first_new, @start + frames.bit_width())
 }
@@ -136,7 +144,7 @@ pub spec fn Window.entry_of(self, sequence: Int) -> Entry { @entries[sequence.fl
 // What these frames take up on the air, one after another.
 pub spec fn Window.bytes_of(self, frames: u64) -> Int { @bytes_below(frames, max_size) }
 
-spec fn Window.bytes_below(self, frames: u64, count: Int) -> Int {
+pub spec fn Window.bytes_below(self, frames: u64, count: Int) -> Int {
   if count <= 0 { return 0 }
   bit = count - 1
   @bytes_below(frames, bit) + if has_bit(frames, bit) { @bytes_at(bit) } else { 0 }
