@@ -9,7 +9,7 @@ part proofs/bursts
 
 import ./airtime
 import ./backlogs { Backlogs, Queue }
-import ./pool { Pool, Stored }
+import ./pool { Owner, Pool, Stored }
 import ./station { Station }
 import ./turns { Turns }
 import ./window { Window }
@@ -72,6 +72,7 @@ pub type Burst {
   number: Int,
   first_unsent: Sequence,  // No frame from this one on had been sent by the end of this burst.
 }
+  claim @start + @frames.bit_width() <= @first_unsent
 
 pub type TransmitBuffer<Frame: Owned> {
   pool: Pool<Frame>,
@@ -291,6 +292,7 @@ pub fn TransmitBuffer.build_burst(edit self, device: Device, airtime_limit: Dura
       and (old self).puts_missed_first(device, burst.frames)
       and (old self).marks_its_retries(burst)
       and @has_just_sent(burst, old self)
+      and @may_have_built(burst)
   }
 
   // A device that's ready gets a burst, unless not even its first frame fits.
@@ -332,6 +334,21 @@ pub fn TransmitBuffer.build_burst(edit self, device: Device, airtime_limit: Dura
 // released since the burst was built, and fails once the burst is no longer in flight.
 pub fn TransmitBuffer.chain(self, burst: Burst) -> Chain<Frame> fails Problem {
   from self
+  claim succeeds
+    == (@station(burst.device) is some(station)
+      and station.is_awaiting_reply
+      and station.burst_count == burst.number)
+
+  // It has the burst's own frames that are still in the pool, and no others.
+  claim if succeeds and @may_have_built(burst) {
+    every sequence: Int {
+      queued = @frames(burst.device).get(sequence) else none
+      identical(result.to_lend(sequence), if burst.has(sequence) { queued } else { none })
+        and if burst.has(sequence) and queued is not none {
+          result.is_retry(sequence) == has_bit(burst.retries, sequence - burst.start)
+        }
+    }
+  }
 
   station = station_of(@stations, burst.device)
   if not station.is_in_flight(burst.number) { fail :burst_over }
@@ -340,6 +357,7 @@ pub fn TransmitBuffer.chain(self, burst: Burst) -> Chain<Frame> fails Problem {
     window: station.window,
     rest: station.window.held_among(burst.start, burst.frames),
     retries: station.window.held_among(burst.start, burst.retries),
+    index: proof_only(burst.device.index),
   }
 }
 
@@ -422,19 +440,46 @@ pub type Chain<Frame: Owned> {
   window: read Window,
   rest: u64,
   retries: u64,
+  index: ProofOnly<Size>,  // The device's.
 }
+  claim every bit in 0..64 {
+    sequence = @window.start + bit
+    if has_bit(@rest, bit) {
+      @window.holds(sequence)
+        and @pool.has(Owner { index: @index, sequence }, @window.entry_of(sequence))
+    }
+  }
 
 pub Chain<Frame: Owned> is Iterator {
   fn next(edit self) -> Subframe<Frame>? {
+    claim if result is some(sub) {
+      (old self).to_lend(sub.sequence) is some(stored)
+        and identical(sub.frame, stored.frame)
+        and sub.size == stored.entry.size
+        and sub.is_retry == (old self).is_retry(sub.sequence)
+    }
+
+    // That's the oldest that was left, and the later ones are all still to come.
+    claim every sequence: Int {
+      before = (old self).to_lend(sequence)
+      @is_retry(sequence) == (old self).is_retry(sequence)
+        and if result is some(sub) and sequence >= sub.sequence {
+          identical(@to_lend(sequence), if sequence == sub.sequence { none } else { before })
+        } else {
+          before is none and @to_lend(sequence) is none
+        }
+    }
+
     if @rest == 0 { return none }
     bit = @rest.trailing_zeros()
     @rest &= @rest - 1
     entry = @window.entry(bit)
+    owner: ProofOnly<Owner> = proof_only(Owner { index: @index, sequence: @window.start + bit })
     Subframe {
       sequence: @window.start + bit,
       size: entry.size,
       is_retry: (@retries >> bit) & 1 == 1,
-      frame: @pool.frame(entry),
+      frame: @pool.frame(entry, owner),
     }
   }
 }
@@ -466,6 +511,14 @@ spec fn TransmitBuffer.window_end(self, device: Device) -> Int {
 // Whether `connect` may have returned this handle already.
 spec fn TransmitBuffer.has_issued(self, device: Device) -> Bool {
   device.serial <= @connection_count
+}
+
+// This is true of each burst that it has built, and may not be of one from another buffer.
+spec fn TransmitBuffer.may_have_built(self, burst: Burst) -> Bool {
+  @has_issued(burst.device)
+    and if @station(burst.device) is some(station) {
+      burst.start <= station.window.start and burst.first_unsent <= station.window.first_new
+    }
 }
 
 // Whether every other device is as it was, with the same frames.
@@ -541,6 +594,14 @@ spec fn TransmitBuffer.has_just_sent(self, burst: Burst, before: TransmitBuffer<
       }
     }
 }
+
+// The frame with this number, if the chain has yet to lend it.
+spec fn Chain.to_lend(self, sequence: Int) -> Stored<Frame>? {
+  if not has_bit(@rest, sequence - @window.start) { return none }
+  try (try @pool.ledger.get(@index)).get(sequence)
+}
+
+spec fn Chain.is_retry(self, sequence: Int) -> Bool { has_bit(@retries, sequence - @window.start) }
 
 spec fn Burst.has(self, sequence: Int) -> Bool { has_bit(@frames, sequence - @start) }
 

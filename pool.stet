@@ -80,7 +80,10 @@ internal fn Pool.store(edit self, _index: Size, size: u32, take frame: Frame) ->
   Entry { slot, size }
 }
 
-pub fn Pool.frame(self, entry: Entry) -> read Frame {
+internal fn Pool.frame(self, entry: Entry, _owner: ProofOnly<Owner>) -> read Frame {
+  proved require @has(_owner, entry)
+  claim @ledger[_owner.index][_owner.sequence] is some(stored) and identical(result, stored.frame)
+
   @slots[entry.slot] else panic("a frame was read after its release")
 }
 

@@ -1,11 +1,12 @@
+fn owner(sequence: Int) -> ProofOnly<Owner> { proof_only(Owner { index: 0, sequence }) }
+
 test "a released slot is used again" {
   var pool = Pool<Text>.new(2, 1)
   first = pool.store(0, 3, "one")
   second = pool.store(0, 3, "two")
   expect pool.room == 0
-  owner: ProofOnly<Owner> = proof_only(Owner { index: 0, sequence: 0 })
-  expect pool.release(first, owner) == "one"
+  expect pool.release(first, owner(0)) == "one"
   third = pool.store(0, 5, "three")
   expect third.slot == first.slot
-  expect pool.frame(second) == "two" and pool.frame(third) == "three"
+  expect pool.frame(second, owner(1)) == "two" and pool.frame(third, owner(2)) == "three"
 }

@@ -88,6 +88,7 @@ pub fn Window.select(self, budget: BurstSize) -> Selection {
 pub fn Window.mark_sent(edit self, frames: u64) {
   require frames & ~@held == 0
   claim self == Window { ..old self, first_new: @first_new } and @first_new >= old @first_new
+  claim @first_new >= @start + frames.bit_width()
   claim if skips_none(frames, @held) {
     every bit in 0..64 {
       if has_bit(@held, bit) {
