@@ -10,7 +10,9 @@ part proofs/bursts
 import ./airtime
 import ./backlogs { Backlogs, Queue }
 import ./pool { Owner, Pool, Stored }
-import ./station { Station }
+import ./station {
+  Station, all_gone, are_stored, gone, gone_in_two_rounds, handed_over, nothing_gone,
+}
 import ./turns { Turns }
 import ./window { Window }
 
@@ -163,7 +165,10 @@ pub fn TransmitBuffer.connect(
 pub fn TransmitBuffer.disconnect(edit self, device: Device, release: fn(take Frame)) fails Problem {
   claim fails == ((old self).station(device) is none)
   claim @station(device) is none and @only_changed(device, old self)
+  spec queued = (old self).frames(device)
+  claim identical(handed_over<Frame>(), gone(queued, [], queued.size))
 
+  proof nothing_gone(queued, queued.size)
   edit station = station_of(edit @stations, device)
   while station.window.held != 0 {
     invariant @stations.size == old @stations.size
@@ -175,10 +180,21 @@ pub fn TransmitBuffer.disconnect(edit self, device: Device, release: fn(take Fra
     invariant backlogs.only_changed(device.index, old @backlogs.lines, @backlogs.lines)
     invariant station.finds_its_frames(@pool, @backlogs)
       and @pool.only_changed(device.index, old @pool)
+    invariant identical(handed_over<Frame>(), gone(queued, @pool.ledger[device.index], queued.size))
+    invariant station.next_sequence() == queued.size
+    invariant every sequence in station.window.start..queued.size {
+      identical(@pool.ledger[device.index][sequence], queued[sequence])
+    }
 
+    decreases queued.size - station.window.start
+
+    spec between = @pool.ledger[device.index]
+    spec start = station.window.start
     station.release(edit @pool, edit @backlogs, station.window.held, release)
+    proof gone_in_two_rounds(queued, between, @pool.ledger[device.index], start, queued.size)
   }
 
+  proof all_gone(queued, @pool.ledger[device.index], queued.size)
   @pool.forget(device.index)
   @stations[device.index] = none
   @turns.set_ready(device.index, false)
@@ -389,6 +405,10 @@ pub fn TransmitBuffer.acknowledge(edit self, burst: Burst, bitmap: u64, release:
     }
   }
 
+  // Those that leave are what `release` gets, once each and oldest first.
+  spec queued = (old self).frames(burst.device)
+  claim identical(handed_over<Frame>(), gone(queued, @frames(burst.device), queued.size))
+
   // The frames that leave the window are exactly those that were sent and are acknowledged.
   claim if succeeds {
     (old self).station(burst.device) is some(before)
@@ -442,13 +462,7 @@ pub type Chain<Frame: Owned> {
   retries: u64,
   index: ProofOnly<Size>,  // The device's.
 }
-  claim every bit in 0..64 {
-    sequence = @window.start + bit
-    if has_bit(@rest, bit) {
-      @window.holds(sequence)
-        and @pool.has(Owner { index: @index, sequence }, @window.entry_of(sequence))
-    }
-  }
+  claim are_stored(@window, @rest, @pool, @index)
 
 pub Chain<Frame: Owned> is Iterator {
   fn next(edit self) -> Subframe<Frame>? {

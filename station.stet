@@ -1,8 +1,10 @@
 // What the buffer keeps for one connected device.
+part proofs/station
+
 import ./airtime { Speed }
 import ./backlogs { Backlogs, Queue, only_changed }
 import ./pool { Entry, Owner, Pool, Stored }
-import ./window { Window }
+import ./window { Window, is_oldest_part }
 
 // The backlog has the frames that are beyond the window. It's empty whenever the window has room.
 pub data Station {
@@ -63,26 +65,52 @@ internal fn Station.release<Frame: Owned>(
   claim only_changed(index, old backlogs.lines, backlogs.lines)
     and pool.only_changed(index, old pool)
   claim is_without(pool.ledger[index], before, old @window.start, frames)
+  claim identical(handed_over<Frame>(), gone(before, pool.ledger[index], before.size))
   claim @serial == old @serial
   claim every sequence in 0..old @window.end {
     @window.holds(sequence)
       == ((old @window).holds(sequence) and not has_bit(frames, sequence - old @window.start))
   }
 
+  hand_over_each(@window, frames, edit pool, @backlog.id, release)
+  @slide(edit backlogs, frames)
+}
+
+fn hand_over_each<Frame: Owned>(
+  window: Window,
+  frames: u64,
+  edit pool: Pool<Frame>,
+  index: ProofOnly<Size>,
+  release: fn(take Frame),
+) {
+  spec before = (old pool).ledger[index]
+  proved require index < pool.ledger.size and are_stored(window, frames, pool, index)
+  claim pool.only_changed(index, old pool)
+    and is_without(pool.ledger[index], before, window.start, frames)
+  claim identical(handed_over<Frame>(), gone(before, pool.ledger[index], before.size))
+
+  proof nothing_gone(before, before.size)
   var rest = frames
   while rest != 0 {
-    invariant rest & ~frames == 0 and pool.only_changed(index, old pool)
-    invariant is_without(pool.ledger[index], before, @window.start, frames ^ rest)
+    invariant is_oldest_part(frames ^ rest, frames) and pool.only_changed(index, old pool)
+    invariant is_without(pool.ledger[index], before, window.start, frames ^ rest)
+    invariant identical(handed_over<Frame>(), gone(before, pool.ledger[index], before.size))
     decreases rest
 
     bit = rest.trailing_zeros()
-    proof clearing_the_lowest_bit(@window.held, frames, rest)
-    owner: ProofOnly<Owner> = proof_only(Owner { index, sequence: @window.start + bit })
-    release(pool.release(@window.entry(bit), owner))
+    owner: ProofOnly<Owner> = proof_only(Owner { index, sequence: window.start + bit })
+    proof clearing_the_lowest_bit(frames, rest)
+    proof one_more_gone(before, pool.ledger[index], owner.sequence, before.size)
+    _ = hand_over(pool.release(window.entry(bit), owner), release)
     rest &= rest - 1
   }
+}
 
-  @slide(edit backlogs, frames)
+// A claim can't ask about a closure's calls, but it can read the results of this function's.
+fn hand_over<Frame: Owned>(take frame: Frame, release: fn(take Frame)) -> ProofOnly<Frame> {
+  given: ProofOnly<Frame> = proof_only(frame)
+  release(frame)
+  given
 }
 
 internal fn Station.take_oldest<Frame: Owned>(
@@ -185,12 +213,37 @@ pub spec fn is_without<Frame: Owned>(
   }
 }
 
-proof fn clearing_the_lowest_bit(held: u64, frames: u64, rest: u64) {
-  require rest != 0, rest & ~frames == 0, frames & ~held == 0
+// The frames that this call has passed to `release`, in order.
+pub spec fn handed_over<Frame: Owned>() -> [Frame] {
+  hand_over<Frame>.calls.flat_map(call => if call.result is some(given) { [given] } else { [] })
+}
 
-  spec lowest = rest.trailing_zeros()
-  claim has_bit(held, lowest) and not has_bit(frames ^ rest, lowest) by bits
-  claim every bit in 0..64 {
-    has_bit(frames ^ (rest & (rest - 1)), bit) == (has_bit(frames ^ rest, bit) or bit == lowest)
-  } by bits
+// The frames among the first `count` that `before` has and `after` doesn't, oldest first.
+pub spec fn gone<Frame: Owned>(
+  before: [Stored<Frame>?],
+  after: [Stored<Frame>?],
+  count: Int,
+) -> [Frame] {
+  if count <= 0 { return [] }
+  earlier = gone(before, after, count - 1)
+  if before.get(count - 1) is some(some(stored)) and after.get(count - 1) is not some(some(_)) {
+    earlier + [stored.frame]
+  } else {
+    earlier
+  }
+}
+
+// Whether the pool has each of these frames of the window, for the device with this index.
+pub spec fn are_stored<Frame: Owned>(
+  window: Window,
+  frames: u64,
+  pool: Pool<Frame>,
+  index: Int,
+) -> Bool {
+  every bit in 0..64 {
+    sequence = window.start + bit
+    if has_bit(frames, bit) {
+      window.holds(sequence) and pool.has(Owner { index, sequence }, window.entry_of(sequence))
+    }
+  }
 }

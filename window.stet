@@ -49,7 +49,11 @@ pub fn Window.add(edit self, entry: Entry) {
 }
 
 // The entry for a bit of `held`.
-pub fn Window.entry(self, bit: Size) -> Entry { @entries[(@start + bit) % max_size] }
+pub fn Window.entry(self, bit: Size) -> Entry {
+  claim result == @entry_of(@start + bit)
+
+  @entries[(@start + bit) % max_size]
+}
 
 // Takes frames from the oldest on, and stops at the first that doesn't fit. To pass over that one
 // for a smaller one could put a new frame ahead of a missed one.
@@ -170,7 +174,7 @@ pub spec fn skips_none(taken: u64, held: u64) -> Bool {
 }
 
 // Whether `part` has all the frames of `whole` up to some point, and no others.
-spec fn is_oldest_part(part: u64, whole: u64) -> Bool {
+pub spec fn is_oldest_part(part: u64, whole: u64) -> Bool {
   left = whole ^ part
   part & ~whole == 0 and (left == 0 or part < left & ~(left -% 1))
 }
