@@ -9,10 +9,8 @@ part proofs/bursts
 
 import ./airtime
 import ./backlogs { Backlogs, Queue }
-import ./pool { Owner, Pool, Stored }
-import ./station {
-  Station, all_gone, are_stored, gone, gone_in_two_rounds, handed_over, nothing_gone,
-}
+import ./pool { Owner, Pool, Stored, count_held }
+import ./station { Station, are_stored, counts_agree, gone, handed_over }
 import ./turns { Turns }
 import ./window { Window }
 
@@ -97,6 +95,9 @@ pub type TransmitBuffer<Frame: Owned> {
   claim every place in @stations {
     if place is some(station) { station.serial <= @connection_count }
   }
+  claim every pub method {
+    @pool.capacity() == old @pool.capacity() and @stations.size == old @stations.size
+  }
   // A call that fails changes nothing.
   claim every pub method {
     if fails { identical(self, old self) }
@@ -104,7 +105,7 @@ pub type TransmitBuffer<Frame: Owned> {
 
 // Takes all the memory that the buffer will ever use.
 pub fn TransmitBuffer.new(pool_size: PoolSize, max_devices: Size) -> TransmitBuffer<Frame> {
-  claim result.pool.room == pool_size and result.stations.size == max_devices
+  claim result.pool.capacity() == pool_size and result.stations.size == max_devices
   claim every place in result.stations { place is none }
 
   TransmitBuffer {
@@ -117,11 +118,20 @@ pub fn TransmitBuffer.new(pool_size: PoolSize, max_devices: Size) -> TransmitBuf
 }
 
 // How many more frames the pool can take.
-pub fn TransmitBuffer.room(self) -> Size { @pool.room }
+pub fn TransmitBuffer.room(self) -> Size {
+  claim result == @pool.capacity() - @total_held()
+
+  @pool.room
+}
 
 // How many of the pool's frames are this device's, whether or not they've been sent.
 pub fn TransmitBuffer.frame_count(self, device: Device) -> Int fails Problem {
-  station_of(@stations, device).frame_count()
+  claim fails == (@station(device) is none)
+  claim if succeeds { result == count_held(@frames(device)) }
+
+  station = station_of(@stations, device)
+  proof counts_agree(station, @pool, @backlogs)
+  station.frame_count()
 }
 
 // Adds a device. Its frames are numbered from 0, in the order that they're queued.
@@ -168,34 +178,8 @@ pub fn TransmitBuffer.disconnect(edit self, device: Device, release: fn(take Fra
   spec queued = (old self).frames(device)
   claim identical(handed_over<Frame>(), gone(queued, [], queued.size))
 
-  proof nothing_gone(queued, queued.size)
   edit station = station_of(edit @stations, device)
-  while station.window.held != 0 {
-    invariant @stations.size == old @stations.size
-    invariant every other in 0..@stations.size {
-      other == device.index or @stations[other] == (old @stations)[other]
-    }
-
-    invariant station.backlog.id == device.index and station.agrees_with(@backlogs)
-    invariant backlogs.only_changed(device.index, old @backlogs.lines, @backlogs.lines)
-    invariant station.finds_its_frames(@pool, @backlogs)
-      and @pool.only_changed(device.index, old @pool)
-    invariant identical(handed_over<Frame>(), gone(queued, @pool.ledger[device.index], queued.size))
-    invariant station.next_sequence() == queued.size
-    invariant every sequence in station.window.start..queued.size {
-      identical(@pool.ledger[device.index][sequence], queued[sequence])
-    }
-
-    decreases queued.size - station.window.start
-
-    spec between = @pool.ledger[device.index]
-    spec start = station.window.start
-    station.release(edit @pool, edit @backlogs, station.window.held, release)
-    proof gone_in_two_rounds(queued, between, @pool.ledger[device.index], start, queued.size)
-  }
-
-  proof all_gone(queued, @pool.ledger[device.index], queued.size)
-  @pool.forget(device.index)
+  station.release_all(edit @pool, edit @backlogs, release)
   @stations[device.index] = none
   @turns.set_ready(device.index, false)
 }
@@ -249,7 +233,11 @@ pub fn TransmitBuffer.wake(edit self, device: Device) fails Problem {
 pub fn TransmitBuffer.enqueue(edit self, device: Device, size: FrameSize, take frame: Frame)
     fails Refused<Frame> {
   claim @only_changed(device, old self) and @keeps_settings(device, old self)
-  claim if fails refused { identical(refused.frame, frame) }
+  claim fails == ((old self).refusal(device) is not none)
+  claim if fails refused {
+    refused.reason == (old self).refusal(device) and identical(refused.frame, frame)
+  }
+
   claim if succeeds {
     @frames(device).last() is some(some(stored))
       and stored.entry.size == size
@@ -258,6 +246,7 @@ pub fn TransmitBuffer.enqueue(edit self, device: Device, size: FrameSize, take f
   }
 
   edit station = station_of(edit @stations, device) catch reason { fail Refused { reason, frame } }
+  proof counts_agree(station, @pool, @backlogs)
   if station.is_full() { fail Refused { reason: :device_full, frame } }
   if @pool.room == 0 { fail Refused { reason: :pool_full, frame } }
   entry = @pool.store(device.index, u32(size), frame)
@@ -518,6 +507,18 @@ spec fn TransmitBuffer.frames(self, device: Device) -> [Stored<Frame>?] {
   if @station(device) is none { [] } else { @pool.ledger[device.index] }
 }
 
+spec fn TransmitBuffer.total_held(self) -> Int { @pool.ledger.sum(frames => count_held(frames)) }
+
+// Why it can't take another frame for this device, if it can't.
+spec fn TransmitBuffer.refusal(self, device: Device) -> Problem? {
+  station = @station(device) else return :not_connected
+  if station.max_frames is some(most) and count_held(@frames(device)) >= most {
+    return :device_full
+  }
+
+  if @total_held() >= @pool.capacity() { :pool_full } else { none }
+}
+
 spec fn TransmitBuffer.window_end(self, device: Device) -> Int {
   @station(device)?.window.end else 0
 }
@@ -537,13 +538,11 @@ spec fn TransmitBuffer.may_have_built(self, burst: Burst) -> Bool {
 
 // Whether every other device is as it was, with the same frames.
 spec fn TransmitBuffer.only_changed(self, device: Device, before: TransmitBuffer<Frame>) -> Bool {
-  @stations.size == before.stations.size
-    and @connection_count >= before.connection_count
-    and every other: Device {
-      other == device
-        or (@station(other) == before.station(other)
-          and identical(@frames(other), before.frames(other)))
-    }
+  @connection_count >= before.connection_count and every other: Device {
+    other == device
+      or (@station(other) == before.station(other)
+        and identical(@frames(other), before.frames(other)))
+  }
 }
 
 // Whether nothing about this device has changed, other than which frames it has.

@@ -48,7 +48,9 @@ pub const no_entry = Entry { slot: 0, size: 0 }
 
 // The count of devices is only for the ledger.
 pub fn Pool.new(capacity: PoolSize, _device_count: Size) -> Pool<Frame> {
-  claim result.room == capacity and result.ledger.size == _device_count
+  claim result.room == capacity
+    and result.capacity() == capacity
+    and result.ledger.size == _device_count
   claim every frames in result.ledger { frames.size == 0 }
 
   Pool {
@@ -65,7 +67,7 @@ internal fn Pool.store(edit self, _index: Size, size: u32, take frame: Frame) ->
   spec before = (old @ledger)[_index]
   require @room > 0
   proved require _index < @ledger.size
-  claim result.size == size and @room == old @room - 1
+  claim result.size == size and @capacity() == (old self).capacity()
   claim identical(
     @ledger,
     (old @ledger).with_item_at(_index, before + [some(Stored { entry: result, frame })]),
@@ -95,7 +97,7 @@ internal fn Pool.release(edit self, entry: Entry, owner: ProofOnly<Owner>) -> Fr
     @ledger,
     (old @ledger).with_item_at(owner.index, before.with_item_at(owner.sequence, none)),
   )
-  claim @room == old @room + 1
+  claim @capacity() == (old self).capacity()
 
   frame = @slots[entry.slot].take() else panic("a frame was released twice")
   @vacant[@room] = entry.slot
@@ -105,9 +107,10 @@ internal fn Pool.release(edit self, entry: Entry, owner: ProofOnly<Owner>) -> Fr
 }
 
 // Lets the next device that has this index number its frames from 0. It does nothing at run time.
-internal fn Pool.forget(edit self, _index: Size) {
+internal fn Pool.forget(edit self, _index: ProofOnly<Size>) {
   proved require @ledger.get(_index) is some(frames) and every item in frames { item is none }
-  claim identical(@ledger, (old @ledger).with_item_at(_index, [])) and @room == old @room
+  claim identical(@ledger, (old @ledger).with_item_at(_index, []))
+    and @capacity() == (old self).capacity()
 
   @ledger = proof_only(@ledger.with_item_at(_index, []))
 }
@@ -117,17 +120,21 @@ pub spec data Stored<Frame: Owned> { entry: Entry, frame: Frame }
 // A device's index, and the number of one of its frames.
 pub spec data Owner { index: Int, sequence: Int }
 
+pub spec fn Pool.capacity(self) -> Int { @slots.size }
+
 pub spec fn Pool.has(self, owner: Owner, entry: Entry) -> Bool {
   @ledger.get(owner.index) is some(frames)
     and frames.get(owner.sequence) is some(some(stored))
     and stored.entry == entry
 }
 
-// Whether no other device's frames differ.
+// Whether it's the same size, and no other device's frames differ.
 pub spec fn Pool.only_changed(self, index: Int, before: Pool<Frame>) -> Bool {
-  @ledger.size == before.ledger.size and every other in 0..@ledger.size {
-    other == index or identical(@ledger[other], before.ledger[other])
-  }
+  @capacity() == before.capacity()
+    and @ledger.size == before.ledger.size
+    and every other in 0..@ledger.size {
+      other == index or identical(@ledger[other], before.ledger[other])
+    }
 }
 
 pub spec fn count_held<Frame: Owned>(frames: [Stored<Frame>?]) -> Int {

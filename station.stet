@@ -3,7 +3,7 @@ part proofs/station
 
 import ./airtime { Speed }
 import ./backlogs { Backlogs, Queue, only_changed }
-import ./pool { Entry, Owner, Pool, Stored }
+import ./pool { Entry, Owner, Pool, Stored, count_held }
 import ./window { Window, is_oldest_part }
 
 // The backlog has the frames that are beyond the window. It's empty whenever the window has room.
@@ -74,6 +74,44 @@ internal fn Station.release<Frame: Owned>(
 
   hand_over_each(@window, frames, edit pool, @backlog.id, release)
   @slide(edit backlogs, frames)
+}
+
+// Hands over all of its frames, oldest first, which leaves its place free for another device.
+internal fn Station.release_all<Frame: Owned>(
+  edit self,
+  edit pool: Pool<Frame>,
+  edit backlogs: Backlogs,
+  release: fn(take Frame),
+) {
+  spec index = old @backlog.id
+  spec before = (old pool).ledger[index]
+  proved require @agrees_with(backlogs) and @finds_its_frames(pool, backlogs)
+  claim only_changed(index, old backlogs.lines, backlogs.lines)
+    and pool.only_changed(index, old pool)
+  claim backlogs.lines[index].entries.size == 0 and pool.ledger[index].size == 0
+  claim identical(handed_over<Frame>(), gone(before, [], before.size))
+
+  proof nothing_gone(before, before.size)
+  while @window.held != 0 {
+    invariant @agrees_with(backlogs) and @backlog.id == index and @finds_its_frames(pool, backlogs)
+    invariant only_changed(index, old backlogs.lines, backlogs.lines)
+      and pool.only_changed(index, old pool)
+    invariant identical(handed_over<Frame>(), gone(before, pool.ledger[index], before.size))
+    invariant @next_sequence() == before.size
+    invariant every sequence in @window.start..before.size {
+      identical(pool.ledger[index][sequence], before[sequence])
+    }
+
+    decreases before.size - @window.start
+
+    spec between = pool.ledger[index]
+    spec start = @window.start
+    @release(edit pool, edit backlogs, @window.held, release)
+    proof gone_in_two_rounds(before, between, pool.ledger[index], start, before.size)
+  }
+
+  proof all_gone(before, pool.ledger[index], before.size)
+  pool.forget(@backlog.id)
 }
 
 fn hand_over_each<Frame: Owned>(
