@@ -14,6 +14,7 @@ pub type Backlogs {
   pages: List<Page>,
   first_spare: u32,
   pub readonly lines: ProofOnly<List<Line>>,  // By the queue's id.
+  pub readonly capacity: ProofOnly<Size>,     // The most entries that it may be given to hold.
   spares: ProofOnly<List<u32>>,               // The first spare page is last.
   users: ProofOnly<List<Int>>,                // For each page, its queue's id, or -1 if it's spare.
 }
@@ -26,6 +27,9 @@ pub type Backlogs {
   claim every id, line in @lines { line.has_its_pages() and are_used_by(line.pages, id, @users) }
   claim every line in @lines { line.is_linked_in(@pages) }
   claim every line in @lines { line.is_stored_in(@pages) }
+  claim @spares.size + @lines.sum(line => line.pages.size) == @pages.size
+  claim @pages.size >= min(@capacity / page_size + 2 * @lines.size, @capacity)
+  claim every method { @capacity == old @capacity }
 
 // An empty queue has no pages, and then its other fields mean nothing.
 pub type Queue {
@@ -44,7 +48,7 @@ pub fn Queue.new(id: Size) -> Queue {
 // Has enough pages for any way of spreading that many frames over that many queues. Only a queue's
 // first and last pages can be partly filled, and no page is empty.
 pub fn Backlogs.new(frame_count: PoolSize, queue_count: Size) -> Backlogs {
-  claim result.lines.size == queue_count
+  claim result.lines.size == queue_count and result.capacity == frame_count
   claim every line in result.lines { line.entries.size == 0 }
 
   page_count = min(frame_count / page_size + 2 * queue_count, frame_count)
@@ -55,13 +59,14 @@ pub fn Backlogs.new(frame_count: PoolSize, queue_count: Size) -> Backlogs {
     }),
     first_spare: 0,
     lines: proof_only(range_list(0, queue_count).map(_ => Line {})),
+    capacity: proof_only(frame_count),
     spares: proof_only(range_list(0, page_count).map(i => u32(page_count - 1 - i))),
     users: proof_only(range_list(0, page_count).map(_ => -1)),
   }
 }
 
 internal fn Backlogs.push(edit self, edit queue: Queue, entry: Entry) {
-  proved require @has(queue)
+  proved require @has(queue) and @has_room()
   claim @has(queue) and queue.id == old queue.id
   claim @lines[queue.id].entries == (old @lines)[queue.id].entries + [entry]
   claim only_changed(queue.id, old @lines, @lines)
@@ -70,6 +75,7 @@ internal fn Backlogs.push(edit self, edit queue: Queue, entry: Entry) {
   spec var pages = line.pages
   offset = (queue.first_offset + queue.size) % page_size
   if queue.size == 0 or offset == 0 {
+    proof a_page_is_spare(old self, queue.id, entry)
     page = @first_spare
     @first_spare = @pages[page].next
     if queue.size == 0 { queue.first_page = page } else { @pages[queue.last_page].next = page }
@@ -127,6 +133,8 @@ pub spec fn Backlogs.has(self, queue: Queue) -> Bool {
     }
 }
 
+pub spec fn Backlogs.has_room(self) -> Bool { @lines.sum(line => line.entries.size) < @capacity }
+
 pub spec fn only_changed(id: Int, before: [Line], after: [Line]) -> Bool {
   after.size == before.size
     and every other in 0..after.size { other == id or after[other] == before[other] }
@@ -159,4 +167,33 @@ spec fn are_used_by(pages: [u32], user: Int, users: [Int]) -> Bool {
   every j in 0..pages.size {
     users.get(pages[j]) == user and every i in 0..j { pages[i] != pages[j] }
   }
+}
+
+// The pages would be enough even with this entry on a new one, so there's one to spare.
+proof fn a_page_is_spare(backlogs: Backlogs, id: Int, entry: Entry) {
+  spec line = backlogs.lines[id]
+
+  require 0 <= id < backlogs.lines.size, backlogs.has_room()
+  require line.entries.size == 0 or (line.first_offset + line.entries.size) % page_size == 0
+
+  claim backlogs.spares.size > 0
+
+  longer = Line {
+    entries: line.entries + [entry],
+    pages: line.pages + [0],
+    first_offset: line.first_offset,
+  }
+
+  pages_are_well_filled(backlogs.lines.with_item_at(id, longer))
+}
+
+proof fn pages_are_well_filled(lines: [Line]) {
+  spec pages = lines.sum(line => line.pages.size)
+  spec entries = lines.sum(line => line.entries.size)
+
+  require every line in lines { line.has_its_pages() }
+
+  claim pages <= entries and pages * page_size <= entries + 2 * page_size * lines.size
+
+  if lines.size > 0 { pages_are_well_filled(lines[1..]) }
 }

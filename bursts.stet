@@ -84,6 +84,7 @@ pub type TransmitBuffer<Frame: Owned> {
   claim @turns.capacity() >= @stations.size
   claim every index: Size { @turns.is_ready(index) == is_ready_at(@stations, index) }
   claim @backlogs.lines.size == @stations.size and @pool.ledger.size == @stations.size
+  claim @backlogs.capacity == @pool.capacity()
   claim every index, place in @stations {
     match place {
       some(station) => station.backlog.id == index
@@ -249,6 +250,7 @@ pub fn TransmitBuffer.enqueue(edit self, device: Device, size: FrameSize, take f
   proof counts_agree(station, @pool, @backlogs)
   if station.is_full() { fail Refused { reason: :device_full, frame } }
   if @pool.room == 0 { fail Refused { reason: :pool_full, frame } }
+  proof backlogs_have_room(old self)
   entry = @pool.store(device.index, u32(size), frame)
   station.add(edit @backlogs, entry)
   @turns.set_ready(device.index, station.is_ready())

@@ -33,7 +33,7 @@ pub fn Station.is_in_flight(self, burst_number: Int) -> Bool {
 }
 
 internal fn Station.add(edit self, edit backlogs: Backlogs, entry: Entry) {
-  proved require @agrees_with(backlogs)
+  proved require @agrees_with(backlogs) and backlogs.has_room()
   claim @agrees_with(backlogs) and @backlog.id == old @backlog.id
   claim only_changed(@backlog.id, old backlogs.lines, backlogs.lines)
   claim @next_sequence() == (old self).next_sequence() + 1

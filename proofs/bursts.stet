@@ -30,3 +30,17 @@ proof fn missed_frames_are_oldest<Frame: Owned>(
     and station.window.has_all(frames)
   claim buffer.puts_missed_first(device, frames)
 }
+
+// Each entry of a backlog is for a frame in the pool, so the pool fills before the backlogs do.
+proof fn backlogs_have_room<Frame: Owned>(buffer: TransmitBuffer<Frame>) {
+  require buffer.pool.room > 0
+  claim buffer.backlogs.has_room()
+
+  prove every index, line in buffer.backlogs.lines {
+    line.entries.size <= count_held(buffer.pool.ledger[index])
+  } by {
+    if buffer.stations[index] is some(station) {
+      counts_agree(station, buffer.pool, buffer.backlogs)
+    }
+  }
+}
