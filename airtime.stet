@@ -1,5 +1,7 @@
 // How long a burst is on the air, and how much fits in a given time.
 
+must only panic explicitly
+
 // Each frame in a burst follows a delimiter, and is padded so that the next one is aligned.
 const delimiter_size = 4
 const alignment = 4

@@ -2,6 +2,9 @@
 //
 // Each is a list of pages from one fixed supply. With a link for each frame, refilling a window
 // from a large pool would wait for one cache miss after another.
+
+must only panic explicitly
+
 import ./pool { Entry, PoolSize, no_entry }
 
 const page_size = 32
@@ -96,6 +99,7 @@ internal fn Backlogs.pop(edit self, edit queue: Queue) -> Entry? {
   proved require @has(queue)
   claim @has(queue) and queue.id == old queue.id
   claim result == before.first()
+  claim queue.size == old queue.size - if result is none { 0 } else { 1 }
   claim @lines[queue.id].entries == before[min(1, before.size)..]
   claim only_changed(queue.id, old @lines, @lines)
 

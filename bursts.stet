@@ -271,7 +271,7 @@ pub fn TransmitBuffer.next_ready(edit self) -> Device? {
   }
 
   index = try @turns.next()
-  station = @stations[index] else panic("a device that left is still ready")
+  station = @stations[index] else never
   Device { index, serial: station.serial }
 }
 
@@ -313,6 +313,10 @@ pub fn TransmitBuffer.build_burst(edit self, device: Device, airtime_limit: Dura
 
   speed = station.speed
   selection = station.window.select(speed.byte_budget(airtime_limit))
+  spec first_size = airtime.size_on_air(station.window.entry(0).size)
+  prove (first_size <= speed.byte_budget(airtime_limit))
+    == (speed.airtime(first_size) <= airtime_limit)
+  prove (selection.frames != 0) == (first_size <= speed.byte_budget(airtime_limit))
   if selection.frames == 0 {
     fail :needs_airtime(speed.airtime(airtime.size_on_air(station.window.entry(0).size)))
   }
@@ -341,13 +345,14 @@ pub fn TransmitBuffer.build_burst(edit self, device: Device, airtime_limit: Dura
 // released since the burst was built, and fails once the burst is no longer in flight.
 pub fn TransmitBuffer.chain(self, burst: Burst) -> Chain<Frame> fails Problem {
   from self
+  claim if @may_have_built(burst) { wrong_buffer never called }
   claim succeeds
     == (@station(burst.device) is some(station)
       and station.is_awaiting_reply
       and station.burst_count == burst.number)
 
   // It has the burst's own frames that are still in the pool, and no others.
-  claim if succeeds and @may_have_built(burst) {
+  claim if succeeds {
     every sequence: Int {
       queued = @frames(burst.device).get(sequence) else none
       identical(result.to_lend(sequence), if burst.has(sequence) { queued } else { none })
@@ -358,6 +363,7 @@ pub fn TransmitBuffer.chain(self, burst: Burst) -> Chain<Frame> fails Problem {
   }
 
   station = station_of(@stations, burst.device)
+  if not fits_history(burst, station) { wrong_buffer() }
   if not station.is_in_flight(burst.number) { fail :burst_over }
   Chain {
     pool: @pool,
@@ -376,6 +382,7 @@ pub fn TransmitBuffer.chain(self, burst: Burst) -> Chain<Frame> fails Problem {
 // a later burst. Bits for frames that hadn't been sent by the end of its burst are ignored.
 pub fn TransmitBuffer.acknowledge(edit self, burst: Burst, bitmap: u64, release: fn(take Frame))
     fails Problem {
+  claim if (old self).may_have_built(burst) { wrong_buffer never called }
   claim fails == ((old self).station(burst.device) is none)
   claim @only_changed(burst.device, old self)
   claim if (old self).station(burst.device) is some(before) {
@@ -389,11 +396,7 @@ pub fn TransmitBuffer.acknowledge(edit self, burst: Burst, bitmap: u64, release:
   claim @frames(burst.device).size == (old self).frames(burst.device).size
   claim every sequence, before in (old self).frames(burst.device) {
     after = @frames(burst.device)[sequence]
-    if burst.is_acknowledged(sequence, bitmap) and sequence < (old self).window_end(burst.device) {
-      after is none
-    } else {
-      identical(after, before)
-    }
+    if burst.is_acknowledged(sequence, bitmap) { after is none } else { identical(after, before) }
   }
 
   // Those that leave are what `release` gets, once each and oldest first.
@@ -411,8 +414,8 @@ pub fn TransmitBuffer.acknowledge(edit self, burst: Burst, bitmap: u64, release:
   }
 
   edit station = station_of(edit @stations, burst.device)
-  was_sent = station.window.held_before(burst.first_unsent)
-  arrived = was_sent & station.window.held_among(burst.start, bitmap)
+  if not fits_history(burst, station) { wrong_buffer() }
+  arrived = burst.arrivals(bitmap, station.window)
   station.release(edit @pool, edit @backlogs, arrived, release)
   if station.is_in_flight(burst.number) { station.is_awaiting_reply = false }
   @turns.set_ready(burst.device.index, station.is_ready())
@@ -497,6 +500,25 @@ fn station_of(stations: [Station?], device: Device) -> edit Station fails Proble
   station
 }
 
+// The frames of the window that a reply to this burst acknowledges.
+fn Burst.arrivals(self, bitmap: u64, window: Window) -> u64 {
+  require @start <= window.start
+  claim result & ~window.held == 0
+  claim every sequence: Int {
+    has_bit(result, sequence - window.start)
+      == (window.holds(sequence) and @is_acknowledged(sequence, bitmap))
+  }
+
+  window.held_before(@first_unsent) & window.held_among(@start, bitmap)
+}
+
+// A window only moves forward, so a burst that's ahead of it came from another buffer.
+fn fits_history(burst: Burst, station: Station) -> Bool {
+  burst.start <= station.window.start and burst.first_unsent <= station.window.first_new
+}
+
+fn wrong_buffer() -> never { panic("this burst was built by another buffer") }
+
 // The claims above are written in terms of these definitions, which are never compiled.
 
 spec fn TransmitBuffer.station(self, device: Device) -> Station? {
@@ -521,10 +543,6 @@ spec fn TransmitBuffer.refusal(self, device: Device) -> Problem? {
   if @total_held() >= @pool.capacity() { :pool_full } else { none }
 }
 
-spec fn TransmitBuffer.window_end(self, device: Device) -> Int {
-  @station(device)?.window.end else 0
-}
-
 // Whether `connect` may have returned this handle already.
 spec fn TransmitBuffer.has_issued(self, device: Device) -> Bool {
   device.serial <= @connection_count
@@ -533,9 +551,7 @@ spec fn TransmitBuffer.has_issued(self, device: Device) -> Bool {
 // This is true of each burst that it has built, and may not be of one from another buffer.
 spec fn TransmitBuffer.may_have_built(self, burst: Burst) -> Bool {
   @has_issued(burst.device)
-    and if @station(burst.device) is some(station) {
-      burst.start <= station.window.start and burst.first_unsent <= station.window.first_new
-    }
+    and if @station(burst.device) is some(station) { fits_history(burst, station) }
 }
 
 // Whether every other device is as it was, with the same frames.

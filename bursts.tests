@@ -1,3 +1,6 @@
+import sim
+import tasks
+
 // At this speed a byte takes 1 us, so a frame of 96 bytes and its delimiter take 100 us.
 const slow = Speed { kbit_per_second: 8_000, preamble: 40us }
 const everything = u64.max_value()
@@ -309,6 +312,22 @@ test "a reply from thousands of frames ago acknowledges nothing" {
     latest = build(edit buffer, phone)
     expect reply(edit buffer, first, everything) == ""
   }
+}
+
+test "a burst that's ahead of this buffer's window is stopped before it releases anything" {
+  sim.allow_panics(2)
+  var ours = Letters.new(8, 1), theirs = Letters.new(8, 1)
+  phone = ours.connect(slow)
+  queue(edit ours, phone, "ab")
+  _ = build(edit ours, phone, 140us)
+  stranger = theirs.connect(slow)
+  queue(edit theirs, stranger, "xy")
+  burst = build(edit theirs, stranger)
+  expect tasks.isolated(() => spell(ours, burst)) fails tasks.StopReport { .. }
+  expect tasks.isolated(() => {
+    var buffer = copy ours
+    reply(edit buffer, burst, everything)
+  }) fails tasks.StopReport { .. }
 }
 
 expect "{Problem.needs_airtime(2ms)}"

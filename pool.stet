@@ -86,7 +86,7 @@ internal fn Pool.frame(self, entry: Entry, _owner: ProofOnly<Owner>) -> read Fra
   proved require @has(_owner, entry)
   claim @ledger[_owner.index][_owner.sequence] is some(stored) and identical(result, stored.frame)
 
-  @slots[entry.slot] else panic("a frame was read after its release")
+  @slots[entry.slot] else never
 }
 
 internal fn Pool.release(edit self, entry: Entry, owner: ProofOnly<Owner>) -> Frame {
@@ -99,7 +99,7 @@ internal fn Pool.release(edit self, entry: Entry, owner: ProofOnly<Owner>) -> Fr
   )
   claim @capacity() == (old self).capacity()
 
-  frame = @slots[entry.slot].take() else panic("a frame was released twice")
+  frame = @slots[entry.slot].take() else never
   @vacant[@room] = entry.slot
   @room += 1
   @ledger = proof_only(@ledger.with_item_at(owner.index, before.with_item_at(owner.sequence, none)))

@@ -1,4 +1,6 @@
 // This file is only here for its claim, and the package's users can't import it.
+must only panic explicitly
+
 import ./bursts { Speed, TransmitBuffer }
 
 // Makes every call that there is on a buffer once it has been made.
@@ -9,6 +11,7 @@ pub fn make_every_call(
   reply: u64,
 ) {
   claim never allocates
+  claim terminates
 
   device = buffer.connect(speed)
   buffer.set_speed(device, speed)

@@ -76,7 +76,8 @@ internal fn Station.release<Frame: Owned>(
   @slide(edit backlogs, frames)
 }
 
-// Hands over all of its frames, oldest first, which leaves its place free for another device.
+// Hands over all of its frames, oldest first, for a device that's leaving. The window isn't
+// updated, so the station is of no more use.
 internal fn Station.release_all<Frame: Owned>(
   edit self,
   edit pool: Pool<Frame>,
@@ -91,23 +92,27 @@ internal fn Station.release_all<Frame: Owned>(
   claim backlogs.lines[index].entries.size == 0 and pool.ledger[index].size == 0
   claim identical(handed_over<Frame>(), gone(before, [], before.size))
 
-  proof nothing_gone(before, before.size)
-  while @window.held != 0 {
-    invariant @agrees_with(backlogs) and @backlog.id == index and @finds_its_frames(pool, backlogs)
+  hand_over_each(@window, @window.held, edit pool, @backlog.id, release)
+  spec waiting = backlogs.lines[index].entries
+  while backlogs.pop(edit @backlog) is some(entry) {
+    spec next = before.size - @backlog.size
+
+    invariant backlogs.has(@backlog) and @backlog.id == index
     invariant only_changed(index, old backlogs.lines, backlogs.lines)
       and pool.only_changed(index, old pool)
+    invariant @backlog.size <= waiting.size
+      and backlogs.lines[index].entries == waiting[waiting.size - @backlog.size..]
+    invariant pool.ledger[index].size == before.size
+      and every sequence, item in pool.ledger[index] {
+        if sequence < next { item is none } else { identical(item, before[sequence]) }
+      }
+
     invariant identical(handed_over<Frame>(), gone(before, pool.ledger[index], before.size))
-    invariant @next_sequence() == before.size
-    invariant every sequence in @window.start..before.size {
-      identical(pool.ledger[index][sequence], before[sequence])
-    }
+    decreases @backlog.size
 
-    decreases before.size - @window.start
-
-    spec between = pool.ledger[index]
-    spec start = @window.start
-    @release(edit pool, edit backlogs, @window.held, release)
-    proof gone_in_two_rounds(before, between, pool.ledger[index], start, before.size)
+    owner: ProofOnly<Owner> = proof_only(Owner { index, sequence: before.size - @backlog.size - 1 })
+    proof one_more_gone(before, pool.ledger[index], owner.sequence, before.size)
+    _ = hand_over(pool.release(entry, owner), release)
   }
 
   proof all_gone(before, pool.ledger[index], before.size)

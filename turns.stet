@@ -1,5 +1,7 @@
 // Takes turns among the devices that are ready, so that the caller needn't ask each one.
 
+must only panic explicitly
+
 // Bit `i % 64` of `ready[i / 64]` is for device i. Unlike a BitSet, it never allocates once it's
 // made. The next search begins at `from`.
 pub type Turns { ready: List<u64>, pub readonly from: Size }

@@ -4,6 +4,9 @@
 // always older than those that are new. A burst is just the oldest frames that fit.
 //
 // In every bitmap here, bit i stands for the frame whose number is `start + i`.
+
+must only panic explicitly
+
 import ./airtime { BurstSize, size_on_air }
 import ./pool { Entry, no_entry }
 
@@ -18,7 +21,7 @@ pub type Sequence = Int where it >= 0
 pub type Window {
   pub readonly size: WindowSize,
   pub readonly start: Sequence = 0,  // The oldest frame that's held, or `end` if there's none.
-  pub readonly end: Sequence = 0,  // The number that the next frame will get.
+  pub readonly end: Int = 0,  // The number that the next frame will get.
   pub readonly first_new: Sequence = 0,  // No frame from this one on has been sent.
   pub readonly held: u64 = 0,  // The frames that haven't been released.
   entries: [Entry; max_size] = [no_entry; max_size],  // A ring, indexed by sequence number.
@@ -43,13 +46,15 @@ pub fn Window.add(edit self, entry: Entry) {
   claim @end == old @end + 1 and @entry_of(old @end) == entry
   claim every sequence in @start..old @end { @entry_of(sequence) == (old self).entry_of(sequence) }
 
-  @entries[@end % max_size] = entry
+  @entries[@end.floor_mod(max_size)] = entry
   @held |= u64(1) << (@end - @start)
   @end += 1
 }
 
 // The entry for a bit of `held`.
-pub fn Window.entry(self, bit: Size) -> Entry {
+internal fn Window.entry(self, bit: Size) -> Entry {
+  proved require bit < @end - @start
+  claim never panics
   claim result == @entry_of(@start + bit)
 
   @entries[(@start + bit) % max_size]
@@ -101,6 +106,7 @@ pub fn Window.mark_sent(edit self, frames: u64) {
     }
   }
 
+  prove frames.bit_width() <= @held.bit_width() by bits
   @first_new = max(@first_new, @start + frames.bit_width())
 }
 

@@ -37,28 +37,6 @@ proof fn clearing_the_lowest_bit(frames: u64, rest: u64) {
   } by bits
 }
 
-// If the older frames go in one round and the newer ones in the next, they all go in order.
-proof fn gone_in_two_rounds<Frame: Owned>(
-  before: [Stored<Frame>?],
-  between: [Stored<Frame>?],
-  after: [Stored<Frame>?],
-  split: Int,
-  count: Int,
-) {
-  require between.size == before.size, after.size == before.size
-  require every sequence, item in between {
-    identical(item, if sequence < split { after[sequence] } else { before[sequence] })
-  }
-
-  claim identical(
-    gone(before, after, count),
-    gone(before, between, count) + gone(between, after, count),
-  )
-  claim if count <= split { gone(between, after, count).size == 0 }
-
-  if count > 0 { gone_in_two_rounds(before, between, after, split, count - 1) }
-}
-
 proof fn all_gone<Frame: Owned>(before: [Stored<Frame>?], after: [Stored<Frame>?], count: Int) {
   require every item in after { item is none }
   claim identical(gone(before, after, count), gone(before, [], count))
