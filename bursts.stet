@@ -99,6 +99,9 @@ pub type TransmitBuffer<Frame: Owned> {
   claim every pub method {
     @pool.capacity() == old @pool.capacity() and @stations.size == old @stations.size
   }
+  claim every pub method {
+    every device: Device { @only_moved_on(device, old self) }
+  }
   // A call that fails changes nothing.
   claim every pub method {
     if fails { identical(self, old self) }
@@ -383,6 +386,7 @@ pub fn TransmitBuffer.chain(self, burst: Burst) -> Chain<Frame> fails Problem {
 pub fn TransmitBuffer.acknowledge(edit self, burst: Burst, bitmap: u64, release: fn(take Frame))
     fails Problem {
   claim if (old self).may_have_built(burst) { wrong_buffer never called }
+  claim if succeeds { burst.first_unsent <= @frames(burst.device).size }
   claim fails == ((old self).station(burst.device) is none)
   claim @only_changed(burst.device, old self)
   claim if (old self).station(burst.device) is some(before) {
@@ -415,9 +419,10 @@ pub fn TransmitBuffer.acknowledge(edit self, burst: Burst, bitmap: u64, release:
 
   edit station = station_of(edit @stations, burst.device)
   if not fits_history(burst, station) { wrong_buffer() }
-  arrived = burst.arrivals(bitmap, station.window)
-  station.release(edit @pool, edit @backlogs, arrived, release)
   if station.is_in_flight(burst.number) { station.is_awaiting_reply = false }
+  arrived = burst.arrivals(bitmap, station.window)
+  proof arrivals_are_in_the_pool(old self, burst, bitmap, arrived)
+  station.release(edit @pool, edit @backlogs, arrived, release)
   @turns.set_ready(burst.device.index, station.is_ready())
 }
 
@@ -504,7 +509,7 @@ fn station_of(stations: [Station?], device: Device) -> edit Station fails Proble
 fn Burst.arrivals(self, bitmap: u64, window: Window) -> u64 {
   require @start <= window.start
   claim result & ~window.held == 0
-  claim every sequence: Int {
+  claim every sequence in 0..window.end {
     has_bit(result, sequence - window.start)
       == (window.holds(sequence) and @is_acknowledged(sequence, bitmap))
   }
@@ -521,13 +526,13 @@ fn wrong_buffer() -> never { panic("this burst was built by another buffer") }
 
 // The claims above are written in terms of these definitions, which are never compiled.
 
-spec fn TransmitBuffer.station(self, device: Device) -> Station? {
+internal spec fn TransmitBuffer.station(self, device: Device) -> Station? {
   station = try (try @stations.get(device.index))
   if station.serial == device.serial { station } else { none }
 }
 
 // What the device has queued, by sequence number, with none for each frame that has left the pool.
-spec fn TransmitBuffer.frames(self, device: Device) -> [Stored<Frame>?] {
+internal spec fn TransmitBuffer.frames(self, device: Device) -> [Stored<Frame>?] {
   if @station(device) is none { [] } else { @pool.ledger[device.index] }
 }
 
@@ -544,12 +549,30 @@ spec fn TransmitBuffer.refusal(self, device: Device) -> Problem? {
 }
 
 // Whether `connect` may have returned this handle already.
-spec fn TransmitBuffer.has_issued(self, device: Device) -> Bool {
+internal spec fn TransmitBuffer.has_issued(self, device: Device) -> Bool {
   device.serial <= @connection_count
 }
 
+// Whether a handle that had been issued has seen nothing go backward. A number still stands for the
+// same frame, a frame that had left the pool is still gone, and so is a device that had left.
+internal spec fn TransmitBuffer.only_moved_on(
+  self,
+  device: Device,
+  before: TransmitBuffer<Frame>,
+) -> Bool {
+  if not before.has_issued(device) { return true }
+  now = @station(device) else return @has_issued(device)
+  was = before.station(device) else return false
+  now.window.start >= was.window.start
+    and now.window.first_new >= was.window.first_new
+    and @frames(device).size >= before.frames(device).size
+    and every sequence, item in before.frames(device) {
+      @frames(device)[sequence] is none or identical(@frames(device)[sequence], item)
+    }
+}
+
 // This is true of each burst that it has built, and may not be of one from another buffer.
-spec fn TransmitBuffer.may_have_built(self, burst: Burst) -> Bool {
+internal spec fn TransmitBuffer.may_have_built(self, burst: Burst) -> Bool {
   @has_issued(burst.device)
     and if @station(burst.device) is some(station) { fits_history(burst, station) }
 }
@@ -627,7 +650,7 @@ spec fn TransmitBuffer.has_just_sent(self, burst: Burst, before: TransmitBuffer<
 }
 
 // The frame with this number, if the chain has yet to lend it.
-spec fn Chain.to_lend(self, sequence: Int) -> Stored<Frame>? {
+internal spec fn Chain.to_lend(self, sequence: Int) -> Stored<Frame>? {
   if not has_bit(@rest, sequence - @window.start) { return none }
   try (try @pool.ledger.get(@index)).get(sequence)
 }
@@ -653,7 +676,7 @@ spec fn bytes_on_air<Frame: Owned>(
   }
 }
 
-spec fn Burst.is_acknowledged(self, sequence: Int, bitmap: u64) -> Bool {
+internal spec fn Burst.is_acknowledged(self, sequence: Int, bitmap: u64) -> Bool {
   sequence < @first_unsent and has_bit(bitmap, sequence - @start)
 }
 

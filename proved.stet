@@ -1,7 +1,7 @@
-// This file is only here for its claim, and the package's users can't import it.
+// This file is only here for its claims, and the package's users can't import it.
 must only panic explicitly
 
-import ./bursts { Speed, TransmitBuffer }
+import ./bursts { Burst, Device, FrameSize, Speed, TransmitBuffer, WindowSize }
 
 // Makes every call that there is on a buffer once it has been made.
 pub fn make_every_call(
@@ -28,4 +28,97 @@ pub fn make_every_call(
 
   _ = buffer.drop_oldest(device)
   buffer.disconnect(device, (take _) => {})
+}
+
+// Any call that changes a buffer, with any arguments.
+pub type Call =
+  | connect(Speed, WindowSize, Size?)
+  | disconnect(Device)
+  | set_speed(Device, Speed)
+  | sleep(Device)
+  | wake(Device)
+  | enqueue(Device, FrameSize, Int)
+  | next_ready
+  | build_burst(Device, Duration)
+  | acknowledge(Burst, u64)
+  | drop_oldest(Device)
+
+// Whatever happens after a frame is queued, a chain lends nothing else under its number.
+pub fn lends_what_was_queued(
+  edit buffer: TransmitBuffer<Int>,
+  burst: Burst,
+  size: FrameSize,
+  frame: Int,
+  calls: [Call],
+) {
+  spec sequence = (old buffer).frames(burst.device).size
+  claim if succeeds
+      and buffer.chain(burst) returns chain
+      and chain.to_lend(sequence) is some(stored) {
+    stored.frame == frame and stored.entry.size == size
+  }
+
+  buffer.enqueue(burst.device, size, frame)
+  make_calls(edit buffer, calls)
+}
+
+// Whatever happens after a frame is acknowledged, it's not in the pool to be sent or released
+// again.
+pub fn acknowledged_stays_gone(
+  edit buffer: TransmitBuffer<Int>,
+  burst: Burst,
+  reply: u64,
+  calls: [Call],
+) {
+  claim if succeeds {
+    every sequence, item in buffer.frames(burst.device) {
+      if burst.is_acknowledged(sequence, reply) { item is none }
+    }
+  }
+
+  buffer.acknowledge(burst, reply, (take _) => {})
+  make_calls(edit buffer, calls)
+}
+
+// However late a reply comes, its burst is never taken for another buffer's.
+pub fn knows_its_own_burst(
+  edit buffer: TransmitBuffer<Int>,
+  device: Device,
+  limit: Duration,
+  calls: [Call],
+) -> Burst? {
+  claim if succeeds and result is some(burst) { buffer.may_have_built(burst) }
+
+  burst = try buffer.build_burst(device, limit)
+  make_calls(edit buffer, calls)
+  burst
+}
+
+fn make_calls(edit buffer: TransmitBuffer<Int>, calls: [Call]) {
+  claim every device: Device { buffer.only_moved_on(device, old buffer) }
+
+  for call in calls {
+    invariant every device: Device { buffer.only_moved_on(device, old buffer) }
+
+    make_call(edit buffer, call) catch _ {}
+  }
+}
+
+fn make_call(edit buffer: TransmitBuffer<Int>, call: Call) {
+  claim every device: Device { buffer.only_moved_on(device, old buffer) }
+
+  var released = List<Int>()
+  match call {
+    :connect(speed, window_size, max_frames) => _ = buffer.connect(speed, window_size, max_frames)
+    :disconnect(device) => buffer.disconnect(device, (take frame) => released.push(frame))
+    :set_speed(device, speed) => buffer.set_speed(device, speed)
+    :sleep(device) => buffer.sleep(device)
+    :wake(device) => buffer.wake(device)
+    :enqueue(device, size, frame) => buffer.enqueue(device, size, frame)
+    :next_ready => _ = buffer.next_ready()
+    :build_burst(device, limit) => _ = buffer.build_burst(device, limit)
+    :acknowledge(burst, reply) =>
+      buffer.acknowledge(burst, reply, (take frame) => released.push(frame))
+    :drop_oldest(device) => _ = buffer.drop_oldest(device)
+  }
 }

@@ -66,7 +66,7 @@ internal fn Station.release<Frame: Owned>(
     and pool.only_changed(index, old pool)
   claim is_without(pool.ledger[index], before, old @window.start, frames)
   claim identical(handed_over<Frame>(), gone(before, pool.ledger[index], before.size))
-  claim @serial == old @serial
+  claim @serial == old @serial and @window.start >= old @window.start
   claim every sequence in 0..old @window.end {
     @window.holds(sequence)
       == ((old @window).holds(sequence) and not has_bit(frames, sequence - old @window.start))
@@ -161,7 +161,11 @@ internal fn Station.take_oldest<Frame: Owned>(
   edit pool: Pool<Frame>,
   edit backlogs: Backlogs,
 ) -> Frame? {
+  spec index = old @backlog.id
   proved require @agrees_with(backlogs) and @finds_its_frames(pool, backlogs)
+  claim @agrees_with(backlogs) and @backlog.id == index and @finds_its_frames(pool, backlogs)
+  claim only_changed(index, old backlogs.lines, backlogs.lines)
+    and pool.only_changed(index, old pool)
 
   if @window.held == 0 { return none }
   owner: ProofOnly<Owner> = proof_only(Owner { index: @backlog.id, sequence: @window.start })
@@ -175,6 +179,7 @@ fn Station.slide(edit self, edit backlogs: Backlogs, frames: u64) {
   proved require @agrees_with(backlogs) and frames & ~@window.held == 0
   claim @agrees_with(backlogs) and @backlog.id == old @backlog.id
   claim only_changed(@backlog.id, old backlogs.lines, backlogs.lines)
+  claim @window.start >= old @window.start
   claim @next_sequence() == (old self).next_sequence() and @window.end >= old @window.end
   claim every sequence in 0..@next_sequence() {
     @entry_of(sequence, backlogs)

@@ -44,3 +44,25 @@ proof fn backlogs_have_room<Frame: Owned>(buffer: TransmitBuffer<Frame>) {
     }
   }
 }
+
+// A reply can only acknowledge what has been sent, and those frames are all in the window.
+proof fn arrivals_are_in_the_pool<Frame: Owned>(
+  buffer: TransmitBuffer<Frame>,
+  burst: Burst,
+  bitmap: u64,
+  arrived: u64,
+) {
+  require buffer.station(burst.device) is some(station)
+    and fits_history(burst, station)
+    and arrived & ~station.window.held == 0
+    and every sequence in 0..station.window.end {
+      has_bit(arrived, sequence - station.window.start)
+        == (station.window.holds(sequence) and burst.is_acknowledged(sequence, bitmap))
+    }
+
+  claim buffer.station(burst.device) is some(station)
+    and every sequence, item in buffer.frames(burst.device) {
+      has_bit(arrived, sequence - station.window.start)
+        == (item is not none and burst.is_acknowledged(sequence, bitmap))
+    }
+}
