@@ -94,7 +94,9 @@ pub type TransmitBuffer<Frame: Owned> {
     }
   }
   claim every place in @stations {
-    if place is some(station) { station.serial <= @connection_count }
+    if place is some(station) {
+      station.serial <= @connection_count and not (station.is_asleep and station.is_awaiting_reply)
+    }
   }
   claim every pub method {
     @pool.capacity() == old @pool.capacity() and @stations.size == old @stations.size
@@ -264,6 +266,12 @@ pub fn TransmitBuffer.enqueue(edit self, device: Device, size: FrameSize, take f
 pub fn TransmitBuffer.next_ready(edit self) -> Device? {
   claim identical(self, TransmitBuffer { ..old self, turns: @turns })
   claim if result is some(device) {
+    @is_due(device)
+  } else {
+    every device: Device { not @is_due(device) }
+  }
+
+  claim if result is some(device) {
     @station(device) is some(station) and station.is_ready() and @turns.from == device.index + 1
   }
 
@@ -273,6 +281,7 @@ pub fn TransmitBuffer.next_ready(edit self) -> Device? {
     }
   }
 
+  proof ready_means_due(self)
   index = try @turns.next()
   station = @stations[index] else never
   Device { index, serial: station.serial }
@@ -285,6 +294,8 @@ pub fn TransmitBuffer.next_ready(edit self) -> Device? {
 pub fn TransmitBuffer.build_burst(edit self, device: Device, airtime_limit: Duration) -> Burst?
     fails Problem {
   claim @only_changed(device, old self) and identical(@pool, old @pool)
+  claim (succeeds and result is none)
+    == ((old self).station(device) is not none and not (old self).is_due(device))
   claim if succeeds and result is none { identical(self, old self) }
   claim if succeeds and result is some(burst) {
     (old self).station(device) is some(before)
@@ -311,6 +322,7 @@ pub fn TransmitBuffer.build_burst(edit self, device: Device, airtime_limit: Dura
     (succeeds and result is not none) == (before.speed.airtime(first_size) <= airtime_limit)
   }
 
+  proof ready_means_due(self)
   edit station = station_of(edit @stations, device)
   if not station.is_ready() { return none }
 
@@ -319,7 +331,6 @@ pub fn TransmitBuffer.build_burst(edit self, device: Device, airtime_limit: Dura
   spec first_size = airtime.size_on_air(station.window.entry(0).size)
   prove (first_size <= speed.byte_budget(airtime_limit))
     == (speed.airtime(first_size) <= airtime_limit)
-  prove (selection.frames != 0) == (first_size <= speed.byte_budget(airtime_limit))
   if selection.frames == 0 {
     fail :needs_airtime(speed.airtime(airtime.size_on_air(station.window.entry(0).size)))
   }
@@ -554,7 +565,7 @@ internal spec fn TransmitBuffer.has_issued(self, device: Device) -> Bool {
 }
 
 // Whether a handle that had been issued has seen nothing go backward. A number still stands for the
-// same frame, a frame that had left the pool is still gone, and so is a device that had left.
+// same frame, and a frame, a device or a burst that had gone is still gone.
 internal spec fn TransmitBuffer.only_moved_on(
   self,
   device: Device,
@@ -565,6 +576,9 @@ internal spec fn TransmitBuffer.only_moved_on(
   was = before.station(device) else return false
   now.window.start >= was.window.start
     and now.window.first_new >= was.window.first_new
+    and now.burst_count >= was.burst_count
+    and (not now.is_in_flight(was.burst_count)
+      or (was.is_awaiting_reply and now.speed == was.speed))
     and @frames(device).size >= before.frames(device).size
     and every sequence, item in before.frames(device) {
       @frames(device)[sequence] is none or identical(@frames(device)[sequence], item)
@@ -594,6 +608,14 @@ spec fn TransmitBuffer.keeps_settings(self, device: Device, before: TransmitBuff
       and now.is_awaiting_reply == was.is_awaiting_reply
     none => @station(device) is none
   }
+}
+
+// It has a frame in the pool, is awake and has no burst in flight.
+spec fn TransmitBuffer.is_due(self, device: Device) -> Bool {
+  @station(device) is some(station)
+    and not station.is_asleep
+    and not station.is_awaiting_reply
+    and any item in @frames(device) { item is not none }
 }
 
 spec fn TransmitBuffer.has_sent(self, device: Device, sequence: Int) -> Bool {

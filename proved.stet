@@ -94,6 +94,25 @@ pub fn knows_its_own_burst(
   burst
 }
 
+// Whatever happens after a burst is built, its frames are only lent while the device is awake and
+// has the speed that the burst was sized for.
+pub fn lends_only_at_its_speed(
+  edit buffer: TransmitBuffer<Int>,
+  device: Device,
+  limit: Duration,
+  calls: [Call],
+) -> Burst? {
+  claim if succeeds and result is some(burst) and buffer.chain(burst) returns _ {
+    buffer.station(device) is some(station)
+      and station.speed == burst.speed
+      and not station.is_asleep
+  }
+
+  burst = try buffer.build_burst(device, limit)
+  make_calls(edit buffer, calls)
+  burst
+}
+
 fn make_calls(edit buffer: TransmitBuffer<Int>, calls: [Call]) {
   claim every device: Device { buffer.only_moved_on(device, old buffer) }
 

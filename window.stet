@@ -71,6 +71,10 @@ pub fn Window.select(self, budget: BurstSize) -> Selection {
   }
 
   // It takes as many as it can.
+  claim if @held != 0 {
+    (result.frames != 0) == (size_on_air(@entry(0).size) <= budget)
+  }
+
   spec left = @held ^ result.frames
   claim left == 0 or result.bytes + size_on_air(@entry(left.trailing_zeros()).size) > budget
 

@@ -66,3 +66,15 @@ proof fn arrivals_are_in_the_pool<Frame: Owned>(
         == (item is not none and burst.is_acknowledged(sequence, bitmap))
     }
 }
+
+// A window is only empty if its device has no frames at all.
+proof fn ready_means_due<Frame: Owned>(buffer: TransmitBuffer<Frame>) {
+  claim every device: Device {
+    if buffer.station(device) is some(station) {
+      station.is_ready() == buffer.is_due(device)
+        and if station.window.held != 0 {
+          buffer.frames(device).get(station.window.start) is some(some(_))
+        }
+    }
+  }
+}
