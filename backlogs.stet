@@ -182,12 +182,14 @@ proof fn a_page_is_spare(backlogs: Backlogs, id: Int, entry: Entry) {
 
   claim backlogs.spares.size > 0
 
+  // This is the queue as it will be.
   longer = Line {
     entries: line.entries + [entry],
     pages: line.pages + [0],
     first_offset: line.first_offset,
   }
 
+  // No page is empty, and each queue has at most two that aren't full.
   pages_are_well_filled(backlogs.lines.with_item_at(id, longer))
 }
 

@@ -281,7 +281,6 @@ pub fn TransmitBuffer.next_ready(edit self) -> Device? {
     }
   }
 
-  proof ready_means_due(self)
   index = try @turns.next()
   station = @stations[index] else never
   Device { index, serial: station.serial }

@@ -117,6 +117,7 @@ fn make_calls(edit buffer: TransmitBuffer<Int>, calls: [Call]) {
   claim every device: Device { buffer.only_moved_on(device, old buffer) }
 
   for call in calls {
+    // What holds across each call holds across them all.
     invariant every device: Device { buffer.only_moved_on(device, old buffer) }
 
     make_call(edit buffer, call) catch _ {}

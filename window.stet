@@ -81,6 +81,7 @@ pub fn Window.select(self, budget: BurstSize) -> Selection {
   proof no_frames(self, max_size)
   var rest = @held, bytes = 0
   while rest != 0 {
+    // `held ^ rest` is the frames that have been taken so far.
     invariant bytes <= budget and bytes == @bytes_of(@held ^ rest)
     invariant is_oldest_part(@held ^ rest, @held)
     invariant rest == @held or bytes >= size_on_air(@entry(0).size)

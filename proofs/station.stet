@@ -51,7 +51,6 @@ pub proof fn counts_agree<Frame: Owned>(station: Station, pool: Pool<Frame>, bac
     == station.window.held.count_ones() + station.backlog.size
 
   frames = pool.ledger[station.backlog.id]
-  prove station.window.held.count_ones() == count_ones(station.window.held, 64)
   count_so_far(station.window, frames, frames.size)
   no_bits_above(station.window.held, min(frames.size - station.window.start, 64), 64)
 }
