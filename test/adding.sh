@@ -1,0 +1,25 @@
+#!/bin/sh
+# Adds the package to a new project, and releases the README's example there. A user mustn't have to
+# repeat the package's proofs, as they would if bursts.stet had a `must` line, or a pub function had
+# a `proved require`.
+set -eu
+
+package=$PWD
+project=$(mktemp -d)
+trap 'rm -rf "$project"' EXIT
+cd "$project"
+
+readme_block() { sed -n "/^\`\`\`$1\$/,/^\`\`\`\$/p" "$package/README.md" | sed '1d;$d'; }
+
+stet new . tool empty
+rm -f src/main.tests
+readme_block stet > src/main.stet
+readme_block text > expected.txt
+
+stet add "$package" hotel/bursts > added.txt 2>&1
+cat added.txt
+grep -q 'has 1 call of `panic` and 13 unproved guards' added.txt
+
+stet release > released.txt 2>&1 || { cat released.txt; exit 1; }
+if grep '^Proved' released.txt; then exit 1; fi
+out/main | diff expected.txt -
