@@ -17,6 +17,7 @@
    acknowledged or the caller takes it back.
 6. Nothing is sent to a sleeping phone, and its frames are all there when it wakes.
 7. The pool never grows. A frame that doesn't fit is handed back.
+8. A call for one device leaves the others alone, and a call that fails changes nothing.
 
 ## Other rules
 - A burst stops at the first frame that doesn't fit, even if a smaller one behind it would.

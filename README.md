@@ -69,18 +69,41 @@ bench/main.stet times a frame's whole life, from `enqueue` to its release. On on
 | 2,000 devices, a million frames in the pool, 1 in 8 missed | 26 ns, in 23 MB |
 
 ## What's proved
-The proofs are checked with frames of type Int.
-- A burst fits its airtime limit at the device's current speed, going by the sizes recorded in the window.
-- A burst has only frames that are still in the window, and none beyond the window's size.
-- A burst never passes over an older frame, so no new frame gets in while a missed one is left out.
-- No burst is built for a sleeping device. A ready one gets a burst whenever its first frame fits.
-- When a reply is taken, the frames that leave the window are exactly those that it acknowledges and that had been sent.
-- Once a buffer is made, the package never allocates.
+These hold for any number of devices, and any calls in any order. The claims are in bursts.stet, and proved.stet has those about many calls.
 
-The compiler also checks that the package never copies a frame, so it can't hand one back twice.
+**Bursts**
+- A burst fits its airtime limit at the device's current speed, going by the sizes that were given to `enqueue`. Its frames are only lent while the device is awake and still has that speed.
+- It starts at the device's oldest frame, and has only frames that are in the pool and inside the window.
+- It never passes over an older frame. If it has a new frame, it has every missed one ahead of that. `retries` marks just the frames that were in an earlier burst.
+- A device that's awake, has frames and has no burst in flight gets a burst whenever its first frame fits, and no other device gets one. `next_ready` names such devices in turn, and returns none only if there are none.
+
+**Frames**
+- `chain` lends just the burst's own frames that are still in the pool, once each and in order. Each is the frame that was queued for that device under that number, with its size.
+- A reply takes out of the pool exactly the frames that it acknowledges and that had been sent by the end of its burst, however late it is. Those are what `release` gets, once each and oldest first. They never come back, so they can't be sent or released again.
+- `disconnect` releases all of a device's frames in order, and its handle never works again. `drop_oldest` returns the oldest. No other call removes a frame, so a sleeping phone keeps them all.
+- Each filled slot of the pool belongs to one frame of one device. `room` and `frame_count` are exact, and `enqueue` hands a frame back just when the device is gone, it has `max_frames`, or the pool is full.
+
+**Every call**
+- A call for one device leaves the others and their frames alone, and a call that fails changes nothing.
+- Once a buffer is made, the package never allocates, and every call ends.
+- No index is out of range, and nothing else can panic but what's listed under "Checked at run time".
+
+The compiler also checks that the package never copies a frame.
+
+### Where the proofs stop
+- They're checked with frames of type Int, and for the calls that the demo makes, `List<u8>`. The package can't look inside a frame, so other types run the same code.
+- They take it that your `release` returns. What it gets is followed as far as `hand_over` in station.stet, whose one call of it is only tested.
+- The radio is yours. Nothing checks that a size is true, or that a reply is.
 
 ## What's only tested
-- That the right frame and size go with each sequence number, from `enqueue` to `chain` and `release`, so that none is lost, reordered, sent to another guest or sent after its release.
-- Late replies, waking, changing speed, dropping, disconnecting and taking turns.
+- That a burst is the longest that fits, and that its `airtime` is no more than it needs. Both are proved of the helpers that work them out, but not of `build_burst`.
+- Which `Problem` a call other than `enqueue` fails with, and the time in `:needs_airtime`.
 
-The tests compare the package with a plain version (tests/plain.tests) on generated traffic, and have examples for the limits. Indexes and sums that aren't proved are checked at run time.
+The tests compare the package with a plain version (tests/plain.tests) on generated traffic for 3 devices and for 150, and have examples for the limits and for 2,000 devices.
+
+## Checked at run time
+- `chain` and `acknowledge` panic on a burst that's ahead of its device's window, which can only have come from another buffer. Other mix-ups between buffers aren't noticed.
+- A `FrameSize`, a `Speed` or another argument outside its type's range panics.
+- Four counters would panic if they overflowed, which takes at least 2^56 calls.
+
+`stet add` reports 1 call of `panic` and 13 unproved guards. Those are that panic, the four counters, and nine guards that the proofs above rule out. It still counts the nine, because promising them to you would make each of your releases repeat the proofs.

@@ -81,8 +81,10 @@ pub type TransmitBuffer<Frame: Owned> {
   turns: Turns,  // Each method that changes a station tells this whether it's ready.
   connection_count: Int,
 }
+  // The turns know just which devices are ready.
   claim @turns.capacity() >= @stations.size
   claim every index: Size { @turns.is_ready(index) == is_ready_at(@stations, index) }
+  // Each station has the entries of its own frames in the pool, and an empty place has no frames.
   claim @backlogs.lines.size == @stations.size and @pool.ledger.size == @stations.size
   claim @backlogs.capacity == @pool.capacity()
   claim every index, place in @stations {
@@ -98,6 +100,7 @@ pub type TransmitBuffer<Frame: Owned> {
       station.serial <= @connection_count and not (station.is_asleep and station.is_awaiting_reply)
     }
   }
+  // It never grows, and nothing in it goes backward.
   claim every pub method {
     @pool.capacity() == old @pool.capacity() and @stations.size == old @stations.size
   }

@@ -1,4 +1,7 @@
 // This file is only here for its claims, and the package's users can't import it.
+
+// This covers the whole package. In bursts.stet, it would make each user's release repeat the
+// proofs.
 must only panic explicitly
 
 import ./bursts { Burst, Device, FrameSize, Speed, TransmitBuffer, WindowSize }
