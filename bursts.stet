@@ -107,6 +107,8 @@ pub type TransmitBuffer<Frame: Owned> {
   claim every pub method {
     every device: Device { @only_moved_on(device, old self) }
   }
+  // Nothing else a caller does can cost a device its turn.
+  claim every pub method except [next_ready] { @turns.from == old @turns.from }
   // A call that fails changes nothing.
   claim every pub method {
     if fails { identical(self, old self) }
