@@ -39,7 +39,7 @@ a burst of 43 us
   release four
 ```
 
-A frame is any type of yours, such as a `List<u8>` or the handle of a DMA buffer. You give its size in bytes. It's moved in once, lent to each burst and moved out once.
+A frame is any type of yours, such as a `List<u8>` or the handle of a DMA buffer. You give its size in bytes. It's moved in once, lent to each burst and moved out once. The buffer can't be copied either, so pass it with `edit`.
 
 | Call | What it does |
 |-|-|
@@ -88,7 +88,7 @@ These hold for any number of devices, and any calls in any order. The claims are
 - Once a buffer is made, the package never allocates, and every call ends.
 - No index is out of range, and nothing else can panic but what's listed under "Checked at run time".
 
-The compiler also checks that the package never copies a frame.
+The compiler also checks that the package never copies a frame, and that your program never copies a buffer.
 
 ### Where the proofs stop
 - They're checked with frames of type Int, and for the calls that the demo makes, `List<u8>`. The package can't look inside a frame, so other types run the same code.

@@ -74,7 +74,8 @@ pub type Burst {
 }
   claim @start + @frames.bit_width() <= @first_unsent
 
-pub type TransmitBuffer<Frame: Owned> {
+// It's unique because a copy would send and release the same frames again.
+pub unique type TransmitBuffer<Frame: Owned> {
   pool: Pool<Frame>,
   backlogs: Backlogs,
   stations: List<Station?>,
