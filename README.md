@@ -79,8 +79,8 @@ These hold for any number of devices, and any calls in any order. The claims are
 
 **Frames**
 - `chain` lends just the burst's own frames that are still in the pool, once each and in order. Each is the frame that was queued for that device under that number, with its size.
-- A reply takes out of the pool exactly the frames that it acknowledges and that had been sent by the end of its burst, however late it is. Those are what `release` gets, once each and oldest first. They never come back, so they can't be sent or released again.
-- `disconnect` releases all of a device's frames in order, and its handle never works again. `drop_oldest` returns the oldest. No other call removes a frame, so a sleeping phone keeps them all.
+- A reply takes out of the pool exactly the frames that it acknowledges and that had been sent by the end of its burst, however late it is. They're handed over once each and oldest first, and never come back, so they can't be sent or released again.
+- `disconnect` hands over all of a device's frames in order, and its handle never works again. `drop_oldest` returns the oldest. No other call removes a frame, so a sleeping phone keeps them all.
 - Each filled slot of the pool belongs to one frame of one device. `room` and `frame_count` are exact, and `enqueue` hands a frame back just when the device is gone, it has `max_frames`, or the pool is full.
 
 **Every call**
@@ -92,7 +92,7 @@ The compiler also checks that the package never copies a frame, and that your pr
 
 ### Where the proofs stop
 - They're checked with frames of type Int, and for the calls that the demo makes, `List<u8>`. The package can't look inside a frame, so other types run the same code.
-- They take it that your `release` returns. What it gets is followed as far as `hand_over` in station.stet, whose one call of it is only tested.
+- They take it that your `release` returns. A frame is "handed over" when it reaches `hand_over` in station.stet. That your own `release` is passed down to there, and then called, is only tested.
 - The radio is yours. Nothing checks that a size is true, or that a reply is.
 
 ## What's only tested
