@@ -73,6 +73,7 @@ These hold for any number of devices, and any calls in any order. The claims are
 
 **Bursts**
 - A burst fits its airtime limit at the device's current speed, going by the sizes that were given to `enqueue`. Its frames are only lent while the device is awake and still has that speed.
+- It's as long as it can be: the oldest frame that it leaves out is beyond the window, or would take it over the limit. Its `airtime` is no more than it needs.
 - It starts at the device's oldest frame, and has only frames that are in the pool and inside the window.
 - It never passes over an older frame. If it has a new frame, it has every missed one ahead of that. `retries` marks just the frames that were in an earlier burst.
 - A device that's awake, has frames and has no burst in flight gets a burst whenever its first frame fits, and no other device gets one. `next_ready` names such devices in turn, and returns none only if there are none.
@@ -96,7 +97,6 @@ The compiler also checks that the package never copies a frame, and that your pr
 - The radio is yours. Nothing checks that a size is true, or that a reply is.
 
 ## What's only tested
-- That a burst is the longest that fits, and that its `airtime` is no more than it needs. Both are proved of the helpers that work them out, but not of `build_burst`.
 - Which `Problem` a call other than `enqueue` fails with, and the time in `:needs_airtime`.
 
 The tests compare the package with a plain version (tests/plain.tests) on generated traffic for 3 devices and for 150, and have examples for the limits and for 2,000 devices.

@@ -12,7 +12,7 @@ import ./backlogs { Backlogs, Queue }
 import ./pool { Owner, Pool, Stored, count_held }
 import ./station { Station, are_stored, counts_agree, gone, handed_over }
 import ./turns { Turns }
-import ./window { Window }
+import ./window { Selection, Window }
 
 pub type Speed = airtime.Speed
 pub type KbitPerSecond = airtime.KbitPerSecond
@@ -321,6 +321,12 @@ pub fn TransmitBuffer.build_burst(edit self, device: Device, airtime_limit: Dura
       and @may_have_built(burst)
   }
 
+  // It wastes no turn and no time.
+  claim if succeeds and result is some(burst) {
+    (old self).is_longest(device, burst.frames, burst.bytes, airtime_limit)
+      and burst.airtime == burst.speed.airtime(burst.bytes)
+  }
+
   // A device that's ready gets a burst, unless not even its first frame fits.
   claim if (old self).station(device) is some(before) and before.is_ready() {
     first_size = airtime.size_on_air(before.window.entry(0).size)
@@ -342,6 +348,7 @@ pub fn TransmitBuffer.build_burst(edit self, device: Device, airtime_limit: Dura
 
   proof sizes_agree(station.window, @pool.ledger[device.index], selection.frames, 64)
   proof missed_frames_are_oldest(old self, device, selection.frames)
+  proof nothing_more_fits(old self, device, selection, airtime_limit)
   retries = selection.frames & station.window.held_before(station.window.first_new)
   station.window.mark_sent(selection.frames)
   station.burst_count += 1
@@ -651,6 +658,28 @@ spec fn TransmitBuffer.has_in_window(self, burst: Burst) -> Bool {
   }
 }
 
+// The oldest frame that it leaves out is beyond the window, or would take it over the limit.
+spec fn TransmitBuffer.is_longest(
+  self,
+  device: Device,
+  bitmap: u64,
+  bytes: Int,
+  limit: Duration,
+) -> Bool {
+  frames = @frames(device)
+  station = @station(device) else return false
+  start = station.window.start
+  every bit in 0..station.window.size {
+    is_next = not has_bit(bitmap, bit) and every older in 0..bit {
+      has_bit(bitmap, older) or frames.get(start + older) is not some(some(_))
+    }
+
+    if is_next and frames.get(start + bit) is some(some(stored)) {
+      is_over_limit(bytes + airtime.size_on_air(stored.entry.size), station.speed, limit)
+    }
+  }
+}
+
 spec fn TransmitBuffer.marks_its_retries(self, burst: Burst) -> Bool {
   every bit in 0..64 {
     has_bit(burst.retries, bit)
@@ -718,6 +747,10 @@ spec fn fits_airtime(burst: Burst, station: Station, limit: Duration) -> Bool {
     and burst.airtime <= limit
     and burst.bytes == station.window.bytes_of(burst.frames)
     and burst.bytes * 8 * 1000 <= sending * station.speed.kbit_per_second
+}
+
+spec fn is_over_limit(bytes: Int, speed: Speed, limit: Duration) -> Bool {
+  bytes * 8 * 1000 > (limit.micros() - speed.preamble.micros()) * speed.kbit_per_second
 }
 
 // It has only frames that are still held, and none that's a whole window past the oldest of those.

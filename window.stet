@@ -75,8 +75,7 @@ pub fn Window.select(self, budget: BurstSize) -> Selection {
     (result.frames != 0) == (size_on_air(@entry(0).size) <= budget)
   }
 
-  spec left = @held ^ result.frames
-  claim left == 0 or result.bytes + size_on_air(@entry(left.trailing_zeros()).size) > budget
+  claim @is_full_at(result, budget)
 
   proof no_frames(self, max_size)
   var rest = @held, bytes = 0
@@ -167,6 +166,12 @@ pub spec fn Window.bytes_below(self, frames: u64, count: Int) -> Int {
 }
 
 spec fn Window.bytes_at(self, bit: Int) -> Int { size_on_air(@entry_of(@start + bit).size) }
+
+// Whether the oldest frame that was left out, if there is one, is too much for the budget.
+pub spec fn Window.is_full_at(self, selection: Selection, budget: Int) -> Bool {
+  left = @held ^ selection.frames
+  left == 0 or selection.bytes + @bytes_at(left.trailing_zeros()) > budget
+}
 
 // Whether these frames are all held, and inside the window.
 pub spec fn Window.has_all(self, frames: u64) -> Bool {

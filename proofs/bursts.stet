@@ -31,6 +31,60 @@ proof fn missed_frames_are_oldest<Frame: Owned>(
   claim buffer.puts_missed_first(device, frames)
 }
 
+// `select` stopped at a frame that's over the budget, and so is over the limit.
+proof fn nothing_more_fits<Frame: Owned>(
+  buffer: TransmitBuffer<Frame>,
+  device: Device,
+  selection: Selection,
+  limit: Duration,
+) {
+  require buffer.station(device) is some(station)
+    and selection.frames & ~station.window.held == 0
+    and selection.bytes == station.window.bytes_of(selection.frames)
+    and station.window.is_full_at(selection, station.speed.byte_budget(limit))
+  claim buffer.is_longest(device, selection.frames, selection.bytes, limit)
+
+  if buffer.station(device) is some(station) {
+    left = station.window.held ^ selection.frames
+    first_left_out(station.window.held, selection.frames)
+    if left != 0 {
+      few_bytes(station.window, selection.frames, 64)
+      size = airtime.size_on_air(
+        station.window.entry_of(station.window.start + left.trailing_zeros()).size
+      )
+      over_the_budget(selection.bytes + size, station.speed, limit)
+    }
+  }
+}
+
+proof fn first_left_out(held: u64, taken: u64) {
+  require taken & ~held == 0
+
+  spec left = held ^ taken
+  claim every bit in 0..64 {
+    if has_bit(held, bit) and not has_bit(taken, bit) { left != 0 and left.trailing_zeros() <= bit }
+  } by bits
+
+  claim if left != 0 {
+    has_bit(held, left.trailing_zeros()) and not has_bit(taken, left.trailing_zeros())
+  } by bits
+}
+
+// No burst comes near the most that a budget can be.
+proof fn few_bytes(window: Window, frames: u64, count: Int) {
+  require count >= 0
+  claim window.bytes_below(frames, count) <= count * (1 << 33)
+
+  if count > 0 { few_bytes(window, frames, count - 1) }
+}
+
+proof fn over_the_budget(bytes: BurstSize, speed: Speed, limit: Duration) {
+  require bytes > speed.byte_budget(limit)
+  claim is_over_limit(bytes, speed, limit)
+
+  prove speed.airtime(bytes) > limit
+}
+
 // Each entry of a backlog is for a frame in the pool, so the pool fills before the backlogs do.
 proof fn backlogs_have_room<Frame: Owned>(buffer: TransmitBuffer<Frame>) {
   require buffer.pool.room > 0
