@@ -86,6 +86,7 @@ These hold for any number of devices, and any calls in any order. The claims are
 
 **Every call**
 - A call for one device leaves the others and their frames alone, and a call that fails changes nothing.
+- A call that fails gives the right `Problem`, and `:needs_airtime` has just the time that the first frame needs.
 - Once a buffer is made, the package never allocates, and every call ends.
 - No index is out of range, and nothing else can panic but what's listed under "Checked at run time".
 
@@ -96,9 +97,7 @@ The compiler also checks that the package never copies a frame, and that your pr
 - They take it that your `release` returns. A frame is "handed over" when it reaches `hand_over` in station.stet. That your own `release` is passed down to there, and then called, is only tested.
 - The radio is yours. Nothing checks that a size is true, or that a reply is.
 
-## What's only tested
-- Which `Problem` a call other than `enqueue` fails with, and the time in `:needs_airtime`.
-
+## What's tested
 The tests compare the package with a plain version (tests/plain.tests) on generated traffic for 3 devices and for 150, and have examples for the limits and for 2,000 devices.
 
 ## Checked at run time

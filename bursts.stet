@@ -138,7 +138,7 @@ pub fn TransmitBuffer.room(self) -> Size {
 
 // How many of the pool's frames are this device's, whether or not they've been sent.
 pub fn TransmitBuffer.frame_count(self, device: Device) -> Int fails Problem {
-  claim fails == (@station(device) is none)
+  claim if @station(device) is none { fails :not_connected } else { succeeds }
   claim if succeeds { result == count_held(@frames(device)) }
 
   station = station_of(@stations, device)
@@ -157,6 +157,7 @@ pub fn TransmitBuffer.connect(
   max_frames: Size? = none,
 ) -> Device fails Problem {
   claim fails == every place in old @stations { place is not none }
+  claim succeeds or fails :too_many_devices
   claim if succeeds {
     not (old self).has_issued(result)
       and @frames(result).size == 0
@@ -185,7 +186,7 @@ pub fn TransmitBuffer.connect(
 // Removes a device, and passes each of its frames to `release`, oldest first. Its handle and its
 // bursts never work again, even if another device takes its place.
 pub fn TransmitBuffer.disconnect(edit self, device: Device, release: fn(take Frame)) fails Problem {
-  claim fails == ((old self).station(device) is none)
+  claim if (old self).station(device) is none { fails :not_connected } else { succeeds }
   claim @station(device) is none and @only_changed(device, old self)
   spec queued = (old self).frames(device)
   claim identical(handed_over<Frame>(), gone(queued, [], queued.size))
@@ -199,7 +200,7 @@ pub fn TransmitBuffer.disconnect(edit self, device: Device, release: fn(take Fra
 // Sets the speed of the device's later bursts. A burst in flight was sized for the old speed, so a
 // change ends it, and its frames count as missed unless its reply still comes.
 pub fn TransmitBuffer.set_speed(edit self, device: Device, speed: Speed) fails Problem {
-  claim fails == ((old self).station(device) is none)
+  claim if (old self).station(device) is none { fails :not_connected } else { succeeds }
   claim @only_changed(device, old self) and identical(@pool, old @pool)
   claim if (old self).station(device) is some(before) {
     @station(device) == Station {
@@ -217,7 +218,7 @@ pub fn TransmitBuffer.set_speed(edit self, device: Device, speed: Speed) fails P
 
 // Holds the device's frames until it wakes, and ends any burst in flight as `set_speed` does.
 pub fn TransmitBuffer.sleep(edit self, device: Device) fails Problem {
-  claim fails == ((old self).station(device) is none)
+  claim if (old self).station(device) is none { fails :not_connected } else { succeeds }
   claim @only_changed(device, old self) and identical(@pool, old @pool)
   claim if (old self).station(device) is some(before) {
     @station(device) == Station { ..before, is_asleep: true, is_awaiting_reply: false }
@@ -230,7 +231,7 @@ pub fn TransmitBuffer.sleep(edit self, device: Device) fails Problem {
 }
 
 pub fn TransmitBuffer.wake(edit self, device: Device) fails Problem {
-  claim fails == ((old self).station(device) is none)
+  claim if (old self).station(device) is none { fails :not_connected } else { succeeds }
   claim @only_changed(device, old self) and identical(@pool, old @pool)
   claim if (old self).station(device) is some(before) {
     @station(device) == Station { ..before, is_asleep: false }
@@ -327,10 +328,16 @@ pub fn TransmitBuffer.build_burst(edit self, device: Device, airtime_limit: Dura
       and burst.airtime == burst.speed.airtime(burst.bytes)
   }
 
-  // A device that's ready gets a burst, unless not even its first frame fits.
+  // A device that's ready gets a burst, unless not even its first frame fits. Then the failure has
+  // the least limit that would do.
+  claim if (old self).station(device) is none { fails :not_connected }
   claim if (old self).station(device) is some(before) and before.is_ready() {
-    first_size = airtime.size_on_air(before.window.entry(0).size)
-    (succeeds and result is not none) == (before.speed.airtime(first_size) <= airtime_limit)
+    needed = before.speed.airtime(airtime.size_on_air(before.window.entry(0).size))
+    if needed <= airtime_limit {
+      succeeds and result is not none
+    } else {
+      fails problem and problem == :needs_airtime(needed)
+    }
   }
 
   proof ready_means_due(self)
@@ -376,6 +383,9 @@ pub fn TransmitBuffer.chain(self, burst: Burst) -> Chain<Frame> fails Problem {
     == (@station(burst.device) is some(station)
       and station.is_awaiting_reply
       and station.burst_count == burst.number)
+  claim if fails problem {
+    problem == if @station(burst.device) is none { :not_connected } else { :burst_over }
+  }
 
   // It has the burst's own frames that are still in the pool, and no others.
   claim if succeeds {
@@ -410,7 +420,7 @@ pub fn TransmitBuffer.acknowledge(edit self, burst: Burst, bitmap: u64, release:
     fails Problem {
   claim if (old self).may_have_built(burst) { wrong_buffer never called }
   claim if succeeds { burst.first_unsent <= @frames(burst.device).size }
-  claim fails == ((old self).station(burst.device) is none)
+  claim if (old self).station(burst.device) is none { fails :not_connected } else { succeeds }
   claim @only_changed(burst.device, old self)
   claim if (old self).station(burst.device) is some(before) {
     @station(burst.device) is some(after)
@@ -453,7 +463,7 @@ pub fn TransmitBuffer.acknowledge(edit self, burst: Burst, bitmap: u64, release:
 // frame that's missed again and again or can't fit the limit, or to make room in the pool.
 pub fn TransmitBuffer.drop_oldest(edit self, device: Device) -> Frame? fails Problem {
   spec before = (old self).frames(device)
-  claim fails == ((old self).station(device) is none)
+  claim if (old self).station(device) is none { fails :not_connected } else { succeeds }
   claim @only_changed(device, old self) and @keeps_settings(device, old self)
   claim if succeeds {
     match before.find_where(item => item is not none) {
