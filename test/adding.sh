@@ -23,3 +23,8 @@ grep -q 'has 1 call of `panic` and 13 unproved guards' added.txt
 stet release > released.txt 2>&1 || { cat released.txt; exit 1; }
 if grep '^Proved' released.txt; then exit 1; fi
 out/main | diff expected.txt -
+
+# Callers copy the example, so it has to carry on when a guest is too slow for its limit.
+readme_block stet | sed 's/54_000/1/' > src/main.stet
+stet run src/main.stet > slow.txt
+grep -q '^the next frame needs' slow.txt
