@@ -18,7 +18,13 @@ fn main() {
   // Bit i of a reply is for frame `burst.start + i`. The first reply says that "two" was missed.
   for reply in [u64(0b101), 0b111] {
     device = buffer.next_ready() else break
-    burst = buffer.build_burst(device, 2ms) else continue
+    built = buffer.build_burst(device, 2ms) catch :needs_airtime(needed) {
+      // A guest can be too slow for even one frame, and that mustn't stop the others.
+      Console.print("the next frame needs {needed}")
+      continue
+    }
+
+    burst = built else continue
     Console.print("a burst of {burst.airtime.micros()} us")
     for sub in buffer.chain(burst) { Console.print("  send {sub.sequence}: {sub.frame}") }
     buffer.acknowledge(burst, reply, (take frame) => Console.print("  release {frame}"))
@@ -47,7 +53,7 @@ A frame is any type of yours, such as a `List<u8>` or the handle of a DMA buffer
 | `connect(speed, window_size, max_frames)` | Adds a device. The window is 1 to 64 frames, and 64 by default. Give `max_frames`, or one sleeping phone can fill the pool. |
 | `enqueue(device, size, frame)` | Queues a frame, or fails with `Refused`, which hands it back. |
 | `next_ready()` | Names the devices that can be sent a burst, in turn. |
-| `build_burst(device, airtime_limit)` | Builds the longest burst that fits, or none if the device has no frames, is asleep or has a burst in flight. If its first frame can't fit, this fails with `:needs_airtime`, and you can allow more time, raise the speed or drop the frame. |
+| `build_burst(device, airtime_limit)` | Builds the longest burst that fits, or none if the device has no frames, is asleep or has a burst in flight. If its first frame can't fit, this fails with `:needs_airtime`, and you can allow more time, raise the speed or drop the frame. Until you do, `next_ready` goes on naming the device. |
 | `chain(burst)` | Lends the frames of a burst that's in flight, in order. |
 | `acknowledge(burst, bitmap, release)` | Releases what arrived, slides the window and ends the burst. **If no reply comes, pass 0**, or the device goes on waiting. Late and repeated replies are safe. |
 | `set_speed(device, speed)`, `sleep(device)`, `wake(device)` | A new speed or a sleep ends the burst in flight. Its frames count as missed, unless its reply still comes. |
