@@ -45,7 +45,7 @@ a burst of 43 us
   release four
 ```
 
-A frame is any type of yours, such as a `List<u8>` or the handle of a DMA buffer. You give its size in bytes. It's moved in once, lent to each burst and moved out once. The buffer can't be copied either, so pass it with `edit`.
+A frame is any type of yours, such as a `List<u8>` or the handle of a DMA buffer, so long as it isn't `must finish`. You give its size in bytes. It's moved in once, lent to each burst and moved out once. The buffer can't be copied either, so pass it with `edit`.
 
 | Call | What it does |
 |-|-|
@@ -107,8 +107,9 @@ The compiler also checks that the package never copies a frame, and that your pr
 The tests compare the package with a plain version (tests/plain.tests) on generated traffic for 3 devices and for 150, and have examples for the limits and for 2,000 devices.
 
 ## Checked at run time
-- `chain` and `acknowledge` panic on a burst that's ahead of its device's window, which can only have come from another buffer. Other mix-ups between buffers aren't noticed.
+- `chain` and `acknowledge` panic on a burst that's ahead of its device's window, which can only have come from another buffer. Other mix-ups between buffers aren't noticed: one buffer's `Device` can stand for a different guest in another.
 - A `FrameSize`, a `Speed` or another argument outside its type's range panics.
+- `new` stops the program if there isn't the memory for its sizes.
 - Four counters would panic if they overflowed, which takes at least 2^56 calls.
 
 `stet add` reports 1 call of `panic` and 13 unproved guards. Those are that panic, the four counters, and nine guards that the proofs above rule out. It still counts the nine, because promising them to you would make each of your releases repeat the proofs.
