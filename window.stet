@@ -82,7 +82,7 @@ pub fn Window.select(self, budget: BurstSize) -> Selection {
   while rest != 0 {
     // `held ^ rest` is the frames that have been taken so far.
     invariant bytes <= budget and bytes == @bytes_of(@held ^ rest)
-    invariant is_oldest_part(@held ^ rest, @held)
+    invariant is_oldest_part(@held ^ rest, @held)  // So no frame has been passed over.
     invariant rest == @held or bytes >= size_on_air(@entry(0).size)
     decreases rest
 

@@ -81,8 +81,6 @@ proof fn few_bytes(window: Window, frames: u64, count: Int) {
 proof fn over_the_budget(bytes: BurstSize, speed: Speed, limit: Duration) {
   require bytes > speed.byte_budget(limit)
   claim is_over_limit(bytes, speed, limit)
-
-  prove speed.airtime(bytes) > limit
 }
 
 // Each entry of a backlog is for a frame in the pool, so the pool fills before the backlogs do.
