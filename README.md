@@ -7,7 +7,7 @@ Add it with `stet add PATH_TO_THIS_FOLDER hotel/bursts`.
 import hotel/bursts { Speed, TransmitBuffer }
 
 fn main() {
-  var buffer = TransmitBuffer<Text>.new(pool_size: 1024, max_devices: 64)
+  var buffer = TransmitBuffer<Text>.new(pool_size: 1024, max_devices: 64, id: 1)
   phone = buffer.connect(Speed { kbit_per_second: 54_000 }, window_size: 3, max_frames: 256)
   for frame in ["one", "two", "three", "four"] {
     buffer.enqueue(phone, frame.size, frame) catch refused {

@@ -26,11 +26,12 @@ pub type WindowSize = window.WindowSize
 pub type FrameSize = Int where 0 <= it < 1 << 32
 
 // Stands for one connection. Use it only with the buffer that it came from.
-pub type Device { index: Size, serial: Int }
+pub type Device { buffer_id: Int, index: Size, serial: Int }
 
 pub Device is Equal
 
 pub type Problem =
+  | wrong_buffer
   | not_connected
   | too_many_devices
   | pool_full
@@ -41,6 +42,7 @@ pub type Problem =
 Problem is Shown {
   fn text(self) -> Text {
     match self {
+      :wrong_buffer => "the device or the burst belongs to another buffer"
       :not_connected => "the device isn't connected"
       :too_many_devices => "the buffer already has max_devices devices"
       :pool_full => "the pool already has pool_size frames"
@@ -76,6 +78,7 @@ pub type Burst {
 
 // It's unique because a copy would send and release the same frames again.
 pub unique type TransmitBuffer<Frame: Owned> {
+  internal readonly id: Int,
   pool: Pool<Frame>,
   backlogs: Backlogs,
   stations: List<Station?>,
@@ -101,6 +104,7 @@ pub unique type TransmitBuffer<Frame: Owned> {
       station.serial <= @connection_count and not (station.is_asleep and station.is_awaiting_reply)
     }
   }
+  claim every pub method { @id == old @id }
   // It never grows, and nothing in it goes backward.
   claim every pub method {
     @pool.capacity() == old @pool.capacity() and @stations.size == old @stations.size
@@ -116,11 +120,20 @@ pub unique type TransmitBuffer<Frame: Owned> {
   }
 
 // Takes all the memory that the buffer will ever use.
-pub fn TransmitBuffer.new(pool_size: PoolSize, max_devices: Size) -> TransmitBuffer<Frame> {
+//
+// The id is how it tells its own devices and bursts from another buffer's. So each buffer needs its
+// own, even one that's made to replace another.
+pub fn TransmitBuffer.new(
+  pool_size: PoolSize,
+  max_devices: Size,
+  id: Int,
+) -> TransmitBuffer<Frame> {
+  claim result.id == id
   claim result.pool.capacity() == pool_size and result.stations.size == max_devices
   claim every place in result.stations { place is none }
 
   TransmitBuffer {
+    id,
     pool: Pool<Frame>.new(pool_size, max_devices),
     backlogs: Backlogs.new(pool_size, max_devices),
     stations: List<Station?>.filled(max_devices, none),
@@ -138,7 +151,8 @@ pub fn TransmitBuffer.room(self) -> Size {
 
 // How many of the pool's frames are this device's, whether or not they've been sent.
 pub fn TransmitBuffer.frame_count(self, device: Device) -> Int fails Problem {
-  claim if @station(device) is none { fails :not_connected } else { succeeds }
+  claim fails == (@station(device) is none)
+  claim if fails problem { problem == @why_unknown(device) }
   claim if succeeds { result == count_held(@frames(device)) }
 
   station = station_of(@stations, device)
@@ -180,13 +194,14 @@ pub fn TransmitBuffer.connect(
     backlog: Queue.new(index),
   }
 
-  Device { index, serial: @connection_count }
+  Device { buffer_id: @id, index, serial: @connection_count }
 }
 
 // Removes a device, and passes each of its frames to `release`, oldest first. Its handle and its
 // bursts never work again, even if another device takes its place.
 pub fn TransmitBuffer.disconnect(edit self, device: Device, release: fn(take Frame)) fails Problem {
-  claim if (old self).station(device) is none { fails :not_connected } else { succeeds }
+  claim fails == ((old self).station(device) is none)
+  claim if fails problem { problem == @why_unknown(device) }
   claim @station(device) is none and @only_changed(device, old self)
   spec queued = (old self).frames(device)
   claim identical(handed_over<Frame>(), gone(queued, [], queued.size))
@@ -200,7 +215,8 @@ pub fn TransmitBuffer.disconnect(edit self, device: Device, release: fn(take Fra
 // Sets the speed of the device's later bursts. A burst in flight was sized for the old speed, so a
 // change ends it, and its frames count as missed unless its reply still comes.
 pub fn TransmitBuffer.set_speed(edit self, device: Device, speed: Speed) fails Problem {
-  claim if (old self).station(device) is none { fails :not_connected } else { succeeds }
+  claim fails == ((old self).station(device) is none)
+  claim if fails problem { problem == @why_unknown(device) }
   claim @only_changed(device, old self) and identical(@pool, old @pool)
   claim if (old self).station(device) is some(before) {
     @station(device) == Station {
@@ -218,7 +234,8 @@ pub fn TransmitBuffer.set_speed(edit self, device: Device, speed: Speed) fails P
 
 // Holds the device's frames until it wakes, and ends any burst in flight as `set_speed` does.
 pub fn TransmitBuffer.sleep(edit self, device: Device) fails Problem {
-  claim if (old self).station(device) is none { fails :not_connected } else { succeeds }
+  claim fails == ((old self).station(device) is none)
+  claim if fails problem { problem == @why_unknown(device) }
   claim @only_changed(device, old self) and identical(@pool, old @pool)
   claim if (old self).station(device) is some(before) {
     @station(device) == Station { ..before, is_asleep: true, is_awaiting_reply: false }
@@ -231,7 +248,8 @@ pub fn TransmitBuffer.sleep(edit self, device: Device) fails Problem {
 }
 
 pub fn TransmitBuffer.wake(edit self, device: Device) fails Problem {
-  claim if (old self).station(device) is none { fails :not_connected } else { succeeds }
+  claim fails == ((old self).station(device) is none)
+  claim if fails problem { problem == @why_unknown(device) }
   claim @only_changed(device, old self) and identical(@pool, old @pool)
   claim if (old self).station(device) is some(before) {
     @station(device) == Station { ..before, is_asleep: false }
@@ -290,7 +308,7 @@ pub fn TransmitBuffer.next_ready(edit self) -> Device? {
 
   index = try @turns.next()
   station = @stations[index] else never
-  Device { index, serial: station.serial }
+  Device { buffer_id: @id, index, serial: station.serial }
 }
 
 // Builds the longest burst that fits the limit and the window, with missed frames first. Returns
@@ -330,7 +348,7 @@ pub fn TransmitBuffer.build_burst(edit self, device: Device, airtime_limit: Dura
 
   // A device that's ready gets a burst, unless not even its first frame fits. Then the failure has
   // the least limit that would do.
-  claim if (old self).station(device) is none { fails :not_connected }
+  claim if (old self).station(device) is none { fails problem and problem == @why_unknown(device) }
   claim if (old self).station(device) is some(before) and before.is_ready() {
     needed = before.speed.airtime(airtime.size_on_air(before.window.entry(0).size))
     if needed <= airtime_limit {
@@ -384,7 +402,7 @@ pub fn TransmitBuffer.chain(self, burst: Burst) -> Chain<Frame> fails Problem {
       and station.is_awaiting_reply
       and station.burst_count == burst.number)
   claim if fails problem {
-    problem == if @station(burst.device) is none { :not_connected } else { :burst_over }
+    problem == if @station(burst.device) is none { @why_unknown(burst.device) } else { :burst_over }
   }
 
   // It has the burst's own frames that are still in the pool, and no others.
@@ -420,7 +438,8 @@ pub fn TransmitBuffer.acknowledge(edit self, burst: Burst, bitmap: u64, release:
     fails Problem {
   claim if (old self).may_have_built(burst) { wrong_buffer never called }
   claim if succeeds { burst.first_unsent <= @frames(burst.device).size }
-  claim if (old self).station(burst.device) is none { fails :not_connected } else { succeeds }
+  claim fails == ((old self).station(burst.device) is none)
+  claim if fails problem { problem == @why_unknown(burst.device) }
   claim @only_changed(burst.device, old self)
   claim if (old self).station(burst.device) is some(before) {
     @station(burst.device) is some(after)
@@ -463,7 +482,8 @@ pub fn TransmitBuffer.acknowledge(edit self, burst: Burst, bitmap: u64, release:
 // frame that's missed again and again or can't fit the limit, or to make room in the pool.
 pub fn TransmitBuffer.drop_oldest(edit self, device: Device) -> Frame? fails Problem {
   spec before = (old self).frames(device)
-  claim if (old self).station(device) is none { fails :not_connected } else { succeeds }
+  claim fails == ((old self).station(device) is none)
+  claim if fails problem { problem == @why_unknown(device) }
   claim @only_changed(device, old self) and @keeps_settings(device, old self)
   claim if succeeds {
     match before.find_where(item => item is not none) {
@@ -561,7 +581,12 @@ fn wrong_buffer() -> never { panic("this burst was built by another buffer") }
 
 internal spec fn TransmitBuffer.station(self, device: Device) -> Station? {
   station = try (try @stations.get(device.index))
-  if station.serial == device.serial { station } else { none }
+  if device.buffer_id == @id and station.serial == device.serial { station } else { none }
+}
+
+// The reason that's given for a handle that has no station here.
+spec fn TransmitBuffer.why_unknown(self, device: Device) -> Problem {
+  if device.buffer_id != @id { :wrong_buffer } else { :not_connected }
 }
 
 // What the device has queued, by sequence number, with none for each frame that has left the pool.
@@ -573,7 +598,7 @@ spec fn TransmitBuffer.total_held(self) -> Int { @pool.ledger.sum(frames => coun
 
 // Why it can't take another frame for this device, if it can't.
 spec fn TransmitBuffer.refusal(self, device: Device) -> Problem? {
-  station = @station(device) else return :not_connected
+  station = @station(device) else return @why_unknown(device)
   if station.max_frames is some(most) and count_held(@frames(device)) >= most {
     return :device_full
   }
@@ -583,7 +608,7 @@ spec fn TransmitBuffer.refusal(self, device: Device) -> Problem? {
 
 // Whether `connect` may have returned this handle already.
 internal spec fn TransmitBuffer.has_issued(self, device: Device) -> Bool {
-  device.serial <= @connection_count
+  device.buffer_id == @id and device.serial <= @connection_count
 }
 
 // Whether a handle that had been issued has seen nothing go backward. A number still stands for the

@@ -38,7 +38,7 @@ fn reply(edit buffer: Letters, burst: Burst, bitmap: u64) -> Text {
 }
 
 test "a burst is filled right up to its airtime limit" {
-  var buffer = Letters.new(8, 1)
+  var buffer = Letters.new(8, 1, id: 1)
   phone = buffer.connect(slow)
   queue(edit buffer, phone, "abcde")
   (limit, letters, taken) = each((340us, "abc", 340us), (339us, "ab", 240us), (1s, "abcde", 540us))
@@ -47,7 +47,7 @@ test "a burst is filled right up to its airtime limit" {
 }
 
 test "missed frames lead the next burst, and hold the window back" {
-  var buffer = Letters.new(8, 1)
+  var buffer = Letters.new(8, 1, id: 1)
   phone = buffer.connect(slow, window_size: 4)
   queue(edit buffer, phone, "abcdefgh")
   first = build(edit buffer, phone)
@@ -65,7 +65,7 @@ test "missed frames lead the next burst, and hold the window back" {
 }
 
 test "a device has one burst in flight at a time" {
-  var buffer = Letters.new(8, 1)
+  var buffer = Letters.new(8, 1, id: 1)
   phone = buffer.connect(slow)
   expect buffer.build_burst(phone, 1s) is none
   queue(edit buffer, phone, "ab")
@@ -77,7 +77,7 @@ test "a device has one burst in flight at a time" {
 }
 
 test "a repeated reply releases nothing more, even with every bit set" {
-  var buffer = Letters.new(8, 1)
+  var buffer = Letters.new(8, 1, id: 1)
   phone = buffer.connect(slow)
   queue(edit buffer, phone, "abcd")
   first = build(edit buffer, phone, 240us)
@@ -88,7 +88,7 @@ test "a repeated reply releases nothing more, even with every bit set" {
 }
 
 test "a late reply takes its frames out of the burst in flight" {
-  var buffer = Letters.new(8, 1)
+  var buffer = Letters.new(8, 1, id: 1)
   phone = buffer.connect(slow)
   queue(edit buffer, phone, "abc")
   first = build(edit buffer, phone, 240us)
@@ -100,7 +100,7 @@ test "a late reply takes its frames out of the burst in flight" {
 }
 
 test "a frame that's too long for the limit is reported, and isn't overtaken" {
-  var buffer = Letters.new(8, 1)
+  var buffer = Letters.new(8, 1, id: 1)
   phone = buffer.connect(slow)
   buffer.enqueue(phone, 1496, "a")
   queue(edit buffer, phone, "b")
@@ -109,7 +109,7 @@ test "a frame that's too long for the limit is reported, and isn't overtaken" {
 }
 
 test "devices share the pool, and a frame that doesn't fit is handed back" {
-  var buffer = Letters.new(3, 2)
+  var buffer = Letters.new(3, 2, id: 1)
   phone = buffer.connect(slow)
   laptop = buffer.connect(slow)
   expect buffer.connect(slow) fails :too_many_devices
@@ -125,7 +125,7 @@ test "devices share the pool, and a frame that doesn't fit is handed back" {
 }
 
 test "a sleeping phone's frames wait in the pool, and others' still go" {
-  var buffer = Letters.new(4, 2)
+  var buffer = Letters.new(4, 2, id: 1)
   phone = buffer.connect(slow, window_size: 2)
   laptop = buffer.connect(slow)
   buffer.sleep(phone)
@@ -138,7 +138,7 @@ test "a sleeping phone's frames wait in the pool, and others' still go" {
 }
 
 test "a phone that falls asleep during a burst gets the rest when it wakes" {
-  var buffer = Letters.new(4, 1)
+  var buffer = Letters.new(4, 1, id: 1)
   phone = buffer.connect(slow)
   queue(edit buffer, phone, "abc")
   burst = build(edit buffer, phone, 240us)
@@ -151,7 +151,7 @@ test "a phone that falls asleep during a burst gets the rest when it wakes" {
 }
 
 test "missed frames are fitted again at the new speed" {
-  var buffer = Letters.new(8, 1)
+  var buffer = Letters.new(8, 1, id: 1)
   phone = buffer.connect(slow)
   queue(edit buffer, phone, "abcde")
   burst = build(edit buffer, phone, 440us)
@@ -168,7 +168,7 @@ test "missed frames are fitted again at the new speed" {
 }
 
 test "a new preamble alone ends the burst in flight" {
-  var buffer = Letters.new(8, 1)
+  var buffer = Letters.new(8, 1, id: 1)
   phone = buffer.connect(slow)
   queue(edit buffer, phone, "ab")
   burst = build(edit buffer, phone, 240us)
@@ -178,7 +178,7 @@ test "a new preamble alone ends the burst in flight" {
 }
 
 test "dropping the oldest frame lets the rest through" {
-  var buffer = Letters.new(8, 1)
+  var buffer = Letters.new(8, 1, id: 1)
   phone = buffer.connect(slow, window_size: 2)
   expect buffer.drop_oldest(phone) is none
   buffer.enqueue(phone, 1496, "a")
@@ -194,7 +194,7 @@ test "dropping the oldest frame lets the rest through" {
 }
 
 test "a guest who leaves gets every frame back, and can't reach the next guest's" {
-  var buffer = Letters.new(8, 1), returned = ""
+  var buffer = Letters.new(8, 1, id: 1), returned = ""
   leaving = buffer.connect(slow, window_size: 2)
   queue(edit buffer, leaving, "abcde")
   old_burst = build(edit buffer, leaving)
@@ -216,7 +216,7 @@ test "a guest who leaves gets every frame back, and can't reach the next guest's
 }
 
 test "max_frames keeps a sleeping phone from filling the pool" {
-  var buffer = Letters.new(4, 2)
+  var buffer = Letters.new(4, 2, id: 1)
   phone = buffer.connect(slow, window_size: 2, max_frames: 3)
   laptop = buffer.connect(slow)
   buffer.sleep(phone)
@@ -233,13 +233,13 @@ test "max_frames keeps a sleeping phone from filling the pool" {
 }
 
 test "a max_frames of 0 refuses every frame, whether or not the pool has room" {
-  var buffer = Letters.new(each(0, 4), 1)
+  var buffer = Letters.new(each(0, 4), 1, id: 1)
   phone = buffer.connect(slow, max_frames: 0)
   expect buffer.enqueue(phone, 96, "a") fails Refused { reason: :device_full, frame: "a" }
 }
 
 test "a device whose frame can't be sent doesn't hold up the others" {
-  var buffer = Letters.new(8, 3)
+  var buffer = Letters.new(8, 3, id: 1)
   stuck = buffer.connect(slow)
   _ = buffer.connect(slow)
   laptop = buffer.connect(slow)
@@ -252,7 +252,7 @@ test "a device whose frame can't be sent doesn't hold up the others" {
 }
 
 test "each of 2,000 devices can have frames beyond its window, and gets its own in its turn" {
-  var buffer = Letters.new(4000, 2000), devices = List<Device>()
+  var buffer = Letters.new(4000, 2000, id: 1), devices = List<Device>()
   for _ in 0..2000 { devices.push(buffer.connect(slow, window_size: 1)) }
   for round in ["a", "b"] {
     for i, device in devices { buffer.enqueue(device, 96, "{round}{i}") }
@@ -270,7 +270,7 @@ test "each of 2,000 devices can have frames beyond its window, and gets its own 
 }
 
 test "a window of the largest frames fits at the lowest speed and at the highest" {
-  var buffer = Letters.new(65, 1)
+  var buffer = Letters.new(65, 1, id: 1)
   (kbit_per_second, micros) = each((1, 2_199_023_257_600_040), (0xffff_ffff, 512_041))
   phone = buffer.connect(Speed { kbit_per_second })
   for _ in 0..65 { buffer.enqueue(phone, 0xffff_ffff, "a") }
@@ -280,7 +280,7 @@ test "a window of the largest frames fits at the lowest speed and at the highest
 }
 
 test "every bit of a frame's size counts, even after it has waited beyond the window" {
-  var buffer = Letters.new(2, 1)
+  var buffer = Letters.new(2, 1, id: 1)
   size = 1 << each(2..32)
   phone = buffer.connect(slow, window_size: 1)
   for _ in 0..2 { buffer.enqueue(phone, size, "a") }
@@ -293,7 +293,7 @@ test "every bit of a frame's size counts, even after it has waited beyond the wi
 }
 
 test "a buffer with no room refuses everything" {
-  var no_devices = Letters.new(1, 0), no_frames = Letters.new(0, 1)
+  var no_devices = Letters.new(1, 0, id: 1), no_frames = Letters.new(0, 1, id: 1)
   expect no_devices.connect(slow) fails :too_many_devices
   expect no_devices.next_ready() is none
   phone = no_frames.connect(slow)
@@ -301,7 +301,7 @@ test "a buffer with no room refuses everything" {
 }
 
 test "a reply from thousands of frames ago acknowledges nothing" {
-  var buffer = Letters.new(64, 1)
+  var buffer = Letters.new(64, 1, id: 1)
   phone = buffer.connect(slow)
   queue(edit buffer, phone, "a".repeat(64))
   first = build(edit buffer, phone)
@@ -316,7 +316,7 @@ test "a reply from thousands of frames ago acknowledges nothing" {
 
 test "a burst that's ahead of this buffer's window is stopped before it releases anything" {
   sim.allow_panics(2)
-  var ours = Letters.new(8, 1), theirs = Letters.new(8, 1)
+  var ours = Letters.new(8, 1, id: 1), theirs = Letters.new(8, 1, id: 1)
   phone = ours.connect(slow)
   queue(edit ours, phone, "ab")
   _ = build(edit ours, phone, 140us)
@@ -337,7 +337,7 @@ expect "{Problem.needs_airtime(2ms)}"
 unique type Descriptor { address: Int }
 
 test "a frame needn't be copyable" {
-  var buffer = TransmitBuffer<Descriptor>.new(1, 1), freed = List<Descriptor>()
+  var buffer = TransmitBuffer<Descriptor>.new(1, 1, id: 1), freed = List<Descriptor>()
   phone = buffer.connect(slow)
   buffer.enqueue(phone, 1500, Descriptor { address: 0x8000 })
   burst = try buffer.build_burst(phone, 4ms)

@@ -46,6 +46,29 @@ pub type Call =
   | acknowledge(Burst, u64)
   | drop_oldest(Device)
 
+// The device that the call is for, by its handle or by one of its bursts.
+spec fn Call.device(self) -> Device? {
+  match self {
+    :connect(_, _, _) | :next_ready => none
+    :disconnect(device) | :sleep(device) | :wake(device) | :drop_oldest(device) => device
+    :set_speed(device, _) | :enqueue(device, _, _) | :build_burst(device, _) => device
+    :acknowledge(burst, _) => burst.device
+  }
+}
+
+// No call for one radio's guest, who may since have left, does anything to another radio's buffer.
+pub fn ignores_another_radios_guest(
+  edit ours: TransmitBuffer<Int>,
+  theirs: TransmitBuffer<Int>,
+  call: Call,
+) {
+  claim if ours.id != theirs.id and call.device() is some(guest) and theirs.has_issued(guest) {
+    fails and identical(ours, old ours)
+  }
+
+  make_call(edit ours, call)
+}
+
 // Whatever happens after a frame is queued, a chain lends nothing else under its number.
 pub fn lends_what_was_queued(
   edit buffer: TransmitBuffer<Int>,

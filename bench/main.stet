@@ -8,7 +8,7 @@ data Load { name: Text, devices: Size, frames_each: Size, is_lossy: Bool }
 
 // A frame here is a number, as a driver's would be the address of a buffer.
 fn run(load: Load) {
-  var buffer = TransmitBuffer<Int>.new(load.devices * load.frames_each, load.devices)
+  var buffer = TransmitBuffer<Int>.new(load.devices * load.frames_each, load.devices, id: 1)
   var devices = List<Device>(), rng = random.new(1)
   for _ in 0..load.devices {
     devices.push(buffer.connect(Speed { kbit_per_second: 300_000 }))

@@ -48,7 +48,7 @@ fn follow_one_phone() {
   Console.print("One phone, 48 frames, a window of 16 and {airtime_limit} for each burst")
   Console.print("# acknowledged   R acknowledged on a retry   x missed   . already released\n")
 
-  var buffer = TransmitBuffer<Packet>.new(48, 1), air = random.new(7)
+  var buffer = TransmitBuffer<Packet>.new(48, 1, id: 1), air = random.new(7)
   var phone = Guest { name: "phone", device: buffer.connect(megabits(54), 16), loss: 0.2 }
   for _ in 0..48 { buffer.enqueue(phone.device, 1000, List.filled(1000, u8(0))) }
 
@@ -76,7 +76,9 @@ fn follow_one_phone() {
 
 // Keeps four guests supplied with small frames for a second. The phone sleeps for the first half.
 fn run_floor(window_size: WindowSize) -> List<Guest> {
-  var buffer = TransmitBuffer<Packet>.new(512, 4), air = random.new(1), guests = List<Guest>()
+  var buffer = TransmitBuffer<Packet>.new(512, 4, id: 1)
+  var air = random.new(1)
+  var guests = List<Guest>()
   for (name, rate, loss) in [
     ("laptop, by the door", 300, 0.02),
     ("tablet, on the bed", 144, 0.05),

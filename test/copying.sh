@@ -26,7 +26,7 @@ fn Radio.reply(edit self, burst: Burst) {
 $1
 
 fn main() {
-  var radio = Radio { buffer: TransmitBuffer<Int>.new(1, 1) }
+  var radio = Radio { buffer: TransmitBuffer<Int>.new(1, 1, id: 1) }
   phone = radio.buffer.connect(Speed { kbit_per_second: 54_000 })
   radio.buffer.enqueue(phone, 100, 7)
   burst = radio.buffer.build_burst(phone, 2ms) else return

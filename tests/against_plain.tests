@@ -1,5 +1,5 @@
 // Runs the package and the plain version side by side, and compares all that a caller can see.
-import bursts { Burst, Device, KbitPerSecond, Problem, Speed, TransmitBuffer, WindowSize }
+import bursts { Burst, Device, KbitPerSecond, Problem, Refused, Speed, TransmitBuffer, WindowSize }
 import random
 import ./plain { PlainBurst, PlainDevice }
 
@@ -23,8 +23,8 @@ data Pair { device: Device, plain: PlainDevice, history: List<(Burst, PlainBurst
 // A frame is just its id.
 type Rig { buffer: TransmitBuffer<Int>, pool_size: Int, pairs: List<Pair> = [], next_id: Int = 0 }
 
-fn Rig.new(pool_size: Int = 150, guest_count: Size = 3) -> Rig {
-  var rig = Rig { buffer: TransmitBuffer<Int>.new(pool_size, guest_count), pool_size }
+fn Rig.new(pool_size: Int = 150, guest_count: Size = 3, id: Int = 1) -> Rig {
+  var rig = Rig { buffer: TransmitBuffer<Int>.new(pool_size, guest_count, id), pool_size }
   for guest in 0..guest_count {
     (kbit_per_second, window_size) = [(300_000, 64), (54_000, 5), (6_500, 1)][guest % 3]
     pair = rig.connect(kbit_per_second, window_size, none)
@@ -179,6 +179,48 @@ test "it agrees with the plain version" (steps: List<(OneOfThree, Step)>) {
   for (guest, step) in steps {
     rig.run(guest, step)
     rig.compare()
+  }
+}
+
+// Makes every call that takes a handle, with one that belongs to another buffer.
+fn Rig.expect_refusals(edit self, stranger: Pair) {
+  device = stranger.device
+  expect @pairs.all(pair => pair.device != device)
+  expect @buffer.enqueue(device, 100, -1) fails Refused { reason: :wrong_buffer, frame: -1 }
+  expect @buffer.frame_count(device) fails :wrong_buffer
+  expect @buffer.build_burst(device, 2ms) fails :wrong_buffer
+  expect @buffer.set_speed(device, Speed { kbit_per_second: 6_000 }) fails :wrong_buffer
+  expect @buffer.wake(device) fails :wrong_buffer
+  expect @buffer.sleep(device) fails :wrong_buffer
+  expect @buffer.drop_oldest(device) fails :wrong_buffer
+
+  var released = List<Int>()
+  expect @buffer.disconnect(device, (take id) => released.push(id)) fails :wrong_buffer
+  for (burst, _) in stranger.history.last_items(2) {
+    expect @buffer.chain(burst) fails :wrong_buffer
+    expect @buffer.acknowledge(
+      burst,
+      burst.frames,
+      (take id) => released.push(id),
+    ) fails :wrong_buffer
+  }
+
+  expect released.is_empty()
+}
+
+test "two buffers refuse each other's handles, and carry on as if they'd never seen them" (
+  first_id: Int,
+  other_id: Int,
+  steps: List<(Bool, OneOfThree, Step)>,
+) {
+  second_id = if other_id == first_id { ~first_id } else { other_id }
+  var first = Rig.new(id: first_id), second = Rig.new(id: second_id)
+  for (is_on_first, guest, step) in steps {
+    if is_on_first { first.run(guest, step) } else { second.run(guest, step) }
+    first.expect_refusals(second.pairs[guest])
+    second.expect_refusals(first.pairs[guest])
+    first.compare()
+    second.compare()
   }
 }
 

@@ -6,8 +6,8 @@ const speed = Speed { kbit_per_second: 54_000 }
 // A buffer, and its first device.
 data Radio { buffer: TransmitBuffer<Text>, guest: Device }
 
-fn Radio.new() -> Radio {
-  var buffer = TransmitBuffer<Text>.new(8, 1)
+fn Radio.new(id: Int) -> Radio {
+  var buffer = TransmitBuffer<Text>.new(8, 1, id)
   guest = buffer.connect(speed)
   Radio { buffer, guest }
 }
@@ -21,15 +21,15 @@ fn Radio.build(edit self) -> Burst {
 fn Radio.lent(self, burst: Burst) -> List<Text> { @buffer.chain(burst).map(sub => sub.frame) }
 
 test "a frame for another radio's guest is handed back" {
-  first = Radio.new()
-  var second = Radio.new()
+  first = Radio.new(1)
+  var second = Radio.new(2)
   expect second.buffer.enqueue(first.guest, 100, "for alice") fails _
   expect second.buffer.room() == 8 and second.buffer.next_ready() is none
   expect first.guest != second.guest
 }
 
 test "another radio's burst lends nothing, and its reply releases nothing" {
-  var first = Radio.new(), second = Radio.new(), released = List<Text>()
+  var first = Radio.new(1), second = Radio.new(2), released = List<Text>()
   first.queue("for alice")
   second.queue("for bob")
   to_alice = first.build()
@@ -43,7 +43,7 @@ test "another radio's burst lends nothing, and its reply releases nothing" {
 }
 
 test "another radio's burst is refused when our guest has been sent nothing" {
-  var first = Radio.new(), second = Radio.new()
+  var first = Radio.new(1), second = Radio.new(2)
   first.queue("for alice")
   to_alice = first.build()
   expect second.buffer.acknowledge(to_alice, 1, (take _) => {}) fails _
