@@ -1,10 +1,7 @@
 # Notes
 
 ## Open questions
-- **Will one program have several buffers, such as one for each radio?** SPEC.md has one. The first
-  devices of two buffers have equal handles, so a frame that's queued on the wrong buffer goes to
-  another guest, and nothing notices. To refuse that, `new` would have to take an id from the
-  caller, or draw a random one, which needs a port.
+None.
 
 ## Rules that must always hold
 1. No burst takes longer than its airtime limit at that device's current speed.
@@ -18,6 +15,7 @@
 8. A call for one device leaves the others alone, and a call that fails changes nothing.
 9. A device's window start never goes back. No frame before it is still in the pool, and a burst
    that's built now starts exactly there.
+10. A buffer never acts on a device or a burst from a buffer with another id.
 
 ## Other rules
 - A frame that's too long for the airtime limit is reported and never overtaken, and `next_ready`

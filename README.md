@@ -49,7 +49,7 @@ A frame is any type of yours, such as a `List<u8>` or the handle of a DMA buffer
 
 | Call | What it does |
 |-|-|
-| `new(pool_size, max_devices)` | Takes all the memory that the buffer will use. |
+| `new(pool_size, max_devices, id)` | Takes all the memory that the buffer will use. The `id` is any Int that no other buffer has had. |
 | `connect(speed, window_size, max_frames)` | Adds a device. The window is 1 to 64 frames, and 64 by default. Give `max_frames`, or one sleeping phone can fill the pool. |
 | `enqueue(device, size, frame)` | Queues a frame, or fails with `Refused`, which hands it back. |
 | `next_ready()` | Names the devices that can be sent a burst, in turn. |
@@ -60,7 +60,12 @@ A frame is any type of yours, such as a `List<u8>` or the handle of a DMA buffer
 | `drop_oldest(device)`, `disconnect(device, release)` | Hand back one frame, or all of them. The buffer never drops a frame by itself. |
 | `room()`, `frame_count(device)` | Count the pool's free slots, and a device's frames. |
 
-A burst's airtime is its speed's preamble (40 us by default), plus its bytes at that speed, rounded up to a microsecond. Each frame takes a 4-byte delimiter and is padded to a multiple of 4, as in an 802.11 A-MPDU. The wait for the channel and the reply aren't counted. Sequence numbers start at 0 and, unlike 802.11's, never wrap. Use a `Device` or a `Burst` only with the buffer that it came from.
+A burst's airtime is its speed's preamble (40 us by default), plus its bytes at that speed, rounded up to a microsecond. Each frame takes a 4-byte delimiter and is padded to a multiple of 4, as in an 802.11 A-MPDU. The wait for the channel and the reply aren't counted. Sequence numbers start at 0 and, unlike 802.11's, never wrap.
+
+## Several buffers
+Each `Device` and `Burst` belongs to its buffer's id, and handles with different ids are never equal. A call that's given one with another id fails with `:wrong_buffer`, ahead of any other `Problem`. It changes, lends and releases nothing, and `enqueue` hands the frame back.
+
+**Two buffers with the same id can't be told apart,** so one's `Device` can stand for a different guest in the other. Give each buffer its own id. One that's made afresh after a radio's reset needs a new id too.
 
 ## The demo
 `stet build demo/main.stet -o tmp/demo && tmp/demo` draws one phone's window as it slides over a lossy link. Then it simulates a floor of four guests, which carries 5.5 Mbit/s of small frames one at a time, and 45.9 in bursts. demo/guest.stet is the receiving side.
@@ -88,10 +93,11 @@ These hold for any number of devices, and any calls in any order. The claims are
 - `chain` lends just the burst's own frames that are still in the pool, once each and in order. Each is the frame that was queued for that device under that number, with its size.
 - A reply takes out of the pool exactly the frames that it acknowledges and that had been sent by the end of its burst, however late it is. They're handed over once each and oldest first, and never come back, so they can't be sent or released again.
 - `disconnect` hands over all of a device's frames in order, and its handle never works again. `drop_oldest` returns the oldest. No other call removes a frame, so a sleeping phone keeps them all.
-- Each filled slot of the pool belongs to one frame of one device. `room` and `frame_count` are exact, and `enqueue` hands a frame back just when the device is gone, it has `max_frames`, or the pool is full.
+- Each filled slot of the pool belongs to one frame of one device. `room` and `frame_count` are exact, and `enqueue` hands a frame back just when the device is another buffer's or is gone, it has `max_frames`, or the pool is full.
 
 **Every call**
 - A call for one device leaves the others and their frames alone, and a call that fails changes nothing.
+- A buffer keeps the id that it was given, and its handles carry it. A call with a device or a burst that has another id fails with `:wrong_buffer`, and lends and hands over nothing.
 - A call that fails gives the right `Problem`, and `:needs_airtime` has just the time that the first frame needs.
 - Once a buffer is made, the package never allocates, and every call ends.
 - No index is out of range, and nothing else can panic but what's listed under "Checked at run time".
@@ -104,10 +110,10 @@ The compiler also checks that the package never copies a frame, and that your pr
 - The radio is yours. Nothing checks that a size is true, or that a reply is.
 
 ## What's tested
-The tests compare the package with a plain version (tests/plain.tests) on generated traffic for 3 devices and for 150, and have examples for the limits and for 2,000 devices.
+The tests compare the package with a plain version (tests/plain.tests) on generated traffic for 3 devices, for 150, and for two buffers that are given each other's handles. They also have examples for the limits and for 2,000 devices.
 
 ## Checked at run time
-- `chain` and `acknowledge` panic on a burst that's ahead of its device's window, which can only have come from another buffer. Other mix-ups between buffers aren't noticed: one buffer's `Device` can stand for a different guest in another.
+- `chain` and `acknowledge` panic on a burst that's ahead of its device's window, which can only have come from another buffer with the same id.
 - A `FrameSize`, a `Speed` or another argument outside its type's range panics.
 - `new` stops the program if there isn't the memory for its sizes.
 - Four counters would panic if they overflowed, which takes at least 2^56 calls.

@@ -25,7 +25,7 @@ pub type WindowSize = window.WindowSize
 // In bytes, with any headers and checksum that go on the air with the frame.
 pub type FrameSize = Int where 0 <= it < 1 << 32
 
-// Stands for one connection. Use it only with the buffer that it came from.
+// Stands for one connection. A buffer with another id refuses it, and its bursts.
 pub type Device { buffer_id: Int, index: Size, serial: Int }
 
 pub Device is Equal
@@ -155,7 +155,7 @@ pub fn TransmitBuffer.frame_count(self, device: Device) -> Int fails Problem {
   claim if fails problem { problem == @why_unknown(device) }
   claim if succeeds { result == count_held(@frames(device)) }
 
-  station = station_of(@stations, device)
+  station = station_of(@stations, @id, device)
   proof counts_agree(station, @pool, @backlogs)
   station.frame_count()
 }
@@ -206,7 +206,7 @@ pub fn TransmitBuffer.disconnect(edit self, device: Device, release: fn(take Fra
   spec queued = (old self).frames(device)
   claim identical(handed_over<Frame>(), gone(queued, [], queued.size))
 
-  edit station = station_of(edit @stations, device)
+  edit station = station_of(edit @stations, @id, device)
   station.release_all(edit @pool, edit @backlogs, release)
   @stations[device.index] = none
   @turns.set_ready(device.index, false)
@@ -226,7 +226,7 @@ pub fn TransmitBuffer.set_speed(edit self, device: Device, speed: Speed) fails P
     }
   }
 
-  edit station = station_of(edit @stations, device)
+  edit station = station_of(edit @stations, @id, device)
   if speed != station.speed { station.is_awaiting_reply = false }
   station.speed = speed
   @turns.set_ready(device.index, station.is_ready())
@@ -241,7 +241,7 @@ pub fn TransmitBuffer.sleep(edit self, device: Device) fails Problem {
     @station(device) == Station { ..before, is_asleep: true, is_awaiting_reply: false }
   }
 
-  edit station = station_of(edit @stations, device)
+  edit station = station_of(edit @stations, @id, device)
   station.is_asleep = true
   station.is_awaiting_reply = false
   @turns.set_ready(device.index, station.is_ready())
@@ -255,7 +255,7 @@ pub fn TransmitBuffer.wake(edit self, device: Device) fails Problem {
     @station(device) == Station { ..before, is_asleep: false }
   }
 
-  edit station = station_of(edit @stations, device)
+  edit station = station_of(edit @stations, @id, device)
   station.is_asleep = false
   @turns.set_ready(device.index, station.is_ready())
 }
@@ -276,7 +276,10 @@ pub fn TransmitBuffer.enqueue(edit self, device: Device, size: FrameSize, take f
       and identical(@frames(device), (old self).frames(device) + [some(stored)])
   }
 
-  edit station = station_of(edit @stations, device) catch reason { fail Refused { reason, frame } }
+  edit station = station_of(edit @stations, @id, device) catch reason {
+    fail Refused { reason, frame }
+  }
+
   proof counts_agree(station, @pool, @backlogs)
   if station.is_full() { fail Refused { reason: :device_full, frame } }
   if @pool.room == 0 { fail Refused { reason: :pool_full, frame } }
@@ -359,7 +362,7 @@ pub fn TransmitBuffer.build_burst(edit self, device: Device, airtime_limit: Dura
   }
 
   proof ready_means_due(self)
-  edit station = station_of(edit @stations, device)
+  edit station = station_of(edit @stations, @id, device)
   if not station.is_ready() { return none }
 
   speed = station.speed
@@ -416,7 +419,7 @@ pub fn TransmitBuffer.chain(self, burst: Burst) -> Chain<Frame> fails Problem {
     }
   }
 
-  station = station_of(@stations, burst.device)
+  station = station_of(@stations, @id, burst.device)
   if not fits_history(burst, station) { wrong_buffer() }
   if not station.is_in_flight(burst.number) { fail :burst_over }
   Chain {
@@ -469,7 +472,7 @@ pub fn TransmitBuffer.acknowledge(edit self, burst: Burst, bitmap: u64, release:
       }
   }
 
-  edit station = station_of(edit @stations, burst.device)
+  edit station = station_of(edit @stations, @id, burst.device)
   if not fits_history(burst, station) { wrong_buffer() }
   if station.is_in_flight(burst.number) { station.is_awaiting_reply = false }
   arrived = burst.arrivals(bitmap, station.window)
@@ -493,7 +496,7 @@ pub fn TransmitBuffer.drop_oldest(edit self, device: Device) -> Frame? fails Pro
     }
   }
 
-  edit station = station_of(edit @stations, device)
+  edit station = station_of(edit @stations, @id, device)
   oldest = station.take_oldest(edit @pool, edit @backlogs)
   @turns.set_ready(device.index, station.is_ready())
   oldest
@@ -550,8 +553,10 @@ pub Chain<Frame: Owned> is Iterator {
   }
 }
 
-// This takes just the list, so that a caller can edit the pool while it has the station.
-fn station_of(stations: [Station?], device: Device) -> edit Station fails Problem {
+// Every call that's given a handle begins here. This takes just the list and the buffer's id, so
+// that a caller can edit the pool while it has the station.
+fn station_of(stations: [Station?], buffer_id: Int, device: Device) -> edit Station fails Problem {
+  if device.buffer_id != buffer_id { fail :wrong_buffer }
   edit place = stations.get(device.index) else fail :not_connected
   edit station = place else fail :not_connected
   if station.serial != device.serial { fail :not_connected }

@@ -1,5 +1,5 @@
 // An access point has a buffer for each radio, and the guests' handles get mixed up between them.
-import bursts { Burst, Device, Speed, TransmitBuffer }
+import bursts { Burst, Device, Refused, Speed, TransmitBuffer }
 
 const speed = Speed { kbit_per_second: 54_000 }
 
@@ -23,7 +23,11 @@ fn Radio.lent(self, burst: Burst) -> List<Text> { @buffer.chain(burst).map(sub =
 test "a frame for another radio's guest is handed back" {
   first = Radio.new(1)
   var second = Radio.new(2)
-  expect second.buffer.enqueue(first.guest, 100, "for alice") fails _
+  expect second.buffer.enqueue(first.guest, 100, "for alice") fails Refused {
+    reason: :wrong_buffer,
+    frame: "for alice",
+  }
+
   expect second.buffer.room() == 8 and second.buffer.next_ready() is none
   expect first.guest != second.guest
 }
@@ -34,8 +38,12 @@ test "another radio's burst lends nothing, and its reply releases nothing" {
   second.queue("for bob")
   to_alice = first.build()
   to_bob = second.build()
-  expect second.buffer.acknowledge(to_alice, 1, (take frame) => released.push(frame)) fails _
-  expect second.buffer.chain(to_alice) fails _
+  expect second.buffer.acknowledge(
+    to_alice,
+    1,
+    (take frame) => released.push(frame),
+  ) fails :wrong_buffer
+  expect second.buffer.chain(to_alice) fails :wrong_buffer
   expect released.is_empty() and second.lent(to_bob) == ["for bob"]
 
   first.buffer.acknowledge(to_alice, 1, (take frame) => released.push(frame))
@@ -46,6 +54,42 @@ test "another radio's burst is refused when our guest has been sent nothing" {
   var first = Radio.new(1), second = Radio.new(2)
   first.queue("for alice")
   to_alice = first.build()
-  expect second.buffer.acknowledge(to_alice, 1, (take _) => {}) fails _
-  expect second.buffer.chain(to_alice) fails _
+  expect second.buffer.acknowledge(to_alice, 1, (take _) => {}) fails :wrong_buffer
+  expect second.buffer.chain(to_alice) fails :wrong_buffer
+}
+
+test "no call for another radio's guest reaches ours" {
+  alice = Radio.new(1).guest
+  var second = Radio.new(2), released = List<Text>()
+  second.queue("one")
+  second.queue("two")
+  expect second.buffer.frame_count(alice) fails :wrong_buffer
+  expect second.buffer.build_burst(alice, 2ms) fails :wrong_buffer
+  expect second.buffer.set_speed(alice, Speed { kbit_per_second: 6_000 }) fails :wrong_buffer
+  expect second.buffer.sleep(alice) fails :wrong_buffer
+  expect second.buffer.wake(alice) fails :wrong_buffer
+  expect second.buffer.drop_oldest(alice) fails :wrong_buffer
+  expect second.buffer.disconnect(alice, (take frame) => released.push(frame)) fails :wrong_buffer
+
+  to_bob = second.build()
+  expect released.is_empty() and second.lent(to_bob) == ["one", "two"] and to_bob.speed == speed
+}
+
+test ":wrong_buffer comes ahead of any other problem" {
+  var first = Radio.new(1), empty = TransmitBuffer<Text>.new(0, 0, id: -3)
+  alice = first.guest
+  first.buffer.disconnect(alice, (take _) => {})
+  expect first.buffer.frame_count(alice) fails :not_connected
+  expect Radio.new(2).buffer.frame_count(alice) fails :wrong_buffer
+  expect empty.enqueue(alice, 100, "for alice") fails Refused {
+    reason: :wrong_buffer,
+    frame: "for alice",
+  }
+}
+
+test "every bit of an id counts" {
+  other = Radio.new(each(Int.min_value(), Int.max_value(), -1, 1 << 32, 1 << 62))
+  expect Radio.new(0).guest != other.guest
+  expect Radio.new(0).buffer.frame_count(other.guest) fails :wrong_buffer
+  expect other.buffer.frame_count(other.guest) == 0
 }
