@@ -1,6 +1,3 @@
-import sim
-import tasks
-
 // At this speed a byte takes 1 us, so a frame of 96 bytes and its delimiter take 100 us.
 const slow = Speed { kbit_per_second: 8_000, preamble: 40us }
 const everything = u64.max_value()
@@ -314,20 +311,21 @@ test "a reply from thousands of frames ago acknowledges nothing" {
   }
 }
 
-test "a burst that's ahead of this buffer's window is stopped before it releases anything" {
-  sim.allow_panics(2)
+test "a burst that's ahead of this buffer's window is refused before it releases anything" {
   var ours = Letters.new(8, 1, id: 1), theirs = Letters.new(8, 1, id: 1)
   phone = ours.connect(slow)
-  queue(edit ours, phone, "ab")
-  _ = build(edit ours, phone, 140us)
+  queue(edit ours, phone, "abc")
+  in_flight = build(edit ours, phone, 240us)
   stranger = theirs.connect(slow)
-  queue(edit theirs, stranger, "xy")
-  burst = build(edit theirs, stranger)
-  expect tasks.isolated(() => spell(ours, burst)) fails tasks.StopReport { .. }
-  expect tasks.isolated(() => {
-    var buffer = copy ours
-    reply(edit buffer, burst, everything)
-  }) fails tasks.StopReport { .. }
+  queue(edit theirs, stranger, "xyz")
+
+  // It either starts after our window does, or ends after the last frame that we've sent.
+  starts_later = each(true, false)
+  if starts_later { _ = theirs.drop_oldest(stranger) }
+  burst = build(edit theirs, stranger, if starts_later { 140us } else { 340us })
+  expect ours.chain(burst) fails :wrong_buffer
+  expect reply(edit ours, burst, everything) fails :wrong_buffer
+  expect spell(ours, in_flight) == "ab" and ours.frame_count(phone) == 3
 }
 
 expect "{Problem.needs_airtime(2ms)}"

@@ -50,8 +50,9 @@ test "another radio's burst lends nothing, and its reply releases nothing" {
   expect released == ["for alice"]
 }
 
-test "another radio's burst is refused when our guest has been sent nothing" {
-  var first = Radio.new(1), second = Radio.new(2)
+test "another radio's burst is refused when our guest has been sent nothing, whatever its id" {
+  (first_id, second_id) = each((1, 2), (7, 7))
+  var first = Radio.new(first_id), second = Radio.new(second_id)
   first.queue("for alice")
   to_alice = first.build()
   expect second.buffer.acknowledge(to_alice, 1, (take _) => {}) fails :wrong_buffer
