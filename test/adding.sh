@@ -18,7 +18,10 @@ readme_block text > expected.txt
 
 stet add "$package" hotel/bursts > added.txt 2>&1
 cat added.txt
-grep -q 'has 1 call of `panic` and 13 unproved guards' added.txt
+
+# proved.stet only covers guards. No handle or burst may end a user's program by a `panic` either.
+if grep 'of `panic`' added.txt; then exit 1; fi
+grep -q 'has 13 unproved guards' added.txt
 
 stet release > released.txt 2>&1 || { cat released.txt; exit 1; }
 if grep '^Proved' released.txt; then exit 1; fi
