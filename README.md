@@ -65,7 +65,7 @@ A burst's airtime is its speed's preamble (40 us by default), plus its bytes at 
 ## Several buffers
 Each `Device` and `Burst` belongs to its buffer's id, and handles with different ids are never equal. A call that's given one with another id fails with `:wrong_buffer`, ahead of any other `Problem`. It changes, lends and releases nothing, and `enqueue` hands the frame back.
 
-**Two buffers with the same id can't be told apart,** so one's `Device` can stand for a different guest in the other. Give each buffer its own id. One that's made afresh after a radio's reset needs a new id too.
+**Two buffers with the same id can't be told apart,** so one's `Device` can stand for a different guest in the other. Give each buffer its own id. One that's made afresh after a radio's reset needs a new id too. The only mix-up that's noticed without that is a burst that's ahead of its device's window, which fails with `:wrong_buffer`.
 
 ## The demo
 `stet build demo/main.stet -o tmp/demo && tmp/demo` draws one phone's window as it slides over a lossy link. Then it simulates a floor of four guests, which carries 5.5 Mbit/s of small frames one at a time, and 45.9 in bursts. demo/guest.stet is the receiving side.
@@ -97,7 +97,7 @@ These hold for any number of devices, and any calls in any order. The claims are
 
 **Every call**
 - A call for one device leaves the others and their frames alone, and a call that fails changes nothing.
-- A buffer keeps the id that it was given, and its handles carry it. A call with a device or a burst that has another id fails with `:wrong_buffer`, and lends and hands over nothing.
+- A buffer keeps the id that it was given, and its handles carry it. A call with a device or a burst that has another id fails with `:wrong_buffer`, and lends and hands over nothing. A buffer's own burst never fails that way, however late it comes back.
 - A call that fails gives the right `Problem`, and `:needs_airtime` has just the time that the first frame needs.
 - Once a buffer is made, the package never allocates, and every call ends.
 - No index is out of range, and nothing else can panic but what's listed under "Checked at run time".
@@ -113,9 +113,8 @@ The compiler also checks that the package never copies a frame, and that your pr
 The tests compare the package with a plain version (tests/plain.tests) on generated traffic for 3 devices, for 150, and for two buffers that are given each other's handles. They also have examples for the limits and for 2,000 devices.
 
 ## Checked at run time
-- `chain` and `acknowledge` panic on a burst that's ahead of its device's window, which can only have come from another buffer with the same id.
 - A `FrameSize`, a `Speed` or another argument outside its type's range panics.
 - `new` stops the program if there isn't the memory for its sizes.
 - Four counters would panic if they overflowed, which takes at least 2^56 calls.
 
-`stet add` reports 1 call of `panic` and 13 unproved guards. Those are that panic, the four counters, and nine guards that the proofs above rule out. It still counts the nine, because promising them to you would make each of your releases repeat the proofs.
+`stet add` reports 13 unproved guards. Those are the four counters, and nine guards that the proofs above rule out. It still counts the nine, because promising them to you would make each of your releases repeat the proofs.

@@ -399,14 +399,13 @@ pub fn TransmitBuffer.build_burst(edit self, device: Device, airtime_limit: Dura
 // released since the burst was built, and fails once the burst is no longer in flight.
 pub fn TransmitBuffer.chain(self, burst: Burst) -> Chain<Frame> fails Problem {
   from self
-  claim if @may_have_built(burst) { wrong_buffer never called }
+  claim if @may_have_built(burst) and fails problem { problem != :wrong_buffer }
   claim succeeds
-    == (@station(burst.device) is some(station)
+    == (@burst_refusal(burst) is none
+      and @station(burst.device) is some(station)
       and station.is_awaiting_reply
       and station.burst_count == burst.number)
-  claim if fails problem {
-    problem == if @station(burst.device) is none { @why_unknown(burst.device) } else { :burst_over }
-  }
+  claim if fails problem { problem == (@burst_refusal(burst) else :burst_over) }
 
   // It has the burst's own frames that are still in the pool, and no others.
   claim if succeeds {
@@ -420,7 +419,7 @@ pub fn TransmitBuffer.chain(self, burst: Burst) -> Chain<Frame> fails Problem {
   }
 
   station = station_of(@stations, @id, burst.device)
-  if not fits_history(burst, station) { wrong_buffer() }
+  if not fits_history(burst, station) { fail :wrong_buffer }
   if not station.is_in_flight(burst.number) { fail :burst_over }
   Chain {
     pool: @pool,
@@ -439,12 +438,12 @@ pub fn TransmitBuffer.chain(self, burst: Burst) -> Chain<Frame> fails Problem {
 // a later burst. Bits for frames that hadn't been sent by the end of its burst are ignored.
 pub fn TransmitBuffer.acknowledge(edit self, burst: Burst, bitmap: u64, release: fn(take Frame))
     fails Problem {
-  claim if (old self).may_have_built(burst) { wrong_buffer never called }
+  claim if (old self).may_have_built(burst) and fails problem { problem != :wrong_buffer }
   claim if succeeds { burst.first_unsent <= @frames(burst.device).size }
-  claim fails == ((old self).station(burst.device) is none)
-  claim if fails problem { problem == @why_unknown(burst.device) }
+  claim fails == ((old self).burst_refusal(burst) is not none)
+  claim if fails problem { problem == (old self).burst_refusal(burst) }
   claim @only_changed(burst.device, old self)
-  claim if (old self).station(burst.device) is some(before) {
+  claim if succeeds and (old self).station(burst.device) is some(before) {
     @station(burst.device) is some(after)
       and after.has_settings_of(before)
       and after.is_awaiting_reply
@@ -455,7 +454,11 @@ pub fn TransmitBuffer.acknowledge(edit self, burst: Burst, bitmap: u64, release:
   claim @frames(burst.device).size == (old self).frames(burst.device).size
   claim every sequence, before in (old self).frames(burst.device) {
     after = @frames(burst.device)[sequence]
-    if burst.is_acknowledged(sequence, bitmap) { after is none } else { identical(after, before) }
+    if succeeds and burst.is_acknowledged(sequence, bitmap) {
+      after is none
+    } else {
+      identical(after, before)
+    }
   }
 
   // Those that leave are what `release` gets, once each and oldest first.
@@ -473,7 +476,7 @@ pub fn TransmitBuffer.acknowledge(edit self, burst: Burst, bitmap: u64, release:
   }
 
   edit station = station_of(edit @stations, @id, burst.device)
-  if not fits_history(burst, station) { wrong_buffer() }
+  if not fits_history(burst, station) { fail :wrong_buffer }
   if station.is_in_flight(burst.number) { station.is_awaiting_reply = false }
   arrived = burst.arrivals(bitmap, station.window)
   proof arrivals_are_in_the_pool(old self, burst, bitmap, arrived)
@@ -575,12 +578,11 @@ fn Burst.arrivals(self, bitmap: u64, window: Window) -> u64 {
   window.held_before(@first_unsent) & window.held_among(@start, bitmap)
 }
 
-// A window only moves forward, so a burst that's ahead of it came from another buffer.
+// A window only moves forward, so a burst that's ahead of it came from another buffer, even
+// if the two have the same id.
 fn fits_history(burst: Burst, station: Station) -> Bool {
   burst.start <= station.window.start and burst.first_unsent <= station.window.first_new
 }
-
-fn wrong_buffer() -> never { panic("this burst was built by another buffer") }
 
 // The claims above are written in terms of these definitions, which are never compiled.
 
@@ -609,6 +611,12 @@ spec fn TransmitBuffer.refusal(self, device: Device) -> Problem? {
   }
 
   if @total_held() >= @pool.capacity() { :pool_full } else { none }
+}
+
+// Why it won't act on this burst at all, if it won't.
+spec fn TransmitBuffer.burst_refusal(self, burst: Burst) -> Problem? {
+  station = @station(burst.device) else return @why_unknown(burst.device)
+  if fits_history(burst, station) { none } else { :wrong_buffer }
 }
 
 // Whether `connect` may have returned this handle already.
