@@ -58,6 +58,7 @@ A frame is any type of yours, such as a `List<u8>` or the handle of a DMA buffer
 | `acknowledge(burst, bitmap, release)` | Releases what arrived, slides the window and ends the burst. **If no reply comes, pass 0**, or the device goes on waiting. Late and repeated replies are safe. |
 | `set_speed(device, speed)`, `sleep(device)`, `wake(device)` | A new speed or a sleep ends the burst in flight. Its frames count as missed, unless its reply still comes. |
 | `drop_oldest(device)`, `disconnect(device, release)` | Hand back one frame, or all of them. The buffer never drops a frame by itself. |
+| `window_start(device)` | Gives the sequence number of the device's oldest frame in the pool, or if it has none, the number that its next frame will get. **Send this to the guest after `drop_oldest`,** as in a Block Ack Request. There are no empty bursts, so otherwise it may wait for good for the dropped frame. |
 | `room()`, `frame_count(device)` | Count the pool's free slots, and a device's frames. |
 
 A burst's airtime is its speed's preamble (40 us by default), plus its bytes at that speed, rounded up to a microsecond. Each frame takes a 4-byte delimiter and is padded to a multiple of 4, as in an 802.11 A-MPDU. The wait for the channel and the reply aren't counted. Sequence numbers start at 0 and, unlike 802.11's, never wrap.
@@ -93,6 +94,7 @@ These hold for any number of devices, and any calls in any order. The claims are
 - `chain` lends just the burst's own frames that are still in the pool, once each and in order. Each is the frame that was queued for that device under that number, with its size.
 - A reply takes out of the pool exactly the frames that it acknowledges and that had been sent by the end of its burst, however late it is. They're handed over once each and oldest first, and never come back, so they can't be sent or released again.
 - `disconnect` hands over all of a device's frames in order, and its handle never works again. `drop_oldest` returns the oldest. No other call removes a frame, so a sleeping phone keeps them all.
+- `window_start` is the number of the device's oldest frame in the pool, or of its next frame if it has none. It never goes back, no frame before it is in the pool, and a burst that's built now starts exactly there.
 - Each filled slot of the pool belongs to one frame of one device. `room` and `frame_count` are exact, and `enqueue` hands a frame back just when the device is another buffer's or is gone, it has `max_frames`, or the pool is full.
 
 **Every call**

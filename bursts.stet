@@ -160,6 +160,19 @@ pub fn TransmitBuffer.frame_count(self, device: Device) -> Int fails Problem {
   station.frame_count()
 }
 
+// The number of the device's oldest frame in the pool, or if it has none, the number that its next
+// frame will get. No earlier frame will be sent again, so the device needn't wait for one.
+pub fn TransmitBuffer.window_start(self, device: Device) -> Sequence fails Problem {
+  spec queued = @frames(device)
+  claim fails == (@station(device) is none)
+  claim if fails problem { problem == @why_unknown(device) }
+  claim if succeeds {
+    result == (queued.find_where(item => item is not none) else queued.size)
+  }
+
+  station_of(@stations, @id, device).window.start
+}
+
 // Adds a device. Its frames are numbered from 0, in the order that they're queued.
 //
 // `max_frames` is the most of the pool that it may hold. Without one, a phone that sleeps through a
@@ -486,6 +499,8 @@ pub fn TransmitBuffer.acknowledge(edit self, burst: Burst, bitmap: u64, release:
 
 // Gives up on the device's oldest frame, and returns it, so that the window can move on. It's for a
 // frame that's missed again and again or can't fit the limit, or to make room in the pool.
+//
+// Send the device its `window_start` afterward, or it may wait for this frame until its next burst.
 pub fn TransmitBuffer.drop_oldest(edit self, device: Device) -> Frame? fails Problem {
   spec before = (old self).frames(device)
   claim fails == ((old self).station(device) is none)

@@ -190,6 +190,41 @@ test "dropping the oldest frame lets the rest through" {
   expect reply(edit buffer, burst, 0b11) == "c"
 }
 
+test "the window's start tells a guest of a dropped frame when no burst will" {
+  var buffer = Letters.new(8, 1, id: 1)
+  phone = buffer.connect(Speed { kbit_per_second: 54_000 })
+  expect buffer.window_start(phone) == 0
+  for letter in ["a", "b", "c"] { buffer.enqueue(phone, 100, letter) }
+  burst = build(edit buffer, phone, 2ms)
+  expect reply(edit buffer, burst, 0b110) == "bc" and buffer.window_start(phone) == 0
+
+  expect buffer.drop_oldest(phone) == "a" and buffer.window_start(phone) == 3
+  expect buffer.next_ready() is none and buffer.build_burst(phone, 2ms) is none
+  buffer.enqueue(phone, 100, "d")
+  expect buffer.window_start(phone) == 3 and build(edit buffer, phone, 2ms).start == 3
+}
+
+test "the window's start is known while a phone sleeps or has a burst in flight" {
+  var buffer = Letters.new(8, 1, id: 1)
+  phone = buffer.connect(Speed { kbit_per_second: 54_000 }, window_size: 3)
+  for letter in ["a", "b", "c", "d", "e"] { buffer.enqueue(phone, 100, letter) }
+  first = build(edit buffer, phone, 2ms)
+  expect spell(buffer, first) == "abc" and reply(edit buffer, first, 0b010) == "b"
+  expect buffer.drop_oldest(phone) == "a" and buffer.window_start(phone) == 2
+  buffer.sleep(phone)
+  expect buffer.window_start(phone) == 2
+
+  buffer.wake(phone)
+  second = build(edit buffer, phone, 2ms)
+  expect buffer.chain(second).map(sub => sub.sequence) == [2, 3, 4]
+  expect buffer.window_start(phone) == 2
+  expect buffer.drop_oldest(phone) == "c" and buffer.window_start(phone) == 3
+  expect reply(edit buffer, second, 0b111) == "de" and buffer.window_start(phone) == 5
+
+  buffer.disconnect(phone, (take _) => {})
+  expect buffer.window_start(phone) fails :not_connected
+}
+
 test "a guest who leaves gets every frame back, and can't reach the next guest's" {
   var buffer = Letters.new(8, 1, id: 1), returned = ""
   leaving = buffer.connect(slow, window_size: 2)

@@ -4,7 +4,7 @@
 // proofs.
 must only panic explicitly
 
-import ./bursts { Burst, Device, FrameSize, Speed, TransmitBuffer, WindowSize }
+import ./bursts { Burst, Device, FrameSize, Sequence, Speed, TransmitBuffer, WindowSize }
 
 // Makes every call that there is on a buffer once it has been made.
 pub fn make_every_call(
@@ -23,6 +23,7 @@ pub fn make_every_call(
   buffer.enqueue(device, 100, 0)
   _ = buffer.room()
   _ = buffer.frame_count(device)
+  _ = buffer.window_start(device)
   if buffer.next_ready() is some(ready) and buffer.build_burst(ready, limit) is some(burst) {
     var chain = buffer.chain(burst)
     _ = chain.next()
@@ -137,6 +138,38 @@ pub fn lends_only_at_its_speed(
   burst = try buffer.build_burst(device, limit)
   make_calls(edit buffer, calls)
   burst
+}
+
+// Whatever happens after a guest is told its window's start, it's never told an earlier one, and no
+// frame that it stopped waiting for is in the pool.
+pub fn window_start_never_goes_back(
+  edit buffer: TransmitBuffer<Int>,
+  device: Device,
+  calls: [Call],
+) -> Sequence {
+  claim if succeeds and buffer.window_start(device) returns later { later >= result }
+  claim if succeeds {
+    every sequence, item in buffer.frames(device) { sequence >= result or item is none }
+  }
+
+  told = buffer.window_start(device)
+  make_calls(edit buffer, calls)
+  told
+}
+
+// A burst starts just where the window did, and building it doesn't move that.
+pub fn builds_from_window_start(
+  edit buffer: TransmitBuffer<Int>,
+  device: Device,
+  limit: Duration,
+) -> Burst? {
+  claim if succeeds and result is some(burst) {
+    (old buffer).window_start(device) returns before
+      and buffer.window_start(device) returns after
+      and before == burst.start == after
+  }
+
+  buffer.build_burst(device, limit)
 }
 
 fn make_calls(edit buffer: TransmitBuffer<Int>, calls: [Call]) {

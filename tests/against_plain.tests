@@ -138,6 +138,7 @@ fn Rig.compare(edit self) {
   expect @buffer.room() == @plain_room()
   for pair in @pairs {
     expect @buffer.frame_count(pair.device) == pair.plain.frames.size
+    expect @buffer.window_start(pair.device) == pair.plain.window_start()
     for (burst, plain_burst) in pair.history.last_items(2) {
       if pair.plain.chain(plain_burst) is some(frames) {
         chain = @buffer.chain(burst).list()
@@ -188,6 +189,7 @@ fn Rig.expect_refusals(edit self, stranger: Pair) {
   expect @pairs.all(pair => pair.device != device)
   expect @buffer.enqueue(device, 100, -1) fails Refused { reason: :wrong_buffer, frame: -1 }
   expect @buffer.frame_count(device) fails :wrong_buffer
+  expect @buffer.window_start(device) fails :wrong_buffer
   expect @buffer.build_burst(device, 2ms) fails :wrong_buffer
   expect @buffer.set_speed(device, Speed { kbit_per_second: 6_000 }) fails :wrong_buffer
   expect @buffer.wake(device) fails :wrong_buffer

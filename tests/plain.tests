@@ -24,6 +24,8 @@ pub fn PlainDevice.enqueue(edit self, id: Int, size: Int) {
   @next_sequence += 1
 }
 
+pub fn PlainDevice.window_start(self) -> Int { @frames.first()?.sequence else @next_sequence }
+
 pub fn PlainDevice.is_full(self) -> Bool { @max_frames is some(most) and @frames.size == most }
 
 pub fn PlainDevice.is_ready(self) -> Bool {
