@@ -31,3 +31,8 @@ out/main | diff expected.txt -
 readme_block stet | sed 's/54_000/1/' > src/main.stet
 stet run src/main.stet > slow.txt
 grep -q '^the next frame needs' slow.txt
+
+# An id has no default, so that a user with two radios can't forget it.
+readme_block stet | sed 's/, id: 1//' > src/main.stet
+if stet check > forgot.txt 2>&1; then exit 1; fi
+grep -q 'error: arg-count' forgot.txt
