@@ -18,8 +18,8 @@ None.
 10. A buffer never acts on a device or a burst from a buffer with another id.
 
 ## Other rules
-- A burst is ahead of its device's window, and so gives `:wrong_buffer` whatever its id, if it starts
-  after the window does, or if its buffer had sent a later frame than this one has.
+- A burst is ahead of its device's window, and so gives `:wrong_buffer` whatever its id, if it
+  starts after the window does, or if its buffer had sent a later frame than this one has.
 - A frame that's too long for the airtime limit is reported and never overtaken, and `next_ready`
   goes on naming its device.
 - `max_frames` is optional, so without it a sleeping phone may fill the pool.

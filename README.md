@@ -58,7 +58,7 @@ A frame is any type of yours, such as a `List<u8>` or the handle of a DMA buffer
 | `acknowledge(burst, bitmap, release)` | Releases what arrived, slides the window and ends the burst. **If no reply comes, pass 0**, or the device goes on waiting. Late and repeated replies are safe. |
 | `set_speed(device, speed)`, `sleep(device)`, `wake(device)` | A new speed or a sleep ends the burst in flight. Its frames count as missed, unless its reply still comes. |
 | `drop_oldest(device)`, `disconnect(device, release)` | Hand back one frame, or all of them. The buffer never drops a frame by itself. |
-| `window_start(device)` | Gives the sequence number of the device's oldest frame in the pool, or if it has none, the number that its next frame will get. **Send this to the guest after `drop_oldest`,** as in a Block Ack Request. There are no empty bursts, so otherwise it may wait for good for the dropped frame. |
+| `window_start(device)` | Gives the sequence number of the device's oldest frame in the pool, or if it has none, the number that its next frame will get. **Send this to the guest after `drop_oldest`,** as in a Block Ack Request, or if it's asleep, when it wakes. There are no empty bursts, so otherwise it may wait for good for the dropped frame. |
 | `room()`, `frame_count(device)` | Count the pool's free slots, and a device's frames. |
 
 A burst's airtime is its speed's preamble (40 us by default), plus its bytes at that speed, rounded up to a microsecond. Each frame takes a 4-byte delimiter and is padded to a multiple of 4, as in an 802.11 A-MPDU. The wait for the channel and the reply aren't counted. Sequence numbers start at 0 and, unlike 802.11's, never wrap.
@@ -66,7 +66,7 @@ A burst's airtime is its speed's preamble (40 us by default), plus its bytes at 
 ## Several buffers
 Each `Device` and `Burst` belongs to its buffer's id, and handles with different ids are never equal. A call that's given one with another id fails with `:wrong_buffer`, ahead of any other `Problem`. It changes, lends and releases nothing, and `enqueue` hands the frame back.
 
-**Two buffers with the same id can't be told apart,** so one's `Device` can stand for a different guest in the other. Give each buffer its own id. One that's made afresh after a radio's reset needs a new id too. The only mix-up that's noticed without that is a burst that's ahead of its device's window, which fails with `:wrong_buffer`.
+**Two buffers with the same id can't be told apart,** so one's `Device` can stand for a different guest in the other. Give each buffer its own id. One that's made afresh after a radio's reset needs a new id too. Even if the ids are the same, a burst that's ahead of its device's window fails with `:wrong_buffer`.
 
 ## The demo
 `stet build demo/main.stet -o tmp/demo && tmp/demo` draws one phone's window as it slides over a lossy link. Then it simulates a floor of four guests, which carries 5.5 Mbit/s of small frames one at a time, and 45.9 in bursts. demo/guest.stet is the receiving side.

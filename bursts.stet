@@ -593,8 +593,8 @@ fn Burst.arrivals(self, bitmap: u64, window: Window) -> u64 {
   window.held_before(@first_unsent) & window.held_among(@start, bitmap)
 }
 
-// A window only moves forward, so a burst that's ahead of it came from another buffer, even
-// if the two have the same id.
+// A window only moves forward, so a burst that's ahead of it came from another buffer, even if the
+// two have the same id.
 fn fits_history(burst: Burst, station: Station) -> Bool {
   burst.start <= station.window.start and burst.first_unsent <= station.window.first_new
 }
