@@ -10,12 +10,18 @@ None.
 4. An acknowledged frame is released once, and is never sent again.
 5. No frame is lost, copied or sent to another guest. It stays in the pool until it's
    acknowledged or the caller takes it back. A buffer can't be copied either.
-6. Nothing is sent to a sleeping phone, and its frames are all there when it wakes.
+6. Nothing is sent to a sleeping phone, and its frames are all there when it wakes, except for
+   spent ones that the caller has collected.
 7. The pool never grows. A frame that doesn't fit is handed back.
 8. A call for one device leaves the others alone, and a call that fails changes nothing.
 9. A device's window start never goes back. No frame before it is still in the pool, and a burst
    that's built now starts exactly there.
 10. A buffer never acts on a device or a burst from a buffer with another id.
+11. No burst is built with a spent frame in it. A frame is spent once it has used all its tries, or
+    its age has reached its device's lifetime.
+12. Collecting takes every spent frame whose device has no burst in flight, and no other frame.
+13. A frame leaves the pool once. It's never both collected and released as acknowledged.
+14. The buffer's time never goes back.
 
 ## Other rules
 - A burst is ahead of its device's window, and so gives `:wrong_buffer` whatever its id, if it
@@ -23,7 +29,8 @@ None.
 - A frame that's too long for the airtime limit is reported and never overtaken, and `next_ready`
   goes on naming its device.
 - `max_frames` is optional, so without it a sleeping phone may fill the pool.
-- By default, the buffer never gives up on a frame by itself.
+- A frame that's too long for the airtime limit uses no tries, so only a lifetime can make it spent.
+- A reply uses a try only of its own burst's frames, and not of missed ones that the burst left out.
 - A burst stops at the first frame that doesn't fit, even if a smaller one behind it would.
 - A reply may acknowledge a frame from an earlier burst that its own burst left out.
 - Setting the speed that a device already has, or waking one that's awake, changes nothing.
