@@ -20,6 +20,7 @@ pub type Preamble = airtime.Preamble
 pub type BurstSize = airtime.BurstSize
 pub type PoolSize = pool.PoolSize
 pub type Sequence = window.Sequence
+pub type Tries = station.Tries
 pub type WindowSize = window.WindowSize
 
 // In bytes, with any headers and checksum that go on the air with the frame.
@@ -37,6 +38,7 @@ pub type Problem =
   | pool_full
   | device_full
   | burst_over
+  | spent_frame
   | needs_airtime(Duration)
 
 Problem is Shown {
@@ -49,6 +51,7 @@ Problem is Shown {
       :device_full => "the device already has max_frames frames"
       :needs_airtime(needed) => "the next frame needs {needed} of airtime, which is over the limit"
       :burst_over => "the burst is no longer in flight"
+      :spent_frame => "the device has a spent frame, which has to be collected first"
     }
   }
 }
@@ -177,11 +180,14 @@ pub fn TransmitBuffer.window_start(self, device: Device) -> Sequence fails Probl
 //
 // `max_frames` is the most of the pool that it may hold. Without one, a phone that sleeps through a
 // download can fill the pool, and then everyone's frames are refused.
+//
+// A frame is spent once `max_tries` bursts have been ended by replies that say it was missed.
 pub fn TransmitBuffer.connect(
   edit self,
   speed: Speed,
   window_size: WindowSize = 64,
   max_frames: Size? = none,
+  max_tries: Tries? = none,
 ) -> Device fails Problem {
   claim fails == every place in old @stations { place is not none }
   claim succeeds or fails :too_many_devices
@@ -193,6 +199,7 @@ pub fn TransmitBuffer.connect(
       and station.speed == speed
       and station.window.size == window_size
       and station.max_frames == max_frames
+      and station.max_tries == max_tries
       and not station.is_asleep
       and not station.is_awaiting_reply
   }
@@ -203,6 +210,7 @@ pub fn TransmitBuffer.connect(
     serial: @connection_count,
     speed,
     max_frames,
+    max_tries,
     window: Window.new(window_size),
     backlog: Queue.new(index),
   }
@@ -330,7 +338,8 @@ pub fn TransmitBuffer.next_ready(edit self) -> Device? {
 // Builds the longest burst that fits the limit and the window, with missed frames first. Returns
 // none if the device has no frames, is asleep or hasn't replied to its last burst.
 //
-// If not even the first frame fits, this fails with :needs_airtime and changes nothing.
+// If the device has a spent frame, this fails with :spent_frame. Otherwise, if not even the first
+// frame fits, it fails with :needs_airtime. Either way it changes nothing.
 pub fn TransmitBuffer.build_burst(edit self, device: Device, airtime_limit: Duration) -> Burst?
     fails Problem {
   claim @only_changed(device, old self) and identical(@pool, old @pool)
@@ -377,6 +386,7 @@ pub fn TransmitBuffer.build_burst(edit self, device: Device, airtime_limit: Dura
   proof ready_means_due(self)
   edit station = station_of(edit @stations, @id, device)
   if not station.is_ready() { return none }
+  if station.is_out_of_tries() { fail :spent_frame }
 
   speed = station.speed
   selection = station.window.select(speed.byte_budget(airtime_limit))
@@ -444,8 +454,8 @@ pub fn TransmitBuffer.chain(self, burst: Burst) -> Chain<Frame> fails Problem {
 }
 
 // Takes the reply to a burst, in which bit i is set if frame `burst.start + i` has arrived. Each of
-// those frames goes to `release`, oldest first, and the burst's others count as missed. If no reply
-// came, pass 0.
+// those frames goes to `release`, oldest first. The burst's others count as missed, and if it was
+// still in flight, each uses a try. If no reply came, pass 0.
 //
 // A reply that's late or repeated is safe. It releases what it newly acknowledges, and doesn't end
 // a later burst. Bits for frames that hadn't been sent by the end of its burst are ignored.
@@ -490,10 +500,12 @@ pub fn TransmitBuffer.acknowledge(edit self, burst: Burst, bitmap: u64, release:
 
   edit station = station_of(edit @stations, @id, burst.device)
   if not fits_history(burst, station) { fail :wrong_buffer }
-  if station.is_in_flight(burst.number) { station.is_awaiting_reply = false }
+  ends_burst = station.is_in_flight(burst.number)
+  if ends_burst { station.is_awaiting_reply = false }
   arrived = burst.arrivals(bitmap, station.window)
   proof arrivals_are_in_the_pool(old self, burst, bitmap, arrived)
   station.release(edit @pool, edit @backlogs, arrived, release)
+  if ends_burst and station.max_tries is not none { station.window.use_try_before(burst.end()) }
   @turns.set_ready(burst.device.index, station.is_ready())
 }
 
@@ -580,6 +592,9 @@ fn station_of(stations: [Station?], buffer_id: Int, device: Device) -> edit Stat
   if station.serial != device.serial { fail :not_connected }
   station
 }
+
+// The number after that of its last frame.
+fn Burst.end(self) -> Sequence { @start + @frames.bit_width() }
 
 // The frames of the window that a reply to this burst acknowledges.
 fn Burst.arrivals(self, bitmap: u64, window: Window) -> u64 {

@@ -6,11 +6,14 @@ import ./backlogs { Backlogs, Queue, only_changed }
 import ./pool { Entry, Owner, Pool, Stored, count_held }
 import ./window { Window, is_oldest_part }
 
+pub type Tries = Int where 1 <= it <= 255
+
 // The backlog has the frames that are beyond the window. It's empty whenever the window has room.
 pub data Station {
   serial: Int,
   speed: Speed,
   max_frames: Size?,
+  max_tries: Tries?,
   window: Window,
   backlog: Queue,
   burst_count: Int = 0,
@@ -30,6 +33,11 @@ pub fn Station.is_ready(self) -> Bool {
 // Whether this is its latest burst, and nothing has ended that yet.
 pub fn Station.is_in_flight(self, burst_number: Int) -> Bool {
   @is_awaiting_reply and burst_number == @burst_count
+}
+
+// Whether its oldest frame has used all its tries. No newer one has used more.
+pub fn Station.is_out_of_tries(self) -> Bool {
+  @max_tries is some(limit) and @window.held != 0 and @window.tries_of(@window.start) >= limit
 }
 
 internal fn Station.add(edit self, edit backlogs: Backlogs, entry: Entry) {

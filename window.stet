@@ -25,6 +25,7 @@ pub type Window {
   pub readonly first_new: Sequence = 0,  // No frame from this one on has been sent.
   pub readonly held: u64 = 0,  // The frames that haven't been released.
   entries: [Entry; max_size] = [no_entry; max_size],  // A ring, indexed by sequence number.
+  tries: [u8; max_size] = [0; max_size],  // How many each frame has used, in a ring like that.
 }
   claim @start <= @end <= @start + @size and @first_new <= @end
   claim @held.bit_width() <= @end - @start
@@ -47,6 +48,7 @@ pub fn Window.add(edit self, entry: Entry) {
   claim every sequence in @start..old @end { @entry_of(sequence) == (old self).entry_of(sequence) }
 
   @entries[@end.floor_mod(max_size)] = entry
+  @tries[@end.floor_mod(max_size)] = 0
   @held |= u64(1) << (@end - @start)
   @end += 1
 }
@@ -113,6 +115,15 @@ pub fn Window.mark_sent(edit self, frames: u64) {
   prove frames.bit_width() <= @held.bit_width() by bits
   @first_new = max(@first_new, @start + frames.bit_width())
 }
+
+// Counts a try for each frame whose number is less than this one. A burst has every held frame up
+// to its last, so a frame never has fewer tries than a newer one.
+pub fn Window.use_try_before(edit self, end: Sequence) {
+  for sequence in @start..end { @tries[sequence.floor_mod(max_size)] += 1 }
+}
+
+// How many tries a held frame has used.
+pub fn Window.tries_of(self, sequence: Int) -> u8 { @tries[sequence.floor_mod(max_size)] }
 
 // The held frames whose numbers are less than this one.
 pub fn Window.held_before(self, sequence: Sequence) -> u64 {

@@ -1,11 +1,15 @@
 // Runs the package and the plain version side by side, and compares all that a caller can see.
-import bursts { Burst, Device, KbitPerSecond, Problem, Refused, Speed, TransmitBuffer, WindowSize }
+import bursts {
+  Burst, Device, KbitPerSecond, Problem, Refused, Speed, TransmitBuffer, Tries, WindowSize,
+}
 import random
 import ./plain { PlainBurst, PlainDevice }
 
 type Guest = Size  // Its position in the rig.
 type OneOfThree = Int where 0 <= it < 3
 type Age = Int where 0 <= it <= 3  // How many bursts ago, so anything but 0 makes a late reply.
+
+data Limits { max_frames: u8? = none, max_tries: Tries? = none }
 
 type Step =
   | enqueue(u8, u32)  // How many frames, and how large.
@@ -16,7 +20,7 @@ type Step =
   | sleep
   | wake
   | drop_oldest
-  | reconnect(WindowSize, u8?)  // With its max_frames.
+  | reconnect(WindowSize, Limits)
 
 data Pair { device: Device, plain: PlainDevice, history: List<(Burst, PlainBurst)> = [] }
 
@@ -27,17 +31,25 @@ fn Rig.new(pool_size: Int = 150, guest_count: Size = 3, id: Int = 1) -> Rig {
   var rig = Rig { buffer: TransmitBuffer<Int>.new(pool_size, guest_count, id), pool_size }
   for guest in 0..guest_count {
     (kbit_per_second, window_size) = [(300_000, 64), (54_000, 5), (6_500, 1)][guest % 3]
-    pair = rig.connect(kbit_per_second, window_size, none)
+    pair = rig.connect(kbit_per_second, window_size, Limits {})
     rig.pairs.push(pair)
   }
 
   rig
 }
 
-fn Rig.connect(edit self, kbit_per_second: Int, window_size: Int, max_frames: Size?) -> Pair {
+fn Rig.connect(edit self, kbit_per_second: Int, window_size: Int, limits: Limits) -> Pair {
+  speed = Speed { kbit_per_second, preamble: 36us }
+  max_frames = limits.max_frames.map(n => Size(n))
   Pair {
-    device: @buffer.connect(Speed { kbit_per_second, preamble: 36us }, window_size, max_frames),
-    plain: PlainDevice { kbit_per_second, preamble_micros: 36, window_size, max_frames },
+    device: @buffer.connect(speed, window_size, max_frames, limits.max_tries),
+    plain: PlainDevice {
+      kbit_per_second,
+      preamble_micros: 36,
+      window_size,
+      max_frames,
+      max_tries: limits.max_tries,
+    },
   }
 }
 
@@ -71,6 +83,7 @@ fn Rig.build(edit self, guest: Guest, limit: Duration) {
   edit pair = @pairs[guest]
   match pair.plain.build(limit.micros()) {
     :nothing => expect @buffer.build_burst(pair.device, limit) is none
+    :has_spent_frame => expect @buffer.build_burst(pair.device, limit) fails :spent_frame
     :too_long(micros) => {
       _ = @buffer.build_burst(pair.device, limit) catch problem {
         expect problem == :needs_airtime(micros * 1us)
@@ -116,11 +129,11 @@ fn Rig.drop_oldest(edit self, guest: Guest) {
   if not pair.plain.frames.is_empty() { _ = pair.plain.frames.remove(0) }
 }
 
-fn Rig.reconnect(edit self, guest: Guest, window_size: WindowSize, max_frames: Size?) {
+fn Rig.reconnect(edit self, guest: Guest, window_size: WindowSize, limits: Limits) {
   var released = List<Int>()
   @buffer.disconnect(@pairs[guest].device, (take id) => released.push(id))
   expect released == @pairs[guest].plain.frames.map(frame => frame.id)
-  pair = @connect(150_000, window_size, max_frames)
+  pair = @connect(150_000, window_size, limits)
   @pairs[guest] = pair
 }
 
@@ -171,7 +184,7 @@ fn Rig.run(edit self, guest: Guest, step: Step) {
       @pairs[guest].plain.is_asleep = false
     }
     :drop_oldest => @drop_oldest(guest)
-    :reconnect(window_size, cap) => @reconnect(guest, window_size, cap.map(n => Size(n)))
+    :reconnect(window_size, limits) => @reconnect(guest, window_size, limits)
   }
 }
 
@@ -237,8 +250,8 @@ fn likely_step(edit rng: random.Rng, is_busy: Bool) -> Step {
     83 => :sleep
     84..=88 => :wake
     89..=90 => :drop_oldest
-    91 if rng.chance(0.3) => :reconnect(rng.between(1, 64), none)
-    92 if not is_busy => :reconnect(rng.between(1, 64), u8(rng.below(8)))
+    91 if rng.chance(0.3) => :reconnect(rng.between(1, 64), Limits {})
+    92 if not is_busy => :reconnect(rng.between(1, 64), Limits { max_frames: u8(rng.below(8)) })
     93 => :set_preamble(u16(rng.between(35, 37)))
     94 if not is_busy => :enqueue(1, u32.wrap(rng.next()) >> rng.below(32))
     95 => :build(u32.max_value())
@@ -252,6 +265,34 @@ test "it agrees with the plain version over a long run" (seed: u32) {
   for _ in 0..600 {
     guest = if rng.chance(0.6) { 0 } else { rng.below(3) }
     rig.run(guest, likely_step(edit rng, guest == 0))
+    rig.compare()
+  }
+}
+
+// They're tight enough that frames are often spent.
+fn likely_limits(edit rng: random.Rng) -> Limits {
+  Limits { max_tries: if rng.chance(0.7) { rng.between(1, 4) } else { none } }
+}
+
+// Likely traffic, with more frames missed, for guests who have limits.
+fn likely_step_with_limits(edit rng: random.Rng, is_busy: Bool) -> Step {
+  match likely_step(edit rng, is_busy) {
+    :reconnect(window_size, _) => :reconnect(window_size, likely_limits(edit rng))
+    :reply(age, bitmap) if rng.chance(0.5) => :reply(age, bitmap & rng.next() & rng.next())
+    step => step
+  }
+}
+
+test "it agrees with the plain version over a long run with limits" (seed: u32) {
+  set_time_limit(120s)
+  var rig = Rig.new(), rng = random.new(seed)
+  for guest, window_size in [64, 5, 1] {
+    rig.run(guest, :reconnect(window_size, likely_limits(edit rng)))
+  }
+
+  for _ in 0..600 {
+    guest = if rng.chance(0.6) { 0 } else { rng.below(3) }
+    rig.run(guest, likely_step_with_limits(edit rng, guest == 0))
     rig.compare()
   }
 }

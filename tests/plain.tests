@@ -1,17 +1,24 @@
 // A plain version of one device's queue, written from SPEC.md with a list and no bitmaps, rings or
 // budgets. It calls nothing in the package.
 
-pub data PlainFrame { id: Int, sequence: Int, size: Int, first_sent_in: Int? = none }
+pub data PlainFrame {
+  id: Int,
+  sequence: Int,
+  size: Int,
+  first_sent_in: Int? = none,
+  tries_used: Int = 0,
+}
 
 pub data PlainBurst { number: Int, frames: List<PlainFrame>, bytes: Int, micros: Int }
 
-pub type Outcome = nothing | too_long(Int) | built(PlainBurst)
+pub type Outcome = nothing | has_spent_frame | too_long(Int) | built(PlainBurst)
 
 pub data PlainDevice {
   kbit_per_second: Int,
   preamble_micros: Int,
   window_size: Int,
   max_frames: Int?,
+  max_tries: Int?,
   frames: List<PlainFrame> = [],
   next_sequence: Int = 0,
   burst_count: Int = 0,
@@ -31,6 +38,8 @@ pub fn PlainDevice.is_full(self) -> Bool { @max_frames is some(most) and @frames
 pub fn PlainDevice.is_ready(self) -> Bool {
   not @frames.is_empty() and @in_flight is none and not @is_asleep
 }
+
+fn PlainDevice.is_spent(self, frame: PlainFrame) -> Bool { frame.tries_used == @max_tries }
 
 pub fn PlainDevice.set_speed(edit self, kbit_per_second: Int, preamble_micros: Int) {
   if kbit_per_second != @kbit_per_second or preamble_micros != @preamble_micros {
@@ -55,6 +64,7 @@ fn PlainDevice.micros_of(self, frames: [PlainFrame]) -> Int {
 
 pub fn PlainDevice.build(edit self, limit_micros: Int) -> Outcome {
   if not @is_ready() { return :nothing }
+  if @frames.any(frame => @is_spent(frame)) { return :has_spent_frame }
 
   missed = @frames.filter(frame => frame.first_sent_in is not none)
   new = @frames.filter(frame => frame.first_sent_in is none)
@@ -90,6 +100,12 @@ pub fn PlainDevice.acknowledge(edit self, burst: PlainBurst, bitmap: u64) -> Lis
   }
 
   @frames.retain(frame => not released.has(frame.id))
-  if @in_flight == burst.number { @in_flight = none }
+  if @in_flight == burst.number {
+    @in_flight = none
+    for edit frame in @frames {
+      if burst.frames.any(sent => sent.id == frame.id) { frame.tries_used += 1 }
+    }
+  }
+
   released
 }
