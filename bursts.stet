@@ -21,6 +21,7 @@ pub type BurstSize = airtime.BurstSize
 pub type PoolSize = pool.PoolSize
 pub type Sequence = window.Sequence
 pub type Tries = station.Tries
+pub type Lifetime = station.Lifetime
 pub type WindowSize = window.WindowSize
 
 // In bytes, with any headers and checksum that go on the air with the frame.
@@ -39,6 +40,7 @@ pub type Problem =
   | device_full
   | burst_over
   | spent_frame
+  | earlier_time
   | needs_airtime(Duration)
 
 Problem is Shown {
@@ -52,6 +54,7 @@ Problem is Shown {
       :needs_airtime(needed) => "the next frame needs {needed} of airtime, which is over the limit"
       :burst_over => "the burst is no longer in flight"
       :spent_frame => "the device has a spent frame, which has to be collected first"
+      :earlier_time => "the time is earlier than the buffer's"
     }
   }
 }
@@ -181,13 +184,15 @@ pub fn TransmitBuffer.window_start(self, device: Device) -> Sequence fails Probl
 // `max_frames` is the most of the pool that it may hold. Without one, a phone that sleeps through a
 // download can fill the pool, and then everyone's frames are refused.
 //
-// A frame is spent once `max_tries` bursts have been ended by replies that say it was missed.
+// A frame is spent once `max_tries` bursts have been ended by replies that say it was missed, or
+// once it has been queued for its `lifetime`, going by `set_time`.
 pub fn TransmitBuffer.connect(
   edit self,
   speed: Speed,
   window_size: WindowSize = 64,
   max_frames: Size? = none,
   max_tries: Tries? = none,
+  lifetime: Lifetime? = none,
 ) -> Device fails Problem {
   claim fails == every place in old @stations { place is not none }
   claim succeeds or fails :too_many_devices
@@ -200,6 +205,7 @@ pub fn TransmitBuffer.connect(
       and station.window.size == window_size
       and station.max_frames == max_frames
       and station.max_tries == max_tries
+      and station.lifetime == lifetime
       and not station.is_asleep
       and not station.is_awaiting_reply
   }
@@ -211,6 +217,7 @@ pub fn TransmitBuffer.connect(
     speed,
     max_frames,
     max_tries,
+    lifetime,
     window: Window.new(window_size),
     backlog: Queue.new(index),
   }
@@ -281,6 +288,13 @@ pub fn TransmitBuffer.wake(edit self, device: Device) fails Problem {
   @turns.set_ready(device.index, station.is_ready())
 }
 
+// Sets the buffer's time, which starts at zero and can't go back. Frames age by this alone, so set
+// it before you queue any.
+pub fn TransmitBuffer.set_time(edit self, now: Duration) fails Problem {
+  if now < @pool.now { fail :earlier_time }
+  @pool.set_time(now)
+}
+
 // Queues a frame. The size comes first, so `enqueue(device, bytes.size, bytes)` can move the bytes.
 pub fn TransmitBuffer.enqueue(edit self, device: Device, size: FrameSize, take frame: Frame)
     fails Refused<Frame> {
@@ -305,7 +319,7 @@ pub fn TransmitBuffer.enqueue(edit self, device: Device, size: FrameSize, take f
   if station.is_full() { fail Refused { reason: :device_full, frame } }
   if @pool.room == 0 { fail Refused { reason: :pool_full, frame } }
   proof backlogs_have_room(old self)
-  entry = @pool.store(device.index, u32(size), frame)
+  entry = @pool.store(device.index, u32(size), frame, is_timed: station.lifetime is not none)
   station.add(edit @backlogs, entry)
   @turns.set_ready(device.index, station.is_ready())
 }
@@ -386,7 +400,7 @@ pub fn TransmitBuffer.build_burst(edit self, device: Device, airtime_limit: Dura
   proof ready_means_due(self)
   edit station = station_of(edit @stations, @id, device)
   if not station.is_ready() { return none }
-  if station.is_out_of_tries() { fail :spent_frame }
+  if station.why_oldest_is_spent(@pool) is not none { fail :spent_frame }
 
   speed = station.speed
   selection = station.window.select(speed.byte_budget(airtime_limit))

@@ -15,6 +15,11 @@ pub type Pool<Frame: Owned> {
   slots: List<Frame?>,
   vacant: List<u32>,
   pub readonly room: Size,
+  pub readonly now: Duration,
+
+  // When each slot's frame was stored, if it's timed. In a large pool, writing this for every frame
+  // would cost each a cache miss, and putting it in an Entry would double the windows and backlogs.
+  stored_at: List<Duration>,
 
   // For each device's index, what it stored under each sequence number, or none once that's gone.
   pub readonly ledger: ProofOnly<List<List<Stored<Frame>?>>>,
@@ -57,13 +62,27 @@ pub fn Pool.new(capacity: PoolSize, _device_count: Size) -> Pool<Frame> {
     slots: List<Frame?>.filled_by(capacity, _ => none),
     vacant: List.filled_by(capacity, i => u32(capacity - 1 - i)),
     room: capacity,
+    now: 0s,
+    stored_at: List.filled(capacity, 0s),
     ledger: proof_only(range_list(0, _device_count).map(_ => no_frames<Frame>())),
     owners: proof_only(range_list(0, capacity).map(_ => Owner { index: 0, sequence: 0 })),
   }
 }
 
+internal fn Pool.set_time(edit self, now: Duration) {
+  proved require now >= @now
+
+  @now = now
+}
+
 // Stores the next frame of the device that has this index.
-internal fn Pool.store(edit self, _index: Size, size: u32, take frame: Frame) -> Entry {
+internal fn Pool.store(
+  edit self,
+  _index: Size,
+  size: u32,
+  take frame: Frame,
+  is_timed: Bool,
+) -> Entry {
   spec before = (old @ledger)[_index]
   require @room > 0
   proved require _index < @ledger.size
@@ -79,6 +98,7 @@ internal fn Pool.store(edit self, _index: Size, size: u32, take frame: Frame) ->
   @ledger = proof_only(@ledger.with_item_at(_index, before + [some(stored)]))
   @owners = proof_only(@owners.with_item_at(slot, Owner { index: _index, sequence: before.size }))
   @slots[slot] = frame
+  if is_timed { @stored_at[slot] = @now }
   Entry { slot, size }
 }
 
@@ -88,6 +108,9 @@ internal fn Pool.frame(self, entry: Entry, _owner: ProofOnly<Owner>) -> read Fra
 
   @slots[entry.slot] else never
 }
+
+// When a frame that's timed was stored.
+internal fn Pool.time_of(self, entry: Entry) -> Duration { @stored_at[entry.slot] }
 
 internal fn Pool.release(edit self, entry: Entry, owner: ProofOnly<Owner>) -> Frame {
   spec before = (old @ledger)[owner.index]

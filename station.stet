@@ -7,6 +7,9 @@ import ./pool { Entry, Owner, Pool, Stored, count_held }
 import ./window { Window, is_oldest_part }
 
 pub type Tries = Int where 1 <= it <= 255
+pub type Lifetime = Duration where it > 0s
+
+pub type SpentReason = out_of_tries | too_old
 
 // The backlog has the frames that are beyond the window. It's empty whenever the window has room.
 pub data Station {
@@ -14,6 +17,7 @@ pub data Station {
   speed: Speed,
   max_frames: Size?,
   max_tries: Tries?,
+  lifetime: Lifetime?,
   window: Window,
   backlog: Queue,
   burst_count: Int = 0,
@@ -35,9 +39,13 @@ pub fn Station.is_in_flight(self, burst_number: Int) -> Bool {
   @is_awaiting_reply and burst_number == @burst_count
 }
 
-// Whether its oldest frame has used all its tries. No newer one has used more.
-pub fn Station.is_out_of_tries(self) -> Bool {
-  @max_tries is some(limit) and @window.held != 0 and @window.tries_of(@window.start) >= limit
+// Why its oldest frame is spent, if it is. No newer frame has used more tries or waited longer, so
+// if that one isn't spent, none is.
+internal fn Station.why_oldest_is_spent<Frame: Owned>(self, pool: Pool<Frame>) -> SpentReason? {
+  if @window.held == 0 { return none }
+  if @max_tries is some(limit) and @window.tries_of(@window.start) >= limit { return :out_of_tries }
+  lifetime = try @lifetime
+  if pool.now - pool.time_of(@window.entry(0)) >= lifetime { :too_old } else { none }
 }
 
 internal fn Station.add(edit self, edit backlogs: Backlogs, entry: Entry) {

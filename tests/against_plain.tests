@@ -9,7 +9,9 @@ type Guest = Size  // Its position in the rig.
 type OneOfThree = Int where 0 <= it < 3
 type Age = Int where 0 <= it <= 3  // How many bursts ago, so anything but 0 makes a late reply.
 
-data Limits { max_frames: u8? = none, max_tries: Tries? = none }
+type LifetimeMicros = Int where 1 <= it <= 100_000
+
+data Limits { max_frames: u8? = none, max_tries: Tries? = none, lifetime: LifetimeMicros? = none }
 
 type Step =
   | enqueue(u8, u32)  // How many frames, and how large.
@@ -17,6 +19,7 @@ type Step =
   | reply(Age, u64)
   | set_speed(KbitPerSecond)
   | set_preamble(u16)  // In microseconds.
+  | move_time(i16)     // By this many microseconds.
   | sleep
   | wake
   | drop_oldest
@@ -25,7 +28,13 @@ type Step =
 data Pair { device: Device, plain: PlainDevice, history: List<(Burst, PlainBurst)> = [] }
 
 // A frame is just its id.
-type Rig { buffer: TransmitBuffer<Int>, pool_size: Int, pairs: List<Pair> = [], next_id: Int = 0 }
+type Rig {
+  buffer: TransmitBuffer<Int>,
+  pool_size: Int,
+  pairs: List<Pair> = [],
+  next_id: Int = 0,
+  now: Duration = 0s,
+}
 
 fn Rig.new(pool_size: Int = 150, guest_count: Size = 3, id: Int = 1) -> Rig {
   var rig = Rig { buffer: TransmitBuffer<Int>.new(pool_size, guest_count, id), pool_size }
@@ -42,13 +51,20 @@ fn Rig.connect(edit self, kbit_per_second: Int, window_size: Int, limits: Limits
   speed = Speed { kbit_per_second, preamble: 36us }
   max_frames = limits.max_frames.map(n => Size(n))
   Pair {
-    device: @buffer.connect(speed, window_size, max_frames, limits.max_tries),
+    device: @buffer.connect(
+      speed,
+      window_size,
+      max_frames,
+      limits.max_tries,
+      limits.lifetime.map(micros => micros * 1us),
+    ),
     plain: PlainDevice {
       kbit_per_second,
       preamble_micros: 36,
       window_size,
       max_frames,
       max_tries: limits.max_tries,
+      lifetime_micros: limits.lifetime,
     },
   }
 }
@@ -77,6 +93,17 @@ fn Rig.set_speed(edit self, guest: Guest, kbit_per_second: Int, preamble_micros:
   edit pair = @pairs[guest]
   @buffer.set_speed(pair.device, Speed { kbit_per_second, preamble: preamble_micros * 1us })
   pair.plain.set_speed(kbit_per_second, preamble_micros)
+}
+
+fn Rig.move_time(edit self, micros: Int) {
+  if micros < 0 {
+    expect @buffer.set_time(@now + micros * 1us) fails :earlier_time
+    return
+  }
+
+  @now += micros * 1us
+  @buffer.set_time(@now)
+  for edit pair in @pairs { pair.plain.pass_time(micros) }
 }
 
 fn Rig.build(edit self, guest: Guest, limit: Duration) {
@@ -175,6 +202,7 @@ fn Rig.run(edit self, guest: Guest, step: Step) {
     :reply(age, bitmap) => @reply(guest, age, bitmap)
     :set_speed(rate) => @set_speed(guest, rate, @pairs[guest].plain.preamble_micros)
     :set_preamble(micros) => @set_speed(guest, @pairs[guest].plain.kbit_per_second, micros)
+    :move_time(micros) => @move_time(micros)
     :sleep => {
       @buffer.sleep(@pairs[guest].device)
       @pairs[guest].plain.sleep()
@@ -271,11 +299,15 @@ test "it agrees with the plain version over a long run" (seed: u32) {
 
 // They're tight enough that frames are often spent.
 fn likely_limits(edit rng: random.Rng) -> Limits {
-  Limits { max_tries: if rng.chance(0.7) { rng.between(1, 4) } else { none } }
+  Limits {
+    max_tries: if rng.chance(0.7) { rng.between(1, 4) } else { none },
+    lifetime: if rng.chance(0.7) { rng.between(1, 40) } else { none },
+  }
 }
 
 // Likely traffic, with more frames missed, for guests who have limits.
 fn likely_step_with_limits(edit rng: random.Rng, is_busy: Bool) -> Step {
+  if rng.chance(0.15) { return :move_time(i16(rng.between(-1, 4))) }
   match likely_step(edit rng, is_busy) {
     :reconnect(window_size, _) => :reconnect(window_size, likely_limits(edit rng))
     :reply(age, bitmap) if rng.chance(0.5) => :reply(age, bitmap & rng.next() & rng.next())

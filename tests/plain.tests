@@ -5,6 +5,7 @@ pub data PlainFrame {
   id: Int,
   sequence: Int,
   size: Int,
+  age_micros: Int = 0,
   first_sent_in: Int? = none,
   tries_used: Int = 0,
 }
@@ -19,6 +20,7 @@ pub data PlainDevice {
   window_size: Int,
   max_frames: Int?,
   max_tries: Int?,
+  lifetime_micros: Int?,
   frames: List<PlainFrame> = [],
   next_sequence: Int = 0,
   burst_count: Int = 0,
@@ -39,7 +41,13 @@ pub fn PlainDevice.is_ready(self) -> Bool {
   not @frames.is_empty() and @in_flight is none and not @is_asleep
 }
 
-fn PlainDevice.is_spent(self, frame: PlainFrame) -> Bool { frame.tries_used == @max_tries }
+pub fn PlainDevice.pass_time(edit self, micros: Int) {
+  for edit frame in @frames { frame.age_micros += micros }
+}
+
+fn PlainDevice.is_spent(self, frame: PlainFrame) -> Bool {
+  frame.tries_used == @max_tries or (@lifetime_micros is some(most) and frame.age_micros >= most)
+}
 
 pub fn PlainDevice.set_speed(edit self, kbit_per_second: Int, preamble_micros: Int) {
   if kbit_per_second != @kbit_per_second or preamble_micros != @preamble_micros {

@@ -90,3 +90,27 @@ test "a frame doesn't inherit the tries of one that was 64 before it" {
     expect reply(edit buffer, burst, u64.max_value()).size == 64
   }
 }
+
+test "the time starts at zero, and can stand still but not go back" {
+  var buffer = Letters.new(8, 1, id: 1)
+  expect buffer.set_time(-1us) fails :earlier_time
+  buffer.set_time(0s)
+  buffer.set_time(1000ms)
+  expect buffer.set_time(each(999_999us, 0s)) fails :earlier_time
+  buffer.set_time(1000ms)
+}
+
+test "a frame is spent just as its age reaches the lifetime, and that's reported ahead of airtime" {
+  var buffer = Letters.new(8, 1, id: 1)
+  phone = buffer.connect(Speed { kbit_per_second: 1_000 }, lifetime: 50ms)
+  buffer.set_time(1000ms)
+  queue(edit buffer, phone, "A", 1500)
+  expect buffer.set_time(999ms) fails :earlier_time
+  buffer.set_time(1000ms)
+  buffer.set_time(1001ms)
+  queue(edit buffer, phone, "B")
+  buffer.set_time(each(1049ms, 1_049_999us))
+  expect buffer.build_burst(phone, 2ms) fails :needs_airtime(12_072us)
+  buffer.set_time(1050ms)
+  expect buffer.build_burst(phone, 2ms) fails :spent_frame
+}
