@@ -7,10 +7,12 @@ pub module
 
 part proofs/bursts
 
+import hint
 import ./airtime
 import ./backlogs { Backlogs, Queue }
+import ./deadlines { Deadlines, no_deadline }
 import ./pool { Owner, Pool, Stored, count_held }
-import ./station { Station, are_stored, counts_agree, gone, handed_over }
+import ./station { Station, are_stored, counts_agree, gone, hand_over, handed_over }
 import ./turns { Turns }
 import ./window { Selection, Window }
 
@@ -22,6 +24,7 @@ pub type PoolSize = pool.PoolSize
 pub type Sequence = window.Sequence
 pub type Tries = station.Tries
 pub type Lifetime = station.Lifetime
+pub type SpentReason = station.SpentReason
 pub type WindowSize = window.WindowSize
 
 // In bytes, with any headers and checksum that go on the air with the frame.
@@ -62,6 +65,15 @@ Problem is Shown {
 // A frame that couldn't be queued, and is the caller's again.
 pub data Refused<Frame: Owned> { reason: Problem, frame: Frame }
 
+// A frame that `collect_spent` has taken out of the pool, and is the caller's again.
+pub data Spent<Frame: Owned> {
+  device: Device,
+  sequence: Sequence,
+  reason: SpentReason,     // It's :out_of_tries if the frame is too old as well.
+  window_start: Sequence,  // The device's, now that this frame has gone.
+  frame: Frame,
+}
+
 // One turn on the air. It has no frames of its own, so `chain` lends them from the pool.
 pub type Burst {
   pub readonly device: Device,
@@ -88,7 +100,8 @@ pub unique type TransmitBuffer<Frame: Owned> {
   pool: Pool<Frame>,
   backlogs: Backlogs,
   stations: List<Station?>,
-  turns: Turns,  // Each method that changes a station tells this whether it's ready.
+  turns: Turns,  // Each method that changes a station brings this and the deadlines up to date.
+  deadlines: Deadlines,
   connection_count: Int,
 }
   // The turns know just which devices are ready.
@@ -144,6 +157,7 @@ pub fn TransmitBuffer.new(
     backlogs: Backlogs.new(pool_size, max_devices),
     stations: List<Station?>.filled(max_devices, none),
     turns: Turns.new(max_devices),
+    deadlines: Deadlines.new(max_devices),
     connection_count: 0,
   }
 }
@@ -238,6 +252,7 @@ pub fn TransmitBuffer.disconnect(edit self, device: Device, release: fn(take Fra
   station.release_all(edit @pool, edit @backlogs, release)
   @stations[device.index] = none
   @turns.set_ready(device.index, false)
+  @deadlines.set(device.index, no_deadline)
 }
 
 // Sets the speed of the device's later bursts. A burst in flight was sized for the old speed, so a
@@ -257,7 +272,7 @@ pub fn TransmitBuffer.set_speed(edit self, device: Device, speed: Speed) fails P
   edit station = station_of(edit @stations, @id, device)
   if speed != station.speed { station.is_awaiting_reply = false }
   station.speed = speed
-  @turns.set_ready(device.index, station.is_ready())
+  track(edit @turns, edit @deadlines, device.index, station, @pool)
 }
 
 // Holds the device's frames until it wakes, and ends any burst in flight as `set_speed` does.
@@ -272,7 +287,7 @@ pub fn TransmitBuffer.sleep(edit self, device: Device) fails Problem {
   edit station = station_of(edit @stations, @id, device)
   station.is_asleep = true
   station.is_awaiting_reply = false
-  @turns.set_ready(device.index, station.is_ready())
+  track(edit @turns, edit @deadlines, device.index, station, @pool)
 }
 
 pub fn TransmitBuffer.wake(edit self, device: Device) fails Problem {
@@ -285,7 +300,7 @@ pub fn TransmitBuffer.wake(edit self, device: Device) fails Problem {
 
   edit station = station_of(edit @stations, @id, device)
   station.is_asleep = false
-  @turns.set_ready(device.index, station.is_ready())
+  track(edit @turns, edit @deadlines, device.index, station, @pool)
 }
 
 // Sets the buffer's time, which starts at zero and can't go back. Frames age by this alone, so set
@@ -320,8 +335,13 @@ pub fn TransmitBuffer.enqueue(edit self, device: Device, size: FrameSize, take f
   if @pool.room == 0 { fail Refused { reason: :pool_full, frame } }
   proof backlogs_have_room(old self)
   entry = @pool.store(device.index, u32(size), frame, is_timed: station.lifetime is not none)
+  is_oldest = station.window.held == 0
   station.add(edit @backlogs, entry)
-  @turns.set_ready(device.index, station.is_ready())
+
+  // A frame that's behind another makes no difference to the device's turn or its deadline.
+  if is_oldest {
+    track(edit @turns, edit @deadlines, device.index, station, @pool)
+  }
 }
 
 // The next device that's awake, has frames and has no burst in flight. Each call moves on from the
@@ -418,7 +438,7 @@ pub fn TransmitBuffer.build_burst(edit self, device: Device, airtime_limit: Dura
   station.window.mark_sent(selection.frames)
   station.burst_count += 1
   station.is_awaiting_reply = true
-  @turns.set_ready(device.index, station.is_ready())
+  track(edit @turns, edit @deadlines, device.index, station, @pool)
   Burst {
     device,
     speed,
@@ -520,7 +540,7 @@ pub fn TransmitBuffer.acknowledge(edit self, burst: Burst, bitmap: u64, release:
   proof arrivals_are_in_the_pool(old self, burst, bitmap, arrived)
   station.release(edit @pool, edit @backlogs, arrived, release)
   if ends_burst and station.max_tries is not none { station.window.use_try_before(burst.end()) }
-  @turns.set_ready(burst.device.index, station.is_ready())
+  track(edit @turns, edit @deadlines, burst.device.index, station, @pool)
 }
 
 // Gives up on the device's oldest frame, and returns it, so that the window can move on. It's for a
@@ -542,8 +562,30 @@ pub fn TransmitBuffer.drop_oldest(edit self, device: Device) -> Frame? fails Pro
 
   edit station = station_of(edit @stations, @id, device)
   oldest = station.take_oldest(edit @pool, edit @backlogs)
-  @turns.set_ready(device.index, station.is_ready())
+  track(edit @turns, edit @deadlines, device.index, station, @pool)
   oldest
+}
+
+// Passes every device's spent frames to `release`, with each device's oldest first. A device that
+// has a burst in flight is left alone, since the radio may be reading its frames.
+//
+// Send each guest the `window_start` that comes with its last frame, or if it's asleep, tell it
+// when it wakes. If there's nothing to collect, this takes the same short time in a buffer of any
+// size.
+pub fn TransmitBuffer.collect_spent(edit self, release: fn(take Spent<Frame>)) {
+  while @take_spent() is some(spent) { _ = hand_over(spent, release) }
+}
+
+// Takes the oldest frame of a device that has any to collect.
+fn TransmitBuffer.take_spent(edit self) -> Spent<Frame>? {
+  index = try @deadlines.find_due(@pool.now)
+  edit station = @stations[index] else never
+  device = Device { buffer_id: @id, index, serial: station.serial }
+  sequence = station.window.start
+  reason = station.why_oldest_is_spent(@pool) else never
+  frame = station.take_oldest(edit @pool, edit @backlogs) else never
+  track(edit @turns, edit @deadlines, index, station, @pool)
+  Spent { device, sequence, reason, window_start: station.window.start, frame }
 }
 
 // One frame of a burst, borrowed from the pool.
@@ -605,6 +647,21 @@ fn station_of(stations: [Station?], buffer_id: Int, device: Device) -> edit Stat
   edit station = place else fail :not_connected
   if station.serial != device.serial { fail :not_connected }
   station
+}
+
+// Notes whether a station that has just changed is ready, and when it will have a frame to collect.
+inline fn track<Frame: Owned>(
+  edit turns: Turns,
+  edit deadlines: Deadlines,
+  index: Size,
+  station: Station,
+  pool: Pool<Frame>,
+) {
+  turns.set_ready(index, station.is_ready())
+  if station.has_limits() {
+    hint.cold_path()  // Otherwise this slows a program that gives no limits.
+    deadlines.set(index, station.deadline(pool))
+  }
 }
 
 // The number after that of its last frame.

@@ -30,6 +30,8 @@ pub fn make_every_call(
     buffer.acknowledge(burst, reply, (take _) => {})
   }
 
+  buffer.set_time(limit)
+  buffer.collect_spent((take _) => {})
   _ = buffer.drop_oldest(device)
   buffer.disconnect(device, (take _) => {})
 }

@@ -3,6 +3,7 @@ part proofs/station
 
 import ./airtime { Speed }
 import ./backlogs { Backlogs, Queue, only_changed }
+import ./deadlines { Deadline, no_deadline }
 import ./pool { Entry, Owner, Pool, Stored, count_held }
 import ./window { Window, is_oldest_part }
 
@@ -39,13 +40,28 @@ pub fn Station.is_in_flight(self, burst_number: Int) -> Bool {
   @is_awaiting_reply and burst_number == @burst_count
 }
 
+pub fn Station.has_limits(self) -> Bool { @max_tries is not none or @lifetime is not none }
+
+// Whether its oldest frame, which it has to have, has used all its tries.
+fn Station.is_out_of_tries(self) -> Bool {
+  @max_tries is some(limit) and @window.tries_of(@window.start) >= limit
+}
+
 // Why its oldest frame is spent, if it is. No newer frame has used more tries or waited longer, so
 // if that one isn't spent, none is.
 internal fn Station.why_oldest_is_spent<Frame: Owned>(self, pool: Pool<Frame>) -> SpentReason? {
   if @window.held == 0 { return none }
-  if @max_tries is some(limit) and @window.tries_of(@window.start) >= limit { return :out_of_tries }
+  if @is_out_of_tries() { return :out_of_tries }
   lifetime = try @lifetime
   if pool.now - pool.time_of(@window.entry(0)) >= lifetime { :too_old } else { none }
+}
+
+// The time from which it has a frame to collect, if nothing else changes.
+internal fn Station.deadline<Frame: Owned>(self, pool: Pool<Frame>) -> Deadline {
+  if @window.held == 0 or @is_awaiting_reply { return no_deadline }
+  if @is_out_of_tries() { return 0 }
+  lifetime = @lifetime else return no_deadline
+  pool.time_of(@window.entry(0)).micros() + lifetime.micros()
 }
 
 internal fn Station.add(edit self, edit backlogs: Backlogs, entry: Entry) {
@@ -166,7 +182,10 @@ fn hand_over_each<Frame: Owned>(
 }
 
 // A claim can't ask about a closure's calls, but it can read the results of this function's.
-fn hand_over<Frame: Owned>(take frame: Frame, release: fn(take Frame)) -> ProofOnly<Frame> {
+internal fn hand_over<Frame: Owned>(
+  take frame: Frame,
+  release: fn(take Frame),
+) -> ProofOnly<Frame> {
   given: ProofOnly<Frame> = proof_only(frame)
   release(frame)
   given

@@ -1,9 +1,9 @@
 // Runs the package and the plain version side by side, and compares all that a caller can see.
 import bursts {
-  Burst, Device, KbitPerSecond, Problem, Refused, Speed, TransmitBuffer, Tries, WindowSize,
+  Burst, Device, KbitPerSecond, Problem, Refused, Speed, Spent, TransmitBuffer, Tries, WindowSize,
 }
 import random
-import ./plain { PlainBurst, PlainDevice }
+import ./plain { PlainBurst, PlainDevice, PlainSpent }
 
 type Guest = Size  // Its position in the rig.
 type OneOfThree = Int where 0 <= it < 3
@@ -23,6 +23,7 @@ type Step =
   | sleep
   | wake
   | drop_oldest
+  | collect
   | reconnect(WindowSize, Limits)
 
 data Pair { device: Device, plain: PlainDevice, history: List<(Burst, PlainBurst)> = [] }
@@ -156,6 +157,27 @@ fn Rig.drop_oldest(edit self, guest: Guest) {
   if not pair.plain.frames.is_empty() { _ = pair.plain.frames.remove(0) }
 }
 
+fn Rig.collect(edit self) {
+  var collected = List<Spent<Int>>(), expected_count = 0
+  @buffer.collect_spent((take spent) => collected.push(spent))
+  for edit pair in @pairs {
+    expected = pair.plain.collect()
+    expected_count += expected.size
+    expect collected.filter(spent => spent.device == pair.device).map(as_plain) == expected
+  }
+
+  expect collected.size == expected_count
+}
+
+fn as_plain(spent: Spent<Int>) -> PlainSpent {
+  PlainSpent {
+    id: spent.frame,
+    sequence: spent.sequence,
+    is_out_of_tries: spent.reason is :out_of_tries,
+    window_start: spent.window_start,
+  }
+}
+
 fn Rig.reconnect(edit self, guest: Guest, window_size: WindowSize, limits: Limits) {
   var released = List<Int>()
   @buffer.disconnect(@pairs[guest].device, (take id) => released.push(id))
@@ -212,6 +234,7 @@ fn Rig.run(edit self, guest: Guest, step: Step) {
       @pairs[guest].plain.is_asleep = false
     }
     :drop_oldest => @drop_oldest(guest)
+    :collect => @collect()
     :reconnect(window_size, limits) => @reconnect(guest, window_size, limits)
   }
 }
@@ -308,6 +331,7 @@ fn likely_limits(edit rng: random.Rng) -> Limits {
 // Likely traffic, with more frames missed, for guests who have limits.
 fn likely_step_with_limits(edit rng: random.Rng, is_busy: Bool) -> Step {
   if rng.chance(0.15) { return :move_time(i16(rng.between(-1, 4))) }
+  if rng.chance(0.15) { return :collect }
   match likely_step(edit rng, is_busy) {
     :reconnect(window_size, _) => :reconnect(window_size, likely_limits(edit rng))
     :reply(age, bitmap) if rng.chance(0.5) => :reply(age, bitmap & rng.next() & rng.next())
@@ -337,6 +361,22 @@ test "it agrees with the plain version in a crowd" {
   for _ in 0..40 {
     for _ in 0..150 {
       rig.run(rng.below(150), likely_step(edit rng, rng.chance(0.1)))
+    }
+
+    rig.compare()
+  }
+}
+
+test "it agrees with the plain version in a crowd with limits" {
+  var rig = Rig.new(each(300, 3000), 150), rng = random.new(each(0..3))
+  for guest in 0..150 {
+    rig.run(guest, :reconnect(rng.between(1, 8), likely_limits(edit rng)))
+  }
+
+  for _ in 0..20 {
+    for guest in 0..150 {
+      rig.run(guest, :enqueue(2, 200))
+      rig.run(rng.below(150), likely_step_with_limits(edit rng, false))
     }
 
     rig.compare()

@@ -12,6 +12,8 @@ pub data PlainFrame {
 
 pub data PlainBurst { number: Int, frames: List<PlainFrame>, bytes: Int, micros: Int }
 
+pub data PlainSpent { id: Int, sequence: Int, is_out_of_tries: Bool, window_start: Int }
+
 pub type Outcome = nothing | has_spent_frame | too_long(Int) | built(PlainBurst)
 
 pub data PlainDevice {
@@ -116,4 +118,21 @@ pub fn PlainDevice.acknowledge(edit self, burst: PlainBurst, bitmap: u64) -> Lis
   }
 
   released
+}
+
+// Looks at every frame, and doesn't take it that the spent ones are the oldest.
+pub fn PlainDevice.collect(edit self) -> List<PlainSpent> {
+  var collected = List<PlainSpent>()
+  if @in_flight is not none { return collected }
+  for spent in @frames.filter(frame => @is_spent(frame)) {
+    @frames.retain(frame => frame.id != spent.id)
+    collected.push(PlainSpent {
+      id: spent.id,
+      sequence: spent.sequence,
+      is_out_of_tries: spent.tries_used == @max_tries,
+      window_start: @window_start(),
+    })
+  }
+
+  collected
 }
