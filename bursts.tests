@@ -378,3 +378,12 @@ test "a frame needn't be copyable" {
   buffer.acknowledge(burst, 1, (take descriptor) => freed.push(descriptor))
   expect freed.map(descriptor => descriptor.address) == [0x8000]
 }
+
+test "a spent frame needn't be copyable" {
+  var buffer = TransmitBuffer<Descriptor>.new(1, 1, id: 1), freed = List<Spent<Descriptor>>()
+  phone = buffer.connect(slow, lifetime: 1ms)
+  buffer.enqueue(phone, 1500, Descriptor { address: 0x8000 })
+  buffer.set_time(1ms)
+  buffer.collect_spent((take spent) => freed.push(spent))
+  expect freed.map(spent => spent.frame.address) == [0x8000]
+}

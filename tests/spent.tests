@@ -1,5 +1,5 @@
 // Guests walk off or stay asleep, and their frames run out of tries or grow too old.
-import bursts { Burst, Device, Speed, TransmitBuffer }
+import bursts { Burst, Device, Refused, Speed, Spent, TransmitBuffer }
 
 const speed = Speed { kbit_per_second: 54_000 }
 
@@ -32,6 +32,20 @@ fn miss(edit buffer: Letters, device: Device, limit: Duration = 2ms) -> Text {
   sent
 }
 
+fn collect(edit buffer: Letters) -> List<Spent<Text>> {
+  var collected = List<Spent<Text>>()
+  buffer.collect_spent((take spent) => collected.push(spent))
+  collected
+}
+
+fn out_of_tries(device: Device, frame: Str, sequence: Int, window_start: Int) -> Spent<Text> {
+  Spent { device, sequence, reason: :out_of_tries, window_start, frame }
+}
+
+fn too_old(device: Device, frame: Str, sequence: Int, window_start: Int) -> Spent<Text> {
+  Spent { device, sequence, reason: :too_old, window_start, frame }
+}
+
 test "a frame gets just as many tries as its device was given" {
   var buffer = Letters.new(8, 1, id: 1)
   max_tries = each(1, 2, 254, 255)
@@ -54,11 +68,12 @@ test "only a burst's own reply, while it's in flight, uses a try" {
   second = build(edit buffer, phone)
   buffer.set_speed(phone, Speed { kbit_per_second: 24_000 })
   expect buffer.build_burst(phone, 10us) fails :needs_airtime(75us)
+  expect collect(edit buffer).is_empty()
 
   third = build(edit buffer, phone)
   expect reply(edit buffer, second, 0) == "" and reply(edit buffer, third, 0) == ""
   expect buffer.build_burst(phone, 2ms) fails :spent_frame
-  expect reply(edit buffer, first, 1) == "A"
+  expect reply(edit buffer, first, 1) == "A" and collect(edit buffer).is_empty()
 }
 
 test "a repeated reply uses no try" {
@@ -113,4 +128,128 @@ test "a frame is spent just as its age reaches the lifetime, and that's reported
   expect buffer.build_burst(phone, 2ms) fails :needs_airtime(12_072us)
   buffer.set_time(1050ms)
   expect buffer.build_burst(phone, 2ms) fails :spent_frame
+  expect collect(edit buffer) == [too_old(phone, "A", 0, 1)]
+  burst = build(edit buffer, phone)
+  expect spell(buffer, burst) == "B" and burst.airtime == 872us
+}
+
+test "a spent frame holds its device up until it's collected" {
+  var buffer = Letters.new(8, 1, id: 1)
+  phone = buffer.connect(speed, max_tries: 2)
+  queue(edit buffer, phone, "AB")
+  first = build(edit buffer, phone)
+  expect reply(edit buffer, first, 0b10) == "B" and collect(edit buffer).is_empty()
+
+  queue(edit buffer, phone, "C")
+  second = build(edit buffer, phone)
+  expect buffer.chain(second).map(sub => sub.sequence) == [0, 2]
+  expect reply(edit buffer, second, 0) == "" and buffer.next_ready() == phone
+  expect buffer.frame_count(phone) == 2 and buffer.window_start(phone) == 0
+  expect buffer.build_burst(phone, 2ms) fails :spent_frame
+  expect collect(edit buffer) == [out_of_tries(phone, "A", 0, 2)]
+
+  third = build(edit buffer, phone)
+  expect spell(buffer, third) == "C" and third.retries == 1 and reply(edit buffer, third, 0) == ""
+  expect collect(edit buffer) == [out_of_tries(phone, "C", 2, 3)]
+  expect buffer.room() == 8 and buffer.next_ready() is none
+}
+
+test "a sleeping phone's frames age, even beyond its window, and collecting frees their slots" {
+  var buffer = Letters.new(3, 2, id: 1)
+  phone = buffer.connect(speed, window_size: 1, lifetime: 500ms)
+  laptop = buffer.connect(speed)
+  buffer.sleep(phone)
+  queue(edit buffer, phone, "AB")
+  buffer.set_time(100ms)
+  queue(edit buffer, phone, "C")
+  buffer.set_time(499_999us)
+  expect collect(edit buffer).is_empty()
+
+  buffer.set_time(500ms)
+  expect buffer.enqueue(laptop, 100, "X") fails Refused { reason: :pool_full, frame: "X" }
+  expect buffer.build_burst(phone, 2ms) is none
+  expect collect(edit buffer) == [too_old(phone, "A", 0, 1), too_old(phone, "B", 1, 2)]
+  buffer.enqueue(laptop, 100, "X")
+  buffer.wake(phone)
+  burst = build(edit buffer, phone)
+  expect burst.start == 2 and spell(buffer, burst) == "C"
+}
+
+test "a device with a burst in flight is left alone until its reply" {
+  var buffer = Letters.new(8, 1, id: 1)
+  phone = buffer.connect(speed, window_size: 2, max_tries: 1, lifetime: 10ms)
+  queue(edit buffer, phone, "ABC")
+  burst = build(edit buffer, phone)
+  buffer.set_time(20ms)
+  expect collect(edit buffer).is_empty() and spell(buffer, burst) == "AB"
+  expect reply(edit buffer, burst, 0b10) == "B"
+  expect collect(edit buffer) == [out_of_tries(phone, "A", 0, 2), too_old(phone, "C", 2, 3)]
+  expect reply(edit buffer, burst, 0b11) == ""
+}
+
+test "a sleep or a new speed ends the burst, and so lets its old frames be collected" {
+  var buffer = Letters.new(8, 1, id: 1)
+  phone = buffer.connect(speed, max_tries: 1, lifetime: 10ms)
+  queue(edit buffer, phone, "A")
+  burst = build(edit buffer, phone)
+  buffer.set_time(10ms)
+  buffer.set_speed(phone, speed)
+  expect collect(edit buffer).is_empty()
+
+  if each(true, false) {
+    buffer.sleep(phone)
+  } else {
+    buffer.set_speed(phone, Speed { kbit_per_second: 24_000 })
+  }
+
+  expect collect(edit buffer) == [too_old(phone, "A", 0, 1)] and reply(edit buffer, burst, 1) == ""
+}
+
+test "dropping and disconnecting hand back spent frames, and the next guest has no limits" {
+  var buffer = Letters.new(8, 1, id: 1), returned = ""
+  leaving = buffer.connect(speed, max_tries: 1, lifetime: 1ms)
+  queue(edit buffer, leaving, "AB")
+  buffer.set_time(1ms)
+  expect buffer.drop_oldest(leaving) == "A"
+  buffer.disconnect(leaving, (take letter) => returned.add(letter))
+  expect returned == "B" and collect(edit buffer).is_empty()
+
+  arriving = buffer.connect(speed)
+  queue(edit buffer, arriving, "X")
+  for _ in 0..300 { expect miss(edit buffer, arriving) == "X" }
+  buffer.set_time(365 * 24h)
+  expect collect(edit buffer).is_empty() and miss(edit buffer, arriving) == "X"
+}
+
+test "a guest who walks out with five frames is sent just 12 bursts" {
+  var buffer = Letters.new(8, 1, id: 1), sent = List<Text>(), collected = List<Spent<Text>>()
+  guest = buffer.connect(Speed { kbit_per_second: 6_500 }, max_tries: 4)
+  queue(edit buffer, guest, "01234", 1500)
+  for _ in 0..20 {
+    collected.append(collect(edit buffer))
+    device = buffer.next_ready() else break
+    sent.push(miss(edit buffer, device, 4ms))
+  }
+
+  expect sent.join(" ") == "01 01 01 01 23 23 23 23 4 4 4 4"
+  expect collected == List.filled_by(5, i => out_of_tries(guest, "{i}", i, i + 1))
+  expect buffer.next_ready() is none
+}
+
+test "the shortest lifetime and the longest are exact, even at the end of time" {
+  var buffer = Letters.new(8, 3, id: 1)
+  longest = Duration.from_seconds(Int.max_value())
+  patient = buffer.connect(speed, lifetime: longest)
+  hasty = buffer.connect(speed, lifetime: 1us)
+  queue(edit buffer, patient, "A")
+  buffer.set_time(longest - 1us)
+  queue(edit buffer, patient, "B")
+  queue(edit buffer, hasty, "X")
+  expect collect(edit buffer).is_empty()
+
+  buffer.set_time(longest)
+  queue(edit buffer, hasty, "Y")
+  expect collect(edit buffer).sorted_by(spent => spent.frame[..])
+    == [too_old(patient, "A", 0, 1), too_old(hasty, "X", 0, 1)]
+  expect miss(edit buffer, patient) == "B" and miss(edit buffer, hasty) == "Y"
 }
