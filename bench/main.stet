@@ -3,15 +3,22 @@ import bursts { Device, Speed, TransmitBuffer }
 import random
 
 const frames_per_load = 20_000_000
+const speed = Speed { kbit_per_second: 300_000 }
 
-data Load { name: Text, devices: Size, frames_each: Size, is_lossy: Bool }
+data Load { name: Text, devices: Size, frames_each: Size, is_lossy: Bool, has_limits: Bool = false }
 
 // A frame here is a number, as a driver's would be the address of a buffer.
 fn run(load: Load) {
   var buffer = TransmitBuffer<Int>.new(load.devices * load.frames_each, load.devices, id: 1)
   var devices = List<Device>(), rng = random.new(1)
   for _ in 0..load.devices {
-    devices.push(buffer.connect(Speed { kbit_per_second: 300_000 }))
+    devices.push(
+      if load.has_limits {
+        buffer.connect(speed, max_tries: 255, lifetime: 1h)
+      } else {
+        buffer.connect(speed)
+      }
+    )
   }
 
   // Arrivals are interleaved, so that a device's frames are scattered through the pool.
@@ -23,6 +30,11 @@ fn run(load: Load) {
   var released = 0, transmitted = 0, burst_count = 0
   start = Clock.monotonic()
   while released < frames_per_load {
+    if load.has_limits {
+      buffer.set_time(burst_count * 1ms)
+      buffer.collect_spent((take _) => panic("the limits are generous"))
+    }
+
     device = buffer.next_ready() else panic("every device has frames")
     burst = buffer.build_burst(device, 2ms) else panic("it was ready")
     burst_count += 1
@@ -47,6 +59,13 @@ fn main() {
     Load { name: "50 devices, no loss", devices: 50, frames_each: 128, is_lossy: false },
     Load { name: "50 devices, 1 in 8 missed", devices: 50, frames_each: 128, is_lossy: true },
     Load { name: "2,000 devices, 1 in 8 missed", devices: 2000, frames_each: 500, is_lossy: true },
+    Load {
+      name: "The same, with both limits",
+      devices: 2000,
+      frames_each: 500,
+      is_lossy: true,
+      has_limits: true,
+    },
   ] {
     run(load)
   }
