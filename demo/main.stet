@@ -1,5 +1,6 @@
-// Follows one phone burst by burst, and then runs a floor of a hotel with bursts and without.
-import bursts { Burst, Speed, TransmitBuffer, WindowSize }
+// Follows one phone burst by burst, and runs a floor of a hotel with bursts and without. Then a
+// guest walks out, with limits and without.
+import bursts { Burst, Lifetime, Speed, TransmitBuffer, Tries, WindowSize }
 import random
 import ./guest { Guest, Packet }
 
@@ -129,7 +130,54 @@ fn compare_floors() {
 
 fn delivered(guests: [Guest]) -> Int { guests.sum(guest => guest.delivered_bytes) }
 
+data WalkOut { laptop_bytes: Int = 0, wasted: Duration = 0s, collected: Int = 0 }
+
+// For a second, a laptop downloads while the radio tries to reach a guest who left with five frames
+// queued.
+fn run_walk_out(max_tries: Tries?, lifetime: Lifetime?) -> WalkOut {
+  var buffer = TransmitBuffer<Packet>.new(128, 2, id: 1)
+  laptop = buffer.connect(megabits(300))
+  absent =
+    buffer.connect(Speed { kbit_per_second: 6_500 }, max_tries: max_tries, lifetime: lifetime)
+  for _ in 0..5 { buffer.enqueue(absent, 1500, List.filled(1500, u8(0))) }
+
+  var outcome = WalkOut {}, now = 0s
+  while now < 1s {
+    buffer.set_time(now)
+    for _ in buffer.frame_count(laptop)..64 {
+      buffer.enqueue(laptop, 1500, List.filled(1500, u8(0)))
+    }
+
+    buffer.collect_spent((take _spent) => { outcome.collected += 1 })
+    device = buffer.next_ready() else panic("the laptop has frames")
+    burst = buffer.build_burst(device, 4ms) else panic("it was ready")
+    reply = if device == laptop { burst.frames } else { 0 }
+    buffer.acknowledge(burst, reply, (take packet) => { outcome.laptop_bytes += packet.size })
+    if device == absent { outcome.wasted += burst.airtime + turn_overhead }
+    now += burst.airtime + turn_overhead
+  }
+
+  outcome
+}
+
+fn print_walk_out(name: Str, outcome: WalkOut) {
+  percent = (outcome.wasted.float_seconds() * 100.0).to_fixed(0)
+  Console.print(
+    "{name.pad_end(24)}{megabits_text(outcome.laptop_bytes)}{percent.pad_start(14)}%"
+      + "{outcome.collected}".pad_start(15)
+  )
+}
+
+fn compare_walk_outs() {
+  Console.print("\nA guest walks out with five frames queued, and a laptop downloads for a second")
+  Console.print("The guest's limits        laptop Mbit/s     air wasted      collected")
+  print_walk_out("none", run_walk_out(none, none))
+  print_walk_out("4 tries", run_walk_out(4, none))
+  print_walk_out("a lifetime of 200 ms", run_walk_out(none, 200ms))
+}
+
 fn main() {
   follow_one_phone()
   compare_floors()
+  compare_walk_outs()
 }
