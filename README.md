@@ -8,16 +8,35 @@ import hotel/bursts { Speed, TransmitBuffer }
 
 fn main() {
   var buffer = TransmitBuffer<Text>.new(pool_size: 1024, max_devices: 64, id: 1)
-  phone = buffer.connect(Speed { kbit_per_second: 54_000 }, window_size: 3, max_frames: 256)
-  for frame in ["one", "two", "three", "four"] {
-    buffer.enqueue(phone, frame.size, frame) catch refused {
-      Console.print("no room for {refused.frame}")
-    }
-  }
+  phone = buffer.connect(
+    Speed { kbit_per_second: 54_000 },
+    window_size: 3,
+    max_frames: 256,
+    max_tries: 2,
+    lifetime: 5s,  // Make this longer than a phone's usual sleep.
+  )
 
-  // Bit i of a reply is for frame `burst.start + i`. The first reply says that "two" was missed.
-  for reply in [u64(0b101), 0b111] {
-    device = buffer.next_ready() else break
+  // Each turn has its time, the frames that have come in, and the phone's reply. Bit i of a reply
+  // is for frame `burst.start + i`, so "two" is missed twice.
+  for (now, incoming, reply) in [
+    (0ms, "one two three four", u64(0b101)),
+    (1ms, "", u64(0b100)),
+    (2ms, "five", u64(0b1)),
+  ] {
+    buffer.set_time(now)
+    for frame in incoming.words() {
+      buffer.enqueue(phone, frame.size, frame) catch refused {
+        Console.print("no room for {refused.frame}")
+      }
+    }
+
+    // Collect before every turn, since a device with a spent frame gets no burst.
+    buffer.collect_spent((take spent) => {
+      Console.print("give up on {spent.frame}: {spent.reason.name}")
+      Console.print("  tell its guest to go on from {spent.window_start}")
+    })
+
+    device = buffer.next_ready() else continue
     built = buffer.build_burst(device, 2ms) catch :needs_airtime(needed) {
       // A guest can be too slow for even one frame, and that mustn't stop the others.
       Console.print("the next frame needs {needed}")
@@ -41,8 +60,12 @@ a burst of 45 us
 a burst of 43 us
   send 1: two
   send 3: four
-  release two
   release four
+give up on two: out_of_tries
+  tell its guest to go on from 4
+a burst of 42 us
+  send 4: five
+  release five
 ```
 
 A frame is any type of yours, such as a `List<u8>` or the handle of a DMA buffer, so long as it isn't `must finish`. You give its size in bytes. It's moved in once, lent to each burst and moved out once. The buffer can't be copied either, so pass it with `edit`.
@@ -50,18 +73,29 @@ A frame is any type of yours, such as a `List<u8>` or the handle of a DMA buffer
 | Call | What it does |
 |-|-|
 | `new(pool_size, max_devices, id)` | Takes all the memory that the buffer will use. The `id` is any Int that no other buffer has had. |
-| `connect(speed, window_size, max_frames)` | Adds a device. The window is 1 to 64 frames, and 64 by default. Give `max_frames`, or one sleeping phone can fill the pool. |
+| `connect(speed, window_size, max_frames, max_tries, lifetime)` | Adds a device. The window is 1 to 64 frames, and 64 by default. Give `max_frames`, or one sleeping phone can fill the pool. The last two are the limits under "Giving up on frames". |
+| `set_time(now)` | Sets the buffer's time, a Duration that starts at zero. Call it before you queue. The same time again is fine, and an earlier one fails with `:earlier_time`. |
 | `enqueue(device, size, frame)` | Queues a frame, or fails with `Refused`, which hands it back. |
 | `next_ready()` | Names the devices that can be sent a burst, in turn. |
-| `build_burst(device, airtime_limit)` | Builds the longest burst that fits, or none if the device has no frames, is asleep or has a burst in flight. If its first frame can't fit, this fails with `:needs_airtime`, and you can allow more time, raise the speed or drop the frame. Until you do, `next_ready` goes on naming the device. |
+| `build_burst(device, airtime_limit)` | Builds the longest burst that fits, or none if the device has no frames, is asleep or has a burst in flight. If it has a spent frame, this fails with `:spent_frame`. Otherwise, if its first frame can't fit, it fails with `:needs_airtime`, and you can allow more time, raise the speed or drop the frame. After either failure, `next_ready` goes on naming the device. |
 | `chain(burst)` | Lends the frames of a burst that's in flight, in order. |
 | `acknowledge(burst, bitmap, release)` | Releases what arrived, slides the window and ends the burst. **If no reply comes, pass 0**, or the device goes on waiting. Late and repeated replies are safe. |
 | `set_speed(device, speed)`, `sleep(device)`, `wake(device)` | A new speed or a sleep ends the burst in flight. Its frames count as missed, unless its reply still comes. |
+| `collect_spent(release)` | Hands back the spent frames of every device that has no burst in flight, awake or asleep. Call it before every turn. |
 | `drop_oldest(device)`, `disconnect(device, release)` | Hand back one frame, or all of them. The buffer never drops a frame by itself. |
 | `window_start(device)` | Gives the sequence number of the device's oldest frame in the pool, or if it has none, the number that its next frame will get. **Send this to the guest after `drop_oldest`,** as in a Block Ack Request, or if it's asleep, when it wakes. There are no empty bursts, so otherwise it may wait for good for the dropped frame. |
 | `room()`, `frame_count(device)` | Count the pool's free slots, and a device's frames. |
 
 A burst's airtime is its speed's preamble (40 us by default), plus its bytes at that speed, rounded up to a microsecond. Each frame takes a 4-byte delimiter and is padded to a multiple of 4, as in an 802.11 A-MPDU. The wait for the channel and the reply aren't counted. Sequence numbers start at 0 and, unlike 802.11's, never wrap.
+
+## Giving up on frames
+Guests walk out of range without a word, and some phones never wake. Without a limit, their frames take up the air or the pool for good. So `connect` takes either or both of these, and by default has neither:
+- **`max_tries`,** from 1 to 255. A frame uses a try when a burst that has it is ended by that burst's own reply, and the reply doesn't acknowledge it. A reply of 0 counts. A burst that a sleep or a new speed ended uses none, and nor does a repeated reply or a failed build.
+- **`lifetime`,** any Duration above zero. A frame's age is the buffer's time now, less its time when the frame was queued. Frames age beyond the window too, and while their phone sleeps. **So make a lifetime longer than a phone's usual sleep,** or its frames will be gone when it wakes.
+
+A frame is *spent* once it has used all its tries, or its age has reached the lifetime. It stays in the pool until you take it, and counts in `room`, `frame_count` and `window_start`. A reply can still release it, and `drop_oldest` and `disconnect` still hand it back.
+
+`collect_spent` passes each one to your closure as a `Spent`, which has the `frame`, its `device` and `sequence`, a `reason` and a `window_start`. Each device's come oldest first, and the devices come in any order. The reason is `:out_of_tries` or `:too_old`, and `:out_of_tries` if both are true. The `window_start` is the device's once that frame has gone. **Send it to the guest,** or if the phone is asleep, tell it when it wakes. A device with a burst in flight is left alone until that ends, since the radio may be reading its frames.
 
 ## Several buffers
 Each `Device` and `Burst` belongs to its buffer's id, and handles with different ids are never equal. A call that's given one with another id fails with `:wrong_buffer`, ahead of any other `Problem`. It changes, lends and releases nothing, and `enqueue` hands the frame back.
@@ -69,7 +103,7 @@ Each `Device` and `Burst` belongs to its buffer's id, and handles with different
 **Two buffers with the same id can't be told apart,** so one's `Device` can stand for a different guest in the other. Give each buffer its own id. One that's made afresh after a radio's reset needs a new id too. Even if the ids are the same, a burst that's ahead of its device's window fails with `:wrong_buffer`.
 
 ## The demo
-`stet build demo/main.stet -o tmp/demo && tmp/demo` draws one phone's window as it slides over a lossy link. Then it simulates a floor of four guests, which carries 5.5 Mbit/s of small frames one at a time, and 45.9 in bursts. demo/guest.stet is the receiving side.
+`stet build demo/main.stet -o tmp/demo && tmp/demo` draws one phone's window as it slides over a lossy link. Then it simulates a floor of four guests, which carries 5.5 Mbit/s of small frames one at a time, and 45.9 in bursts. Last, a guest walks out with five frames queued. That holds a laptop to 115 Mbit/s, and with a limit of 4 tries the laptop gets 267 over the same second. demo/guest.stet is the receiving side.
 
 ## Speed
 bench/main.stet times a frame's whole life, from `enqueue` to its release. On one core of the machine that it was written on:
