@@ -123,7 +123,20 @@ pub unique type TransmitBuffer<Frame: Owned> {
       station.serial <= @connection_count and not (station.is_asleep and station.is_awaiting_reply)
     }
   }
+  // The deadlines are up to date.
+  claim @deadlines.by_device.size == @stations.size
+  claim every index, place in @stations {
+    @deadlines.by_device[index]
+      == if place is some(station) { station.due_at(@pool.ledger[index]) } else { no_deadline }
+  }
+  // A frame that's in flight has a try left to use.
+  claim every place in @stations {
+    if place is some(station) and station.is_awaiting_reply and station.window.held != 0 {
+      not station.is_out_of_tries()
+    }
+  }
   claim every pub method { @id == old @id }
+  claim every pub method except [set_time] { @pool.now == old @pool.now }
   // It never grows, and nothing in it goes backward.
   claim every pub method {
     @pool.capacity() == old @pool.capacity() and @stations.size == old @stations.size
@@ -147,7 +160,7 @@ pub fn TransmitBuffer.new(
   max_devices: Size,
   id: Int,
 ) -> TransmitBuffer<Frame> {
-  claim result.id == id
+  claim result.id == id and result.pool.now == 0s
   claim result.pool.capacity() == pool_size and result.stations.size == max_devices
   claim every place in result.stations { place is none }
 
@@ -306,6 +319,10 @@ pub fn TransmitBuffer.wake(edit self, device: Device) fails Problem {
 // Sets the buffer's time, which starts at zero and can't go back. Frames age by this alone, so set
 // it before you queue any.
 pub fn TransmitBuffer.set_time(edit self, now: Duration) fails Problem {
+  claim fails == (now < old @pool.now)
+  claim if fails problem { problem == :earlier_time } else { @pool.now == now }
+  claim @stations == old @stations and identical(@pool.ledger, old @pool.ledger)
+
   if now < @pool.now { fail :earlier_time }
   @pool.set_time(now)
 }
@@ -322,6 +339,7 @@ pub fn TransmitBuffer.enqueue(edit self, device: Device, size: FrameSize, take f
   claim if succeeds {
     @frames(device).last() is some(some(stored))
       and stored.entry.size == size
+      and stored.queued_at == @pool.now
       and identical(stored.frame, frame)
       and identical(@frames(device), (old self).frames(device) + [some(stored)])
   }
@@ -399,16 +417,27 @@ pub fn TransmitBuffer.build_burst(edit self, device: Device, airtime_limit: Dura
       and @may_have_built(burst)
   }
 
+  // No burst has a spent frame. A device that has one, wherever it is in its queue, gets no burst.
+  claim if succeeds and result is some(burst) {
+    every sequence: Int {
+      not burst.has(sequence) or @why_spent(device, sequence) is none
+    }
+  }
+
+  claim (fails :spent_frame) == ((old self).is_due(device) and (old self).has_spent_frame(device))
+
   // It wastes no turn and no time.
   claim if succeeds and result is some(burst) {
     (old self).is_longest(device, burst.frames, burst.bytes, airtime_limit)
       and burst.airtime == burst.speed.airtime(burst.bytes)
   }
 
-  // A device that's ready gets a burst, unless not even its first frame fits. Then the failure has
-  // the least limit that would do.
+  // Any other device that's ready gets a burst, unless not even its first frame fits. Then the
+  // failure has the least limit that would do.
   claim if (old self).station(device) is none { fails problem and problem == @why_unknown(device) }
-  claim if (old self).station(device) is some(before) and before.is_ready() {
+  claim if (old self).station(device) is some(before)
+      and before.is_ready()
+      and not (old self).has_spent_frame(device) {
     needed = before.speed.airtime(airtime.size_on_air(before.window.entry(0).size))
     if needed <= airtime_limit {
       succeeds and result is not none
@@ -418,6 +447,7 @@ pub fn TransmitBuffer.build_burst(edit self, device: Device, airtime_limit: Dura
   }
 
   proof ready_means_due(self)
+  proof oldest_is_spent_first(self, device)
   edit station = station_of(edit @stations, @id, device)
   if not station.is_ready() { return none }
   if station.why_oldest_is_spent(@pool) is not none { fail :spent_frame }
@@ -532,6 +562,16 @@ pub fn TransmitBuffer.acknowledge(edit self, burst: Burst, bitmap: u64, release:
       }
   }
 
+  // If this ends the burst, each of its frames that's left uses a try, and no other frame does.
+  claim if succeeds and (old self).station(burst.device) is some(before) {
+    is_counted = before.max_tries is not none and before.is_in_flight(burst.number)
+    @station(burst.device) is some(after)
+      and every sequence in after.window.start..after.next_sequence() {
+        after.tries_used(sequence)
+          == before.tries_used(sequence) + if is_counted and sequence < burst.end() { 1 } else { 0 }
+      }
+  }
+
   edit station = station_of(edit @stations, @id, burst.device)
   if not fits_history(burst, station) { fail :wrong_buffer }
   ends_burst = station.is_in_flight(burst.number)
@@ -539,6 +579,7 @@ pub fn TransmitBuffer.acknowledge(edit self, burst: Burst, bitmap: u64, release:
   arrived = burst.arrivals(bitmap, station.window)
   proof arrivals_are_in_the_pool(old self, burst, bitmap, arrived)
   station.release(edit @pool, edit @backlogs, arrived, release)
+  proof no_more_tries_than_before(station, (old self).station(burst.device))
   if ends_burst and station.max_tries is not none { station.window.use_try_before(burst.end()) }
   track(edit @turns, edit @deadlines, burst.device.index, station, @pool)
 }
@@ -573,11 +614,25 @@ pub fn TransmitBuffer.drop_oldest(edit self, device: Device) -> Frame? fails Pro
 // when it wakes. If there's nothing to collect, this takes the same short time in a buffer of any
 // size.
 pub fn TransmitBuffer.collect_spent(edit self, release: fn(take Spent<Frame>)) {
-  while @take_spent() is some(spent) { _ = hand_over(spent, release) }
+  while @take_spent() is some(spent) {
+    invariant @has_settings_of(old self)
+    invariant every device: Device { @only_moved_on(device, old self) }
+    decreases @pool.capacity() - @pool.room
+
+    _ = hand_over(spent, release)
+  }
 }
 
 // Takes the oldest frame of a device that has any to collect.
 fn TransmitBuffer.take_spent(edit self) -> Spent<Frame>? {
+  claim match result {
+    some(spent) => (old self).would_give(spent) and @has_just_taken(spent, old self)
+    none => identical(self, old self) and every device: Device {
+      every sequence: Int { not @is_collectable(device, sequence) }
+    }
+  }
+
+  proof due_means_collectable(self)
   index = try @deadlines.find_due(@pool.now)
   edit station = @stations[index] else never
   device = Device { buffer_id: @id, index, serial: station.serial }
@@ -665,7 +720,7 @@ inline fn track<Frame: Owned>(
 }
 
 // The number after that of its last frame.
-fn Burst.end(self) -> Sequence { @start + @frames.bit_width() }
+internal fn Burst.end(self) -> Sequence { @start + @frames.bit_width() }
 
 // The frames of the window that a reply to this burst acknowledges.
 fn Burst.arrivals(self, bitmap: u64, window: Window) -> u64 {
@@ -766,6 +821,7 @@ spec fn TransmitBuffer.keeps_settings(self, device: Device, before: TransmitBuff
   match before.station(device) {
     some(was) => @station(device) is some(now)
       and now.has_settings_of(was)
+      and now.keeps_tries_of(was)
       and now.is_awaiting_reply == was.is_awaiting_reply
     none => @station(device) is none
   }
@@ -777,6 +833,35 @@ spec fn TransmitBuffer.is_due(self, device: Device) -> Bool {
     and not station.is_asleep
     and not station.is_awaiting_reply
     and any item in @frames(device) { item is not none }
+}
+
+// Why this frame is spent, if it's in the pool and it is.
+internal spec fn TransmitBuffer.why_spent(self, device: Device, sequence: Int) -> SpentReason? {
+  (try @station(device)).why_spent(sequence, @frames(device), @pool.now)
+}
+
+spec fn TransmitBuffer.has_spent_frame(self, device: Device) -> Bool {
+  any sequence in 0..@frames(device).size { @why_spent(device, sequence) is not none }
+}
+
+// It's spent, and its device has no burst in flight.
+internal spec fn TransmitBuffer.is_collectable(self, device: Device, sequence: Int) -> Bool {
+  @station(device) is some(station)
+    and not station.is_awaiting_reply
+    and @why_spent(device, sequence) is not none
+}
+
+// Whether this is a frame to collect, with the right details. Its window start is the number of the
+// device's next frame in the pool, or else of the next that's queued.
+spec fn TransmitBuffer.would_give(self, spent: Spent<Frame>) -> Bool {
+  frames = @frames(spent.device)
+  @is_collectable(spent.device, spent.sequence)
+    and spent.reason == @why_spent(spent.device, spent.sequence)
+    and frames.get(spent.sequence) is some(some(stored))
+    and identical(spent.frame, stored.frame)
+    and spent.sequence < spent.window_start <= frames.size
+    and frames.get(spent.window_start) is not some(none)
+    and every between in spent.sequence + 1..spent.window_start { frames[between] is none }
 }
 
 spec fn TransmitBuffer.has_sent(self, device: Device, sequence: Int) -> Bool {
@@ -844,6 +929,7 @@ spec fn TransmitBuffer.has_just_sent(self, burst: Burst, before: TransmitBuffer<
     and now
       == Station { ..was, window: now.window, burst_count: burst.number, is_awaiting_reply: true }
     and now.window.size == was.window.size
+    and now.keeps_tries_of(was)
     and burst.number > was.burst_count
     and burst.first_unsent == now.window.first_new
     and every sequence, item in @frames(burst.device) {
@@ -852,6 +938,33 @@ spec fn TransmitBuffer.has_just_sent(self, burst: Burst, before: TransmitBuffer<
           == (before.has_sent(burst.device, sequence) or burst.has(sequence))
       }
     }
+}
+
+// That frame was its device's oldest, and its leaving is the only change.
+spec fn TransmitBuffer.has_just_taken(
+  self,
+  spent: Spent<Frame>,
+  before: TransmitBuffer<Frame>,
+) -> Bool {
+  device = spent.device
+  @has_settings_of(before)
+    and @pool.room > before.pool.room
+    and @only_changed(device, before)
+    and @keeps_settings(device, before)
+    and before.station(device)?.window.start == spent.sequence
+    and @station(device)?.window.start == spent.window_start
+    and 0 <= spent.sequence < before.frames(device).size
+    and identical(@frames(device), before.frames(device).with_item_at(spent.sequence, none))
+}
+
+// Whether all that isn't about one device is the same.
+spec fn TransmitBuffer.has_settings_of(self, before: TransmitBuffer<Frame>) -> Bool {
+  @id == before.id
+    and @connection_count == before.connection_count
+    and @stations.size == before.stations.size
+    and @turns.from == before.turns.from
+    and @pool.now == before.pool.now
+    and @pool.capacity() == before.pool.capacity()
 }
 
 // The frame with this number, if the chain has yet to lend it.

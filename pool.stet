@@ -48,6 +48,17 @@ pub type Pool<Frame: Owned> {
     }
   }
   claim @room + @ledger.sum(frames => count_held(frames)) == @slots.size
+  // A timed frame's slot has its time, and no frame was stored later than a newer one.
+  claim @now >= 0s and @stored_at.size == @slots.size
+  claim every frames in @ledger {
+    every item in frames {
+      if item is some(stored) {
+        0s <= stored.queued_at <= @now
+          and if stored.is_timed { @stored_at.get(stored.entry.slot) == stored.queued_at }
+      }
+    }
+  }
+  claim every frames in @ledger { are_in_time_order(frames) }
 
 pub const no_entry = Entry { slot: 0, size: 0 }
 
@@ -56,6 +67,7 @@ pub fn Pool.new(capacity: PoolSize, _device_count: Size) -> Pool<Frame> {
   claim result.room == capacity
     and result.capacity() == capacity
     and result.ledger.size == _device_count
+    and result.now == 0s
   claim every frames in result.ledger { frames.size == 0 }
 
   Pool {
@@ -71,6 +83,7 @@ pub fn Pool.new(capacity: PoolSize, _device_count: Size) -> Pool<Frame> {
 
 internal fn Pool.set_time(edit self, now: Duration) {
   proved require now >= @now
+  claim @now == now and identical(@ledger, old @ledger) and @capacity() == (old self).capacity()
 
   @now = now
 }
@@ -89,12 +102,15 @@ internal fn Pool.store(
   claim result.size == size and @capacity() == (old self).capacity()
   claim identical(
     @ledger,
-    (old @ledger).with_item_at(_index, before + [some(Stored { entry: result, frame })]),
+    (old @ledger).with_item_at(
+      _index,
+      before + [some(Stored { entry: result, frame, queued_at: @now, is_timed })],
+    ),
   )
 
   @room -= 1
   slot = @vacant[@room]
-  spec stored = Stored { entry: Entry { slot, size }, frame }
+  spec stored = Stored { entry: Entry { slot, size }, frame, queued_at: @now, is_timed }
   @ledger = proof_only(@ledger.with_item_at(_index, before + [some(stored)]))
   @owners = proof_only(@owners.with_item_at(slot, Owner { index: _index, sequence: before.size }))
   @slots[slot] = frame
@@ -110,7 +126,13 @@ internal fn Pool.frame(self, entry: Entry, _owner: ProofOnly<Owner>) -> read Fra
 }
 
 // When a frame that's timed was stored.
-internal fn Pool.time_of(self, entry: Entry) -> Duration { @stored_at[entry.slot] }
+internal fn Pool.time_of(self, entry: Entry, _owner: ProofOnly<Owner>) -> Duration {
+  proved require @has(_owner, entry)
+  claim @ledger[_owner.index][_owner.sequence] is some(stored)
+    and if stored.is_timed { result == stored.queued_at }
+
+  @stored_at[entry.slot]
+}
 
 internal fn Pool.release(edit self, entry: Entry, owner: ProofOnly<Owner>) -> Frame {
   spec before = (old @ledger)[owner.index]
@@ -138,7 +160,12 @@ internal fn Pool.forget(edit self, _index: ProofOnly<Size>) {
   @ledger = proof_only(@ledger.with_item_at(_index, []))
 }
 
-pub spec data Stored<Frame: Owned> { entry: Entry, frame: Frame }
+pub spec data Stored<Frame: Owned> {
+  entry: Entry,
+  frame: Frame,
+  queued_at: Duration,
+  is_timed: Bool,
+}
 
 // A device's index, and the number of one of its frames.
 pub spec data Owner { index: Int, sequence: Int }
@@ -151,9 +178,10 @@ pub spec fn Pool.has(self, owner: Owner, entry: Entry) -> Bool {
     and stored.entry == entry
 }
 
-// Whether it's the same size, and no other device's frames differ.
+// Whether it has the same size and time, and no other device's frames differ.
 pub spec fn Pool.only_changed(self, index: Int, before: Pool<Frame>) -> Bool {
   @capacity() == before.capacity()
+    and @now == before.now
     and @ledger.size == before.ledger.size
     and every other in 0..@ledger.size {
       other == index or identical(@ledger[other], before.ledger[other])
@@ -162,6 +190,16 @@ pub spec fn Pool.only_changed(self, index: Int, before: Pool<Frame>) -> Bool {
 
 pub spec fn count_held<Frame: Owned>(frames: [Stored<Frame>?]) -> Int {
   frames.count(item => item is not none)
+}
+
+spec fn are_in_time_order<Frame: Owned>(frames: [Stored<Frame>?]) -> Bool {
+  every j in 0..frames.size {
+    every i in 0..j {
+      if frames[i] is some(older) and frames[j] is some(newer) {
+        older.queued_at <= newer.queued_at
+      }
+    }
+  }
 }
 
 spec fn no_frames<Frame: Owned>() -> [Stored<Frame>?] { [] }

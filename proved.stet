@@ -4,7 +4,9 @@
 // proofs.
 must only panic explicitly
 
-import ./bursts { Burst, Device, FrameSize, Sequence, Speed, TransmitBuffer, WindowSize }
+import ./bursts {
+  Burst, Device, FrameSize, Lifetime, Sequence, Speed, TransmitBuffer, Tries, WindowSize,
+}
 
 // Makes every call that there is on a buffer once it has been made.
 pub fn make_every_call(
@@ -12,11 +14,13 @@ pub fn make_every_call(
   speed: Speed,
   limit: Duration,
   reply: u64,
+  max_tries: Tries?,
+  lifetime: Lifetime?,
 ) {
   claim never allocates
   claim terminates
 
-  device = buffer.connect(speed)
+  device = buffer.connect(speed, max_tries: max_tries, lifetime: lifetime)
   buffer.set_speed(device, speed)
   buffer.sleep(device)
   buffer.wake(device)
@@ -38,7 +42,7 @@ pub fn make_every_call(
 
 // Any call that changes a buffer, with any arguments.
 pub type Call =
-  | connect(Speed, WindowSize, Size?)
+  | connect(Speed, WindowSize, Size?, Tries?, Lifetime?)
   | disconnect(Device)
   | set_speed(Device, Speed)
   | sleep(Device)
@@ -48,11 +52,13 @@ pub type Call =
   | build_burst(Device, Duration)
   | acknowledge(Burst, u64)
   | drop_oldest(Device)
+  | set_time(Duration)
+  | collect_spent
 
 // The device that the call is for, by its handle or by one of its bursts.
 spec fn Call.device(self) -> Device? {
   match self {
-    :connect(_, _, _) | :next_ready => none
+    :connect(_, _, _, _, _) | :next_ready | :set_time(_) | :collect_spent => none
     :disconnect(device) | :sleep(device) | :wake(device) | :drop_oldest(device) => device
     :set_speed(device, _) | :enqueue(device, _, _) | :build_burst(device, _) => device
     :acknowledge(burst, _) => burst.device
@@ -190,7 +196,8 @@ fn make_call(edit buffer: TransmitBuffer<Int>, call: Call) {
 
   var released = List<Int>()
   match call {
-    :connect(speed, window_size, max_frames) => _ = buffer.connect(speed, window_size, max_frames)
+    :connect(speed, window_size, max_frames, max_tries, lifetime) =>
+      _ = buffer.connect(speed, window_size, max_frames, max_tries, lifetime)
     :disconnect(device) => buffer.disconnect(device, (take frame) => released.push(frame))
     :set_speed(device, speed) => buffer.set_speed(device, speed)
     :sleep(device) => buffer.sleep(device)
@@ -201,5 +208,7 @@ fn make_call(edit buffer: TransmitBuffer<Int>, call: Call) {
     :acknowledge(burst, reply) =>
       buffer.acknowledge(burst, reply, (take frame) => released.push(frame))
     :drop_oldest(device) => _ = buffer.drop_oldest(device)
+    :set_time(now) => buffer.set_time(now)
+    :collect_spent => buffer.collect_spent((take spent) => released.push(spent.frame))
   }
 }

@@ -43,32 +43,45 @@ pub fn Station.is_in_flight(self, burst_number: Int) -> Bool {
 pub fn Station.has_limits(self) -> Bool { @max_tries is not none or @lifetime is not none }
 
 // Whether its oldest frame, which it has to have, has used all its tries.
-fn Station.is_out_of_tries(self) -> Bool {
-  @max_tries is some(limit) and @window.tries_of(@window.start) >= limit
+pub fn Station.is_out_of_tries(self) -> Bool {
+  @max_tries is some(limit) and @window.tries_of_oldest() >= limit
 }
 
 // Why its oldest frame is spent, if it is. No newer frame has used more tries or waited longer, so
 // if that one isn't spent, none is.
 internal fn Station.why_oldest_is_spent<Frame: Owned>(self, pool: Pool<Frame>) -> SpentReason? {
+  proved require @finds_its_oldest(pool)
+  claim result == @why_spent(@window.start, pool.ledger[@backlog.id], pool.now)
+
   if @window.held == 0 { return none }
   if @is_out_of_tries() { return :out_of_tries }
   lifetime = try @lifetime
-  if pool.now - pool.time_of(@window.entry(0)) >= lifetime { :too_old } else { none }
+  if pool.now - @time_of_oldest(pool) >= lifetime { :too_old } else { none }
 }
 
 // The time from which it has a frame to collect, if nothing else changes.
 internal fn Station.deadline<Frame: Owned>(self, pool: Pool<Frame>) -> Deadline {
+  proved require @finds_its_oldest(pool)
+  claim result == @due_at(pool.ledger[@backlog.id])
+
   if @window.held == 0 or @is_awaiting_reply { return no_deadline }
   if @is_out_of_tries() { return 0 }
   lifetime = @lifetime else return no_deadline
-  pool.time_of(@window.entry(0)).micros() + lifetime.micros()
+  @time_of_oldest(pool).micros() + lifetime.micros()
+}
+
+fn Station.time_of_oldest<Frame: Owned>(self, pool: Pool<Frame>) -> Duration {
+  proved require @window.held != 0 and @finds_its_oldest(pool)
+
+  owner: ProofOnly<Owner> = proof_only(Owner { index: @backlog.id, sequence: @window.start })
+  pool.time_of(@window.entry(0), owner)
 }
 
 internal fn Station.add(edit self, edit backlogs: Backlogs, entry: Entry) {
   proved require @agrees_with(backlogs) and backlogs.has_room()
   claim @agrees_with(backlogs) and @backlog.id == old @backlog.id
   claim only_changed(@backlog.id, old backlogs.lines, backlogs.lines)
-  claim @next_sequence() == (old self).next_sequence() + 1
+  claim @next_sequence() == (old self).next_sequence() + 1 and @keeps_tries_of(old self)
   claim every sequence in 0..@next_sequence() {
     @entry_of(sequence, backlogs)
       == if sequence == (old self).next_sequence() {
@@ -98,7 +111,7 @@ internal fn Station.release<Frame: Owned>(
     and pool.only_changed(index, old pool)
   claim is_without(pool.ledger[index], before, old @window.start, frames)
   claim identical(handed_over<Frame>(), gone(before, pool.ledger[index], before.size))
-  claim @serial == old @serial and @window.start >= old @window.start
+  claim @serial == old @serial and @window.start >= old @window.start and @keeps_tries_of(old self)
   claim every sequence in 0..old @window.end {
     @window.holds(sequence)
       == ((old @window).holds(sequence) and not has_bit(frames, sequence - old @window.start))
@@ -214,7 +227,7 @@ fn Station.slide(edit self, edit backlogs: Backlogs, frames: u64) {
   proved require @agrees_with(backlogs) and frames & ~@window.held == 0
   claim @agrees_with(backlogs) and @backlog.id == old @backlog.id
   claim only_changed(@backlog.id, old backlogs.lines, backlogs.lines)
-  claim @window.start >= old @window.start
+  claim @window.start >= old @window.start and @keeps_tries_of(old self)
   claim @next_sequence() == (old self).next_sequence() and @window.end >= old @window.end
   claim every sequence in 0..@next_sequence() {
     @entry_of(sequence, backlogs)
@@ -233,6 +246,7 @@ fn Station.slide(edit self, edit backlogs: Backlogs, frames: u64) {
 
     // A frame keeps its number as it moves from the backlog to the window.
     invariant @next_sequence() == slid.next_sequence() and @window.end >= slid.window.end
+    invariant @keeps_tries_of(slid)
     invariant every sequence in 0..@next_sequence() {
       @entry_of(sequence, backlogs) == slid.entry_of(sequence, old backlogs)
     }
@@ -258,6 +272,42 @@ pub spec fn Station.has_settings_of(self, before: Station) -> Bool {
 // The number of the next frame that's queued.
 pub spec fn Station.next_sequence(self) -> Int { @window.end + @backlog.size }
 
+// How many tries the frame with this number has used, if it's still in the pool.
+pub spec fn Station.tries_used(self, sequence: Int) -> Int {
+  if sequence < @window.end { @window.tries_of(sequence) } else { 0 }
+}
+
+// Whether none of its frames has used a try since, and any new ones have used none.
+pub spec fn Station.keeps_tries_of(self, before: Station) -> Bool {
+  every sequence in @window.start..@next_sequence() {
+    @tries_used(sequence) == before.tries_used(sequence)
+  }
+}
+
+// Why the frame with this number is spent, if it's among these and it is.
+pub spec fn Station.why_spent<Frame: Owned>(
+  self,
+  sequence: Int,
+  frames: [Stored<Frame>?],
+  now: Duration,
+) -> SpentReason? {
+  stored = try (try frames.get(sequence))
+  age = now.micros() - stored.queued_at.micros()
+  if @max_tries is some(limit) and @tries_used(sequence) >= limit { return :out_of_tries }
+  if @lifetime is some(lifetime) and age >= lifetime.micros() { :too_old } else { none }
+}
+
+// What `deadline` returns, going by the ledger.
+pub spec fn Station.due_at<Frame: Owned>(self, frames: [Stored<Frame>?]) -> Int {
+  if @window.held == 0 or @is_awaiting_reply { return no_deadline }
+  if @is_out_of_tries() { return 0 }
+  if @lifetime is some(lifetime) and frames.get(@window.start) is some(some(oldest)) {
+    oldest.queued_at.micros() + lifetime.micros()
+  } else {
+    no_deadline
+  }
+}
+
 // What the window or the backlog has under this number.
 pub spec fn Station.entry_of(self, sequence: Int, backlogs: Backlogs) -> Entry? {
   if sequence >= @window.end {
@@ -280,8 +330,21 @@ pub spec fn Station.finds_its_frames<Frame: Owned>(
   backlogs: Backlogs,
 ) -> Bool {
   frames = pool.ledger.get(@backlog.id) else return false
-  frames.size == @next_sequence()
-    and every sequence, item in frames { item?.entry == @entry_of(sequence, backlogs) }
+  frames.size == @next_sequence() and every sequence, item in frames {
+    item?.entry == @entry_of(sequence, backlogs)
+      and if item is some(stored) { stored.is_timed == (@lifetime is not none) }
+  }
+}
+
+// As much of that as it takes to read the time of its oldest frame.
+pub spec fn Station.finds_its_oldest<Frame: Owned>(self, pool: Pool<Frame>) -> Bool {
+  frames = pool.ledger.get(@backlog.id) else return false
+  match frames.get(@window.start) else none {
+    some(oldest) => @window.held != 0
+      and oldest.entry == @window.entry_of(@window.start)
+      and oldest.is_timed == (@lifetime is not none)
+    none => @window.held == 0
+  }
 }
 
 // Whether `after` is `before` without frame `start + i`, for each bit i of the bitmap.

@@ -30,6 +30,9 @@ pub type Window {
   claim @start <= @end <= @start + @size and @first_new <= @end
   claim @held.bit_width() <= @end - @start
   claim if @held == 0 { @start == @end } else { @held & 1 == 1 }
+  claim every newer in @start..@end {
+    every older in @start..newer { @tries_of(older) >= @tries_of(newer) }
+  }
 
 // The frames that go in a burst, and the bytes that they take up.
 pub data Selection { frames: u64, bytes: BurstSize }
@@ -46,6 +49,8 @@ pub fn Window.add(edit self, entry: Entry) {
 
   claim @end == old @end + 1 and @entry_of(old @end) == entry
   claim every sequence in @start..old @end { @entry_of(sequence) == (old self).entry_of(sequence) }
+  claim @tries_of(old @end) == 0
+  claim every sequence in @start..old @end { @tries_of(sequence) == (old self).tries_of(sequence) }
 
   @entries[@end.floor_mod(max_size)] = entry
   @tries[@end.floor_mod(max_size)] = 0
@@ -118,12 +123,31 @@ pub fn Window.mark_sent(edit self, frames: u64) {
 
 // Counts a try for each frame whose number is less than this one. A burst has every held frame up
 // to its last, so a frame never has fewer tries than a newer one.
-pub fn Window.use_try_before(edit self, end: Sequence) {
-  for sequence in @start..end { @tries[sequence.floor_mod(max_size)] += 1 }
+internal fn Window.use_try_before(edit self, end: Sequence) {
+  proved require end <= @end and (@held == 0 or @tries_of(@start) < 255)
+  claim self == Window { ..old self, tries: @tries }
+  claim every sequence: Int { @entry_of(sequence) == (old self).entry_of(sequence) }
+  claim every sequence in @start..@end {
+    @tries_of(sequence) == (old self).tries_of(sequence) + if sequence < end { 1 } else { 0 }
+  }
+
+  for next in @start..end {
+    invariant every sequence in @start..@end {
+      tries_at(@tries, sequence)
+        == (old self).tries_of(sequence) + if sequence < next { 1 } else { 0 }
+    }
+
+    proof oldest_has_most_tries(old self, next)
+    @tries[next.floor_mod(max_size)] += 1
+  }
 }
 
-// How many tries a held frame has used.
-pub fn Window.tries_of(self, sequence: Int) -> u8 { @tries[sequence.floor_mod(max_size)] }
+// How many tries its oldest frame has used, if it has one.
+pub fn Window.tries_of_oldest(self) -> u8 {
+  claim result == @tries_of(@start)
+
+  @tries[@start % max_size]
+}
 
 // The held frames whose numbers are less than this one.
 pub fn Window.held_before(self, sequence: Sequence) -> u64 {
@@ -166,6 +190,15 @@ pub fn Window.remove(edit self, frames: u64) {
 pub spec fn Window.holds(self, sequence: Int) -> Bool { has_bit(@held, sequence - @start) }
 
 pub spec fn Window.entry_of(self, sequence: Int) -> Entry { @entries[sequence.floor_mod(max_size)] }
+
+pub spec fn Window.tries_of(self, sequence: Int) -> Int { tries_at(@tries, sequence) }
+
+// The prover finds a call more easily than an index that's worked out.
+spec fn tries_at(ring: [u8; max_size], sequence: Int) -> u8 {
+  opaque
+
+  ring[sequence.floor_mod(max_size)]
+}
 
 // What these frames take up on the air, one after another.
 pub spec fn Window.bytes_of(self, frames: u64) -> Int { @bytes_below(frames, max_size) }
@@ -242,4 +275,9 @@ proof fn one_more_frame(window: Window, before: u64, after: u64, added: Int, cou
     == window.bytes_below(before, count) + if added < count { window.bytes_at(added) } else { 0 }
 
   if count > 0 { one_more_frame(window, before, after, added, count - 1) }
+}
+
+pub proof fn oldest_has_most_tries(window: Window, sequence: Int) {
+  require window.start <= sequence < window.end
+  claim window.tries_of(sequence) <= window.tries_of(window.start)
 }

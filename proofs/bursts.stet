@@ -130,3 +130,43 @@ proof fn ready_means_due<Frame: Owned>(buffer: TransmitBuffer<Frame>) {
     }
   }
 }
+
+// No frame has used more tries or waited longer than its device's oldest.
+proof fn oldest_is_spent_first<Frame: Owned>(buffer: TransmitBuffer<Frame>, device: Device) {
+  claim if buffer.station(device) is some(station) {
+    every sequence: Int {
+      buffer.why_spent(device, sequence) is none
+        or buffer.why_spent(device, station.window.start) is not none
+    }
+  }
+}
+
+// A device's deadline has come just when it has a frame to collect, and then that's its oldest.
+proof fn due_means_collectable<Frame: Owned>(buffer: TransmitBuffer<Frame>) {
+  claim every device: Device {
+    if buffer.station(device) is some(station) {
+      if buffer.deadlines.by_device[device.index] <= buffer.pool.now.micros() {
+        buffer.is_collectable(device, station.window.start)
+      } else {
+        every sequence: Int { not buffer.is_collectable(device, sequence) }
+      }
+    }
+  } by {
+    oldest_is_spent_first(buffer, device)
+  }
+}
+
+// The frame that's now the oldest has used no more tries than the one that was.
+proof fn no_more_tries_than_before(station: Station, before: Station?) {
+  require before is some(was)
+    and station.window.start >= was.window.start
+    and station.keeps_tries_of(was)
+  claim before is some(was)
+    and if station.window.held != 0 {
+      station.window.tries_of(station.window.start) <= was.tries_used(was.window.start)
+    }
+
+  if before is some(was) and station.window.held != 0 {
+    prove station.tries_used(station.window.start) == was.tries_used(station.window.start)
+  }
+}
