@@ -614,22 +614,55 @@ pub fn TransmitBuffer.drop_oldest(edit self, device: Device) -> Frame? fails Pro
 // when it wakes. If there's nothing to collect, this takes the same short time in a buffer of any
 // size.
 pub fn TransmitBuffer.collect_spent(edit self, release: fn(take Spent<Frame>)) {
-  while @take_spent() is some(spent) {
+  // A frame leaves the pool if it's spent and its device has no burst in flight, and otherwise
+  // stays as it is.
+  claim every device: Device {
+    @keeps_settings(device, old self)
+      and @frames(device).size == (old self).frames(device).size
+      and every sequence, before in (old self).frames(device) {
+        after = @frames(device)[sequence]
+        if (old self).is_collectable(device, sequence) {
+          after is none
+        } else {
+          identical(after, before)
+        }
+      }
+  }
+
+  claim @has_nothing_to_collect()
+
+  // Those that leave are what `release` gets, once each and with each device's oldest first.
+  claim every spent in collected<Frame>() { (old self).would_give(spent) }
+  claim are_oldest_first(collected<Frame>())
+  claim every device: Device {
+    every sequence: Int {
+      not (old self).is_collectable(device, sequence)
+        or is_among(collected<Frame>(), device, sequence)
+    }
+  }
+
+  loop {
     invariant @has_settings_of(old self)
-    invariant every device: Device { @only_moved_on(device, old self) }
+    invariant every device: Device { @has_only_collected(device, old self) }
+    invariant @has_given(collected<Frame>(), old self)
     decreases @pool.capacity() - @pool.room
 
+    spec before = self
+    spec so_far = collected<Frame>()
+    spent = @take_spent() else break
+    proof one_more_collected(old self, before, self, spent)
+    proof one_more_given(old self, before, self, spent, so_far)
     _ = hand_over(spent, release)
   }
+
+  proof all_collected(old self, self)
 }
 
 // Takes the oldest frame of a device that has any to collect.
 fn TransmitBuffer.take_spent(edit self) -> Spent<Frame>? {
   claim match result {
     some(spent) => (old self).would_give(spent) and @has_just_taken(spent, old self)
-    none => identical(self, old self) and every device: Device {
-      every sequence: Int { not @is_collectable(device, sequence) }
-    }
+    none => identical(self, old self) and @has_nothing_to_collect()
   }
 
   proof due_means_collectable(self)
@@ -851,6 +884,12 @@ internal spec fn TransmitBuffer.is_collectable(self, device: Device, sequence: I
     and @why_spent(device, sequence) is not none
 }
 
+spec fn TransmitBuffer.has_nothing_to_collect(self) -> Bool {
+  every device: Device {
+    every sequence: Int { not @is_collectable(device, sequence) }
+  }
+}
+
 // Whether this is a frame to collect, with the right details. Its window start is the number of the
 // device's next frame in the pool, or else of the next that's queued.
 spec fn TransmitBuffer.would_give(self, spent: Spent<Frame>) -> Bool {
@@ -955,6 +994,21 @@ spec fn TransmitBuffer.has_just_taken(
     and @station(device)?.window.start == spent.window_start
     and 0 <= spent.sequence < before.frames(device).size
     and identical(@frames(device), before.frames(device).with_item_at(spent.sequence, none))
+}
+
+// What this call has passed to `collect_spent`'s `release`, in order.
+spec fn collected<Frame: Owned>() -> [Spent<Frame>] { handed_over<Spent<Frame>>() }
+
+spec fn are_oldest_first<Frame: Owned>(given: [Spent<Frame>]) -> Bool {
+  every j in 0..given.size {
+    every i in 0..j {
+      given[i].device != given[j].device or given[i].sequence < given[j].sequence
+    }
+  }
+}
+
+spec fn is_among<Frame: Owned>(given: [Spent<Frame>], device: Device, sequence: Int) -> Bool {
+  any spent in given { spent.device == device and spent.sequence == sequence }
 }
 
 // Whether all that isn't about one device is the same.

@@ -170,3 +170,94 @@ proof fn no_more_tries_than_before(station: Station, before: Station?) {
     prove station.tries_used(station.window.start) == was.tries_used(station.window.start)
   }
 }
+
+// Whether the device's window has only moved past frames that were there to collect.
+spec fn TransmitBuffer.has_only_collected(
+  self,
+  device: Device,
+  first: TransmitBuffer<Frame>,
+) -> Bool {
+  was = first.station(device) else return @station(device) is none
+  now = @station(device) else return false
+  @keeps_settings(device, first)
+    and now.window.start >= was.window.start
+    and @frames(device).size == first.frames(device).size
+    and every sequence, item in first.frames(device) {
+      if sequence < now.window.start {
+        @frames(device)[sequence] is none
+          and (item is none or first.is_collectable(device, sequence))
+      } else {
+        identical(@frames(device)[sequence], item)
+      }
+    }
+}
+
+spec fn TransmitBuffer.has_passed(self, device: Device, sequence: Int) -> Bool {
+  @station(device) is some(station) and sequence < station.window.start
+}
+
+// Whether these are just the frames that the windows have moved past.
+spec fn TransmitBuffer.has_given(
+  self,
+  given: [Spent<Frame>],
+  first: TransmitBuffer<Frame>,
+) -> Bool {
+  are_oldest_first(given)
+    and (every spent in given {
+      first.would_give(spent) and @has_passed(spent.device, spent.sequence)
+    })
+    and every device: Device {
+      every sequence, item in first.frames(device) {
+        item is none or not @has_passed(device, sequence) or is_among(given, device, sequence)
+      }
+    }
+}
+
+proof fn one_more_collected<Frame: Owned>(
+  first: TransmitBuffer<Frame>,
+  before: TransmitBuffer<Frame>,
+  after: TransmitBuffer<Frame>,
+  spent: Spent<Frame>,
+) {
+  require before.has_settings_of(first),
+    every device: Device { before.has_only_collected(device, first) }
+  require before.would_give(spent), after.has_just_taken(spent, before)
+  claim first.would_give(spent)
+  claim every device: Device { after.has_only_collected(device, first) } by {
+    cases device == spent.device
+  }
+
+  prove before.has_only_collected(spent.device, first)
+  prove before.why_spent(spent.device, spent.sequence)
+    == first.why_spent(spent.device, spent.sequence)
+  prove after.has_only_collected(spent.device, first)
+}
+
+proof fn one_more_given<Frame: Owned>(
+  first: TransmitBuffer<Frame>,
+  before: TransmitBuffer<Frame>,
+  after: TransmitBuffer<Frame>,
+  spent: Spent<Frame>,
+  given: [Spent<Frame>],
+) {
+  require before.has_given(given, first),
+    first.would_give(spent),
+    after.has_just_taken(spent, before)
+  claim after.has_given(given + [spent], first)
+
+  prove is_among(given + [spent], spent.device, spent.sequence) by {
+    prove identical((given + [spent])[given.size], spent)
+  }
+}
+
+proof fn all_collected<Frame: Owned>(first: TransmitBuffer<Frame>, last: TransmitBuffer<Frame>) {
+  require last.has_settings_of(first), last.has_nothing_to_collect()
+  require every device: Device { last.has_only_collected(device, first) }
+  claim every device: Device {
+    every sequence: Int {
+      not first.is_collectable(device, sequence) or last.has_passed(device, sequence)
+    }
+  } by {
+    prove not last.is_collectable(device, sequence)
+  }
+}
