@@ -417,6 +417,13 @@ pub fn TransmitBuffer.build_burst(edit self, device: Device, airtime_limit: Dura
       and @may_have_built(burst)
   }
 
+  // It has every frame up to its last.
+  claim if succeeds and result is some(burst) {
+    every sequence, item in @frames(device) {
+      item is none or (sequence < burst.end()) == burst.has(sequence)
+    }
+  }
+
   // No burst has a spent frame. A device that has one, wherever it is in its queue, gets no burst.
   claim if succeeds and result is some(burst) {
     every sequence: Int {
@@ -463,6 +470,7 @@ pub fn TransmitBuffer.build_burst(edit self, device: Device, airtime_limit: Dura
 
   proof sizes_agree(station.window, @pool.ledger[device.index], selection.frames, 64)
   proof missed_frames_are_oldest(old self, device, selection.frames)
+  proof all_up_to_the_last(old self, device, selection.frames)
   proof nothing_more_fits(old self, device, selection, airtime_limit)
   retries = selection.frames & station.window.held_before(station.window.first_new)
   station.window.mark_sent(selection.frames)
@@ -673,7 +681,9 @@ fn TransmitBuffer.take_spent(edit self) -> Spent<Frame>? {
   reason = station.why_oldest_is_spent(@pool) else never
   frame = station.take_oldest(edit @pool, edit @backlogs) else never
   track(edit @turns, edit @deadlines, index, station, @pool)
-  Spent { device, sequence, reason, window_start: station.window.start, frame }
+  spent = Spent { device, sequence, reason, window_start: station.window.start, frame }
+  proof window_moves_to_the_next(old self, self, spent)
+  spent
 }
 
 // One frame of a burst, borrowed from the pool.
@@ -1029,7 +1039,7 @@ internal spec fn Chain.to_lend(self, sequence: Int) -> Stored<Frame>? {
 
 spec fn Chain.is_retry(self, sequence: Int) -> Bool { has_bit(@retries, sequence - @window.start) }
 
-spec fn Burst.has(self, sequence: Int) -> Bool { has_bit(@frames, sequence - @start) }
+internal spec fn Burst.has(self, sequence: Int) -> Bool { has_bit(@frames, sequence - @start) }
 
 // What frame `start + i` takes up on the air, added up for each bit i of the bitmap.
 spec fn bytes_on_air<Frame: Owned>(

@@ -115,6 +115,47 @@ pub fn acknowledged_stays_gone(
   make_calls(edit buffer, calls)
 }
 
+// Whatever happens after a frame is collected, it's not in the pool for a late reply to release.
+pub fn collected_stays_gone(edit buffer: TransmitBuffer<Int>, device: Device, calls: [Call]) {
+  claim every sequence, item in buffer.frames(device) {
+    if (old buffer).is_collectable(device, sequence) { item is none }
+  }
+
+  buffer.collect_spent((take _) => {})
+  make_calls(edit buffer, calls)
+}
+
+// A radio that collects before a turn is never held up by a spent frame.
+pub fn collecting_clears_the_way(
+  edit buffer: TransmitBuffer<Int>,
+  device: Device,
+  limit: Duration,
+) -> Burst? {
+  claim if fails problem { problem != :spent_frame }
+
+  buffer.collect_spent((take _) => {})
+  buffer.build_burst(device, limit)
+}
+
+// A reply uses a try of each frame before its burst's end. Whatever has happened since the burst
+// was built, those are just the burst's own frames.
+pub fn uses_tries_of_its_own_frames(
+  edit buffer: TransmitBuffer<Int>,
+  device: Device,
+  limit: Duration,
+  calls: [Call],
+) -> Burst? {
+  claim if succeeds and result is some(burst) {
+    every sequence, item in buffer.frames(device) {
+      item is none or (sequence < burst.end()) == burst.has(sequence)
+    }
+  }
+
+  burst = try buffer.build_burst(device, limit)
+  make_calls(edit buffer, calls)
+  burst
+}
+
 // However late a reply comes, its burst is never taken for another buffer's.
 pub fn knows_its_own_burst(
   edit buffer: TransmitBuffer<Int>,

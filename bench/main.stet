@@ -32,7 +32,7 @@ fn run(load: Load) {
   while released < frames_per_load {
     if load.has_limits {
       buffer.set_time(burst_count * 1ms)
-      buffer.collect_spent((take _) => panic("the limits are generous"))
+      buffer.collect_spent((take spent) => { released += spent.frame })
     }
 
     device = buffer.next_ready() else panic("every device has frames")

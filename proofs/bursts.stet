@@ -31,6 +31,32 @@ proof fn missed_frames_are_oldest<Frame: Owned>(
   claim buffer.puts_missed_first(device, frames)
 }
 
+proof fn all_up_to_the_last<Frame: Owned>(
+  buffer: TransmitBuffer<Frame>,
+  device: Device,
+  frames: u64,
+) {
+  require buffer.station(device) is some(station)
+    and window.skips_none(frames, station.window.held)
+    and frames & ~station.window.held == 0
+  claim buffer.station(device) is some(station) and every sequence, item in buffer.frames(device) {
+    bit = sequence - station.window.start
+    item is none or (bit < frames.bit_width()) == has_bit(frames, bit)
+  }
+
+  if buffer.station(device) is some(station) { below_the_last(frames, station.window.held) }
+}
+
+proof fn below_the_last(taken: u64, held: u64) {
+  require window.skips_none(taken, held), taken & ~held == 0
+  claim taken.bit_width() <= held.bit_width() by bits
+  claim every bit in 0..64 {
+    if has_bit(held, bit) { (bit < taken.bit_width()) == has_bit(taken, bit) }
+  }
+
+  prove taken == 0 or has_bit(taken, taken.bit_width() - 1) by bits
+}
+
 // `select` stopped at a frame that's over the budget, and so is over the limit.
 proof fn nothing_more_fits<Frame: Owned>(
   buffer: TransmitBuffer<Frame>,
@@ -168,6 +194,33 @@ proof fn no_more_tries_than_before(station: Station, before: Station?) {
 
   if before is some(was) and station.window.held != 0 {
     prove station.tries_used(station.window.start) == was.tries_used(station.window.start)
+  }
+}
+
+// A window starts at its oldest frame, so once that has gone it starts at the next.
+proof fn window_moves_to_the_next<Frame: Owned>(
+  before: TransmitBuffer<Frame>,
+  after: TransmitBuffer<Frame>,
+  spent: Spent<Frame>,
+) {
+  spec frames = before.frames(spent.device)
+
+  require after.has_just_taken(spent, before), frames[spent.sequence] is not none
+
+  claim spent.sequence < spent.window_start <= frames.size
+  claim frames.get(spent.window_start) is not some(none)
+  claim every between in spent.sequence + 1..spent.window_start { frames[between] is none }
+
+  starts_at_the_oldest(before, spent.device)
+  starts_at_the_oldest(after, spent.device)
+}
+
+proof fn starts_at_the_oldest<Frame: Owned>(buffer: TransmitBuffer<Frame>, device: Device) {
+  spec frames = buffer.frames(device)
+  claim if buffer.station(device) is some(station) {
+    station.window.start <= frames.size
+      and frames.get(station.window.start) is not some(none)
+      and every earlier in 0..station.window.start { frames[earlier] is none }
   }
 }
 
