@@ -609,6 +609,7 @@ pub fn TransmitBuffer.drop_oldest(edit self, device: Device) -> Frame? fails Pro
     }
   }
 
+  proof starts_at_the_oldest(self, device)  // Without this, the proof takes a long search.
   edit station = station_of(edit @stations, @id, device)
   oldest = station.take_oldest(edit @pool, edit @backlogs)
   track(edit @turns, edit @deadlines, device.index, station, @pool)
@@ -763,7 +764,11 @@ inline fn track<Frame: Owned>(
 }
 
 // The number after that of its last frame.
-internal fn Burst.end(self) -> Sequence { @start + @frames.bit_width() }
+internal fn Burst.end(self) -> Sequence {
+  claim never panics
+
+  @start + @frames.bit_width()
+}
 
 // The frames of the window that a reply to this burst acknowledges.
 fn Burst.arrivals(self, bitmap: u64, window: Window) -> u64 {

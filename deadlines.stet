@@ -30,7 +30,6 @@ internal fn Deadlines.set(edit self, index: Size, deadline: Deadline) {
   @by_device[index] = deadline
   var node = (@earliest.size + index) / 2
   while node >= 1 {
-    invariant node < @earliest.size and @earliest.size == @by_device.size
     invariant every other in 1..@earliest.size {
       other == node or is_settled(@earliest, @by_device, other)
     }
@@ -52,6 +51,7 @@ pub fn Deadlines.find_due(self, now: Duration) -> Size? {
     none => every deadline in @by_device { deadline > now.micros() }
   }
 
+  // If the root isn't due, no device is.
   prove every index, deadline in @by_device {
     deadline_of(@earliest, @by_device, 1) <= deadline
   } by {
@@ -61,7 +61,6 @@ pub fn Deadlines.find_due(self, now: Duration) -> Size? {
   if @by_device.is_empty() or deadline_of(@earliest, @by_device, 1) > now.micros() { return none }
   var node = 1
   while node < @earliest.size {
-    invariant 1 <= node < 2 * @earliest.size
     invariant deadline_of(@earliest, @by_device, node) <= now.micros()
     decreases 2 * @earliest.size - node
 
@@ -93,8 +92,5 @@ proof fn root_is_earliest(tree: Deadlines, node: Int) {
 
   claim nodes[1] <= nodes[node]
 
-  if node > 1 {
-    root_is_earliest(tree, node / 2)
-    prove is_settled(tree.earliest, tree.by_device, node / 2)
-  }
+  if node > 1 { root_is_earliest(tree, node / 2) }
 }

@@ -131,15 +131,7 @@ internal fn Window.use_try_before(edit self, end: Sequence) {
     @tries_of(sequence) == (old self).tries_of(sequence) + if sequence < end { 1 } else { 0 }
   }
 
-  for next in @start..end {
-    invariant every sequence in @start..@end {
-      tries_at(@tries, sequence)
-        == (old self).tries_of(sequence) + if sequence < next { 1 } else { 0 }
-    }
-
-    proof oldest_has_most_tries(old self, next)
-    @tries[next.floor_mod(max_size)] += 1
-  }
+  for next in @start..end { @tries[next.floor_mod(max_size)] += 1 }
 }
 
 // How many tries its oldest frame has used, if it has one.
@@ -275,9 +267,4 @@ proof fn one_more_frame(window: Window, before: u64, after: u64, added: Int, cou
     == window.bytes_below(before, count) + if added < count { window.bytes_at(added) } else { 0 }
 
   if count > 0 { one_more_frame(window, before, after, added, count - 1) }
-}
-
-pub proof fn oldest_has_most_tries(window: Window, sequence: Int) {
-  require window.start <= sequence < window.end
-  claim window.tries_of(sequence) <= window.tries_of(window.start)
 }

@@ -31,6 +31,7 @@ proof fn missed_frames_are_oldest<Frame: Owned>(
   claim buffer.puts_missed_first(device, frames)
 }
 
+// `select` passes over no frame, so a burst's last frame says which others it has.
 proof fn all_up_to_the_last<Frame: Owned>(
   buffer: TransmitBuffer<Frame>,
   device: Device,
@@ -177,8 +178,6 @@ proof fn due_means_collectable<Frame: Owned>(buffer: TransmitBuffer<Frame>) {
         every sequence: Int { not buffer.is_collectable(device, sequence) }
       }
     }
-  } by {
-    oldest_is_spent_first(buffer, device)
   }
 }
 
@@ -191,10 +190,6 @@ proof fn no_more_tries_than_before(station: Station, before: Station?) {
     and if station.window.held != 0 {
       station.window.tries_of(station.window.start) <= was.tries_used(was.window.start)
     }
-
-  if before is some(was) and station.window.held != 0 {
-    prove station.tries_used(station.window.start) == was.tries_used(station.window.start)
-  }
 }
 
 // A window starts at its oldest frame, so once that has gone it starts at the next.
@@ -211,7 +206,6 @@ proof fn window_moves_to_the_next<Frame: Owned>(
   claim frames.get(spent.window_start) is not some(none)
   claim every between in spent.sequence + 1..spent.window_start { frames[between] is none }
 
-  starts_at_the_oldest(before, spent.device)
   starts_at_the_oldest(after, spent.device)
 }
 
@@ -266,6 +260,7 @@ spec fn TransmitBuffer.has_given(
     }
 }
 
+// Taking a frame changes neither the time nor another frame's tries, so it makes no frame spent.
 proof fn one_more_collected<Frame: Owned>(
   first: TransmitBuffer<Frame>,
   before: TransmitBuffer<Frame>,
@@ -276,9 +271,7 @@ proof fn one_more_collected<Frame: Owned>(
     every device: Device { before.has_only_collected(device, first) }
   require before.would_give(spent), after.has_just_taken(spent, before)
   claim first.would_give(spent)
-  claim every device: Device { after.has_only_collected(device, first) } by {
-    cases device == spent.device
-  }
+  claim every device: Device { after.has_only_collected(device, first) }
 
   prove before.has_only_collected(spent.device, first)
   prove before.why_spent(spent.device, spent.sequence)
@@ -298,9 +291,7 @@ proof fn one_more_given<Frame: Owned>(
     after.has_just_taken(spent, before)
   claim after.has_given(given + [spent], first)
 
-  prove is_among(given + [spent], spent.device, spent.sequence) by {
-    prove identical((given + [spent])[given.size], spent)
-  }
+  prove is_among(given + [spent], spent.device, spent.sequence)
 }
 
 proof fn all_collected<Frame: Owned>(first: TransmitBuffer<Frame>, last: TransmitBuffer<Frame>) {
@@ -310,7 +301,5 @@ proof fn all_collected<Frame: Owned>(first: TransmitBuffer<Frame>, last: Transmi
     every sequence: Int {
       not first.is_collectable(device, sequence) or last.has_passed(device, sequence)
     }
-  } by {
-    prove not last.is_collectable(device, sequence)
   }
 }
