@@ -75,7 +75,7 @@ pub fn Pool.new(capacity: PoolSize, _device_count: Size) -> Pool<Frame> {
     vacant: List.filled_by(capacity, i => u32(capacity - 1 - i)),
     room: capacity,
     now: 0s,
-    stored_at: List.filled(capacity, 0s),
+    stored_at: List.filled(capacity, -1us),  // The system may not supply zeros until they're used.
     ledger: proof_only(range_list(0, _device_count).map(_ => no_frames<Frame>())),
     owners: proof_only(range_list(0, capacity).map(_ => Owner { index: 0, sequence: 0 })),
   }
