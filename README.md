@@ -106,13 +106,16 @@ Each `Device` and `Burst` belongs to its buffer's id, and handles with different
 `stet build demo/main.stet -o tmp/demo && tmp/demo` draws one phone's window as it slides over a lossy link. Then it simulates a floor of four guests, which carries 5.5 Mbit/s of small frames one at a time, and 45.9 in bursts. Last, a guest walks out with five frames queued. That holds a laptop to 115 Mbit/s, and with a limit of 4 tries the laptop gets 267 over the same second. demo/guest.stet is the receiving side.
 
 ## Speed
-bench/main.stet times a frame's whole life, from `enqueue` to its release. On one core of the machine that it was written on:
+bench/main.stet times a frame's whole life, from `enqueue` to its release. On one core of a shared machine:
 
 | Load | For each frame |
 |-|-:|
-| 1 device, 1 frame at a time | 19 ns |
-| 50 devices, 6,400 frames in the pool, 1 in 8 missed | 11 ns |
-| 2,000 devices, a million frames in the pool, 1 in 8 missed | 26 ns, in 23 MB |
+| 1 device, 1 frame at a time | 35 ns |
+| 50 devices, 6,400 frames in the pool, 1 in 8 missed | 19 ns |
+| 2,000 devices, a million frames in the pool, 1 in 8 missed | 45 ns, in 31 MB |
+| The same, with both limits, and collecting before each turn | 79 ns, in 31 MB |
+
+bench/spent.stet times `set_time` and `collect_spent` for 2,000 devices. With nothing spent, the two take 3 ns together, whether there's one frame for each device or a million in all. Collecting that million takes under 0.1 s.
 
 ## What's proved
 These hold for any number of devices, and any calls in any order. The claims are in bursts.stet, and proved.stet has those about many calls.
@@ -122,14 +125,21 @@ These hold for any number of devices, and any calls in any order. The claims are
 - It's as long as it can be: the oldest frame that it leaves out is beyond the window, or would take it over the limit. Its `airtime` is no more than it needs.
 - It starts at the device's oldest frame, and has only frames that are in the pool and inside the window.
 - It never passes over an older frame. If it has a new frame, it has every missed one ahead of that. `retries` marks just the frames that were in an earlier burst.
-- A device that's awake, has frames and has no burst in flight gets a burst whenever its first frame fits, and no other device gets one. `next_ready` names such devices in turn, and returns none only if there are none.
+- A device that's awake, has frames and has no burst in flight is ready. It gets a burst whenever it has no spent frame and its first frame fits, and no other device gets one. `next_ready` names the ready devices in turn, and returns none only if there are none.
 
 **Frames**
 - `chain` lends just the burst's own frames that are still in the pool, once each and in order. Each is the frame that was queued for that device under that number, with its size.
 - A reply takes out of the pool exactly the frames that it acknowledges and that had been sent by the end of its burst, however late it is. They're handed over once each and oldest first, and never come back, so they can't be sent or released again.
-- `disconnect` hands over all of a device's frames in order, and its handle never works again. `drop_oldest` returns the oldest. No other call removes a frame, so a sleeping phone keeps them all.
+- `disconnect` hands over all of a device's frames in order, and its handle never works again. `drop_oldest` returns the oldest. Only those two, a reply and `collect_spent` remove a frame, so a sleeping phone keeps all that aren't spent.
 - `window_start` is the number of the device's oldest frame in the pool, or of its next frame if it has none. It never goes back, no frame before it is in the pool, and a burst that's built now starts exactly there.
 - Each filled slot of the pool belongs to one frame of one device. `room` and `frame_count` are exact, and `enqueue` hands a frame back just when the device is another buffer's or is gone, it has `max_frames`, or the pool is full.
+
+**Spent frames**
+- No burst is built with a spent frame in it. Building fails with `:spent_frame` just when the device is ready and any of its frames is spent, and so never straight after collecting.
+- `collect_spent` takes every spent frame whose device has no burst in flight, and no other frame. It hands them over once each, with each device's oldest first, and with the right device, number, reason and window start.
+- A frame that's been collected or acknowledged is never in the pool again, and both calls only hand over frames that are in the pool. So no frame is both.
+- A frame starts with no tries used. If its device has `max_tries`, it uses one just when a burst that has it is in flight and is given a reply that doesn't acknowledge it.
+- A frame's age counts from the buffer's time when it was queued. That time starts at zero and only `set_time` changes it, which fails just when it would go back.
 
 **Every call**
 - A call for one device leaves the others and their frames alone, and a call that fails changes nothing.
@@ -143,14 +153,14 @@ The compiler also checks that the package never copies a frame, and that your pr
 ### Where the proofs stop
 - They're checked with frames of type Int, and for the calls that the demo makes, `List<u8>`. The package can't look inside a frame, so other types run the same code.
 - They take it that your `release` returns. A frame is "handed over" when it reaches `hand_over` in station.stet. That your own `release` is passed down to there, and then called, is only tested.
-- The radio is yours. Nothing checks that a size is true, or that a reply is.
+- The radio is yours. Nothing checks that a size, a reply or a time is true.
 
 ## What's tested
-The tests compare the package with a plain version (tests/plain.tests) on generated traffic for 3 devices, for 150, and for two buffers that are given each other's handles. They also have examples for the limits and for 2,000 devices.
+The tests compare the package with a plain version (tests/plain.tests) on generated traffic for 3 devices, for 150, and for two buffers that are given each other's handles. The traffic has tries, lifetimes and collecting too. They also have examples for the limits and for 2,000 devices. That `set_time` and `collect_spent` stay cheap is only tested, by test/collecting.sh.
 
 ## Checked at run time
-- A `FrameSize`, a `Speed` or another argument outside its type's range panics.
+- A `FrameSize`, a `Speed`, a `max_tries`, a `lifetime` or another argument outside its type's range panics.
 - `new` stops the program if there isn't the memory for its sizes.
 - Four counters would panic if they overflowed, which takes at least 2^56 calls.
 
-`stet add` reports 13 unproved guards. Those are the four counters, and nine guards that the proofs above rule out. It still counts the nine, because promising them to you would make each of your releases repeat the proofs.
+`stet add` reports 20 unproved guards, and a loop that may not end. Those are the four counters, and 16 guards and the loop in `collect_spent` that the proofs above rule out. It still counts them, because promising them to you would make each of your releases repeat the proofs.

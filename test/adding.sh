@@ -21,7 +21,7 @@ cat added.txt
 
 # proved.stet only covers guards. No handle or burst may end a user's program by a `panic` either.
 if grep 'of `panic`' added.txt; then exit 1; fi
-grep -q 'has 13 unproved guards' added.txt
+grep -q 'has 20 unproved guards that could panic and 1 loop that may not' added.txt
 
 stet release > released.txt 2>&1 || { cat released.txt; exit 1; }
 if grep '^Proved' released.txt; then exit 1; fi
