@@ -156,7 +156,7 @@ The compiler also checks that the package never copies a frame, and that your pr
 - The radio is yours. Nothing checks that a size, a reply or a time is true.
 
 ## What's tested
-The tests compare the package with a plain version (tests/plain.tests) on generated traffic for 3 devices, for 150, and for two buffers that are given each other's handles. The traffic has tries, lifetimes and collecting too. They also have examples for the limits and for 2,000 devices. That `set_time` and `collect_spent` stay cheap is only tested, by test/collecting.sh.
+The tests compare the package with a plain version (tests/plain.tests) on generated traffic for 3 devices, for 150, and for two buffers that are given each other's handles. That traffic has tries, lifetimes and collecting in it too. There are also examples for the limits and for 2,000 devices. That `set_time` and `collect_spent` stay cheap is only tested, by test/collecting.sh.
 
 ## Checked at run time
 - A `FrameSize`, a `Speed`, a `max_tries`, a `lifetime` or another argument outside its type's range panics.

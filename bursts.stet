@@ -7,7 +7,6 @@ pub module
 
 part proofs/bursts
 
-import hint
 import ./airtime
 import ./backlogs { Backlogs, Queue }
 import ./deadlines { Deadlines, no_deadline }
@@ -588,7 +587,9 @@ pub fn TransmitBuffer.acknowledge(edit self, burst: Burst, bitmap: u64, release:
   proof arrivals_are_in_the_pool(old self, burst, bitmap, arrived)
   station.release(edit @pool, edit @backlogs, arrived, release)
   proof no_more_tries_than_before(station, (old self).station(burst.device))
+  spec released = station
   if ends_burst and station.max_tries is not none { station.window.use_try_before(burst.end()) }
+  proof tries_move_no_frame(released, station, @pool, @backlogs)  // This saves a long search.
   track(edit @turns, edit @deadlines, burst.device.index, station, @pool)
 }
 
@@ -757,10 +758,28 @@ inline fn track<Frame: Owned>(
   pool: Pool<Frame>,
 ) {
   turns.set_ready(index, station.is_ready())
-  if station.has_limits() {
-    hint.cold_path()  // Otherwise this slows a program that gives no limits.
-    deadlines.set(index, station.deadline(pool))
+  if station.has_limits() { track_deadline(edit deadlines, index, station, pool) }
+}
+
+// This is kept out of `track`, where it would slow a program that gives no limits.
+fn track_deadline<Frame: Owned>(
+  edit deadlines: Deadlines,
+  index: Size,
+  station: Station,
+  pool: Pool<Frame>,
+) {
+  proved require index < deadlines.by_device.size and station.finds_its_oldest(pool)
+  claim deadlines.by_device.size == old deadlines.by_device.size
+  claim every other, deadline in deadlines.by_device {
+    deadline
+      == if other == index {
+        station.due_at(pool.ledger[station.backlog.id])
+      } else {
+        (old deadlines).by_device[other]
+      }
   }
+
+  deadlines.set(index, station.deadline(pool))
 }
 
 // The number after that of its last frame.

@@ -192,6 +192,23 @@ proof fn no_more_tries_than_before(station: Station, before: Station?) {
     }
 }
 
+proof fn tries_move_no_frame<Frame: Owned>(
+  before: Station,
+  after: Station,
+  pool: Pool<Frame>,
+  backlogs: Backlogs,
+) {
+  spec was = before.window
+  spec now = after.window
+
+  require before.agrees_with(backlogs), before.finds_its_frames(pool, backlogs)
+  require after.backlog == before.backlog, after.lifetime == before.lifetime
+  require now.start == was.start, now.end == was.end, now.held == was.held
+  require every sequence: Int { now.entry_of(sequence) == was.entry_of(sequence) }
+
+  claim after.finds_its_frames(pool, backlogs) and after.finds_its_oldest(pool)
+}
+
 // A window starts at its oldest frame, so once that has gone it starts at the next.
 proof fn window_moves_to_the_next<Frame: Owned>(
   before: TransmitBuffer<Frame>,
