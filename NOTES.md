@@ -1,11 +1,16 @@
 # Notes
 
 ## Open questions
-None.
+- **Should a burst in flight outlive a window that has become too small for it?** The ticket for
+  `set_window_size` says that the new size counts at once, and that a burst in flight goes on
+  lending its frames. SPEC.md says that no burst reaches beyond its window (rule 2). They clash when
+  the burst still has a frame to lend that's beyond the new window. There, and only there, rule 2
+  wins, and the burst ends as it does at a new speed. To keep such a burst, rule 2 would have to
+  be only about the window that a burst was built for.
 
 ## Rules that must always hold
 1. No burst takes longer than its airtime limit at that device's current speed.
-2. No burst reaches beyond its device's window.
+2. No burst reaches beyond its device's current window, when it's built or while it's in flight.
 3. Missed frames go ahead of new ones.
 4. An acknowledged frame is released once, and is never sent again.
 5. No frame is lost, copied or sent to another guest. It stays in the pool until it's
@@ -22,6 +27,8 @@ None.
 12. Collecting takes every spent frame whose device has no burst in flight, and no other frame.
 13. A frame leaves the pool once. It's never both collected and released as acknowledged.
 14. The buffer's time never goes back.
+15. Changing a window never removes, reorders or renumbers a frame.
+16. The first burst that's built after a window is changed is as long as it can be.
 
 ## Other rules
 - A burst is ahead of its device's window, and so gives `:wrong_buffer` whatever its id, if it
@@ -33,7 +40,10 @@ None.
 - A reply uses a try only of its own burst's frames, and not of missed ones that the burst left out.
 - A burst stops at the first frame that doesn't fit, even if a smaller one behind it would.
 - A reply may acknowledge a frame from an earlier burst that its own burst left out.
-- Setting the speed that a device already has, or waking one that's awake, changes nothing.
+- Setting the speed or the window size that a device already has, or waking one that's awake,
+  changes nothing.
+- A missed frame that's beyond a smaller window waits until the window reaches it, and is then sent
+  as a retry. A reply can release it in the meantime.
 - If the device is at its `max_frames` and the pool is full too, the reason given is `:device_full`.
 - A dropped frame's sequence number isn't used again. A burst's `start` tells the device to skip it.
   There are no empty bursts, so to tell it sooner, the caller sends it `window_start`.
