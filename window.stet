@@ -3,6 +3,8 @@
 // Frames enter it in order and get their sequence numbers there, so those that were missed are
 // always older than those that are new. A burst is just the oldest frames that fit.
 //
+// When its size shrinks, it keeps the frames that it has, but selects none from beyond that size.
+//
 // In every bitmap here, bit i stands for the frame whose number is `start + i`.
 
 must only panic explicitly
@@ -27,7 +29,7 @@ pub type Window {
   entries: [Entry; max_size] = [no_entry; max_size],  // A ring, indexed by sequence number.
   tries: [u8; max_size] = [0; max_size],  // How many each frame has used, in a ring like that.
 }
-  claim @start <= @end <= @start + @size and @first_new <= @end
+  claim @start <= @end <= @start + max_size and @first_new <= @end
   claim @held.bit_width() <= @end - @start
   claim if @held == 0 { @start == @end } else { @held & 1 == 1 }
   claim every newer in @start..@end {
@@ -39,7 +41,12 @@ pub data Selection { frames: u64, bytes: BurstSize }
 
 pub fn Window.new(size: WindowSize) -> Window { Window { size } }
 
+pub fn Window.set_size(edit self, size: WindowSize) { @size = size }
+
 pub fn Window.has_room(self) -> Bool { @end - @start < @size }
+
+// The held frames that a burst may have. That's all of them, unless the size has shrunk.
+pub fn Window.inside(self) -> u64 { @held & (u64.max_value() >> (max_size - @size)) }
 
 pub fn Window.add(edit self, entry: Entry) {
   require @has_room()
@@ -85,24 +92,31 @@ pub fn Window.select(self, budget: BurstSize) -> Selection {
   claim @is_full_at(result, budget)
 
   proof no_frames(self, max_size)
-  var rest = @held, bytes = 0
+  inside = @inside()
+  var rest = inside, bytes = 0
   while rest != 0 {
-    // `held ^ rest` is the frames that have been taken so far.
-    invariant bytes <= budget and bytes == @bytes_of(@held ^ rest)
-    invariant is_oldest_part(@held ^ rest, @held)  // So no frame has been passed over.
-    invariant rest == @held or bytes >= size_on_air(@entry(0).size)
+    // `inside ^ rest` is the frames that have been taken so far.
+    invariant bytes <= budget and bytes == @bytes_of(inside ^ rest)
+    invariant is_oldest_part(inside ^ rest, inside)  // So no frame has been passed over.
+    invariant rest == inside or bytes >= size_on_air(@entry(0).size)
     decreases rest
 
     with_next = bytes + size_on_air(@entry(rest.trailing_zeros()).size)
     if with_next > budget { break }
-    proof taking_the_next_frame(@held, rest)
-    proof one_more_frame(self, @held ^ rest, @held ^ (rest & (rest - 1)), rest.trailing_zeros(), 64)
+    proof taking_the_next_frame(inside, rest)
+    proof one_more_frame(
+      self,
+      inside ^ rest,
+      inside ^ (rest & (rest - 1)),
+      rest.trailing_zeros(),
+      64,
+    )
     bytes = with_next
     rest &= rest - 1
   }
 
-  proof oldest_part_skips_none(@held ^ rest, @held)
-  Selection { frames: @held ^ rest, bytes }
+  proof oldest_part_skips_none(inside ^ rest, @held)
+  Selection { frames: inside ^ rest, bytes }
 }
 
 pub fn Window.mark_sent(edit self, frames: u64) {
@@ -203,9 +217,9 @@ pub spec fn Window.bytes_below(self, frames: u64, count: Int) -> Int {
 
 spec fn Window.bytes_at(self, bit: Int) -> Int { size_on_air(@entry_of(@start + bit).size) }
 
-// Whether the oldest frame that was left out, if there is one, is too much for the budget.
+// Whether the oldest frame that was left out, if one is inside, is too much for the budget.
 pub spec fn Window.is_full_at(self, selection: Selection, budget: Int) -> Bool {
-  left = @held ^ selection.frames
+  left = @inside() ^ selection.frames
   left == 0 or selection.bytes + @bytes_at(left.trailing_zeros()) > budget
 }
 

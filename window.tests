@@ -50,3 +50,19 @@ test "an old bitmap follows the window as it slides" {
   window.add(no_entry)
   expect window.held_among(0, u64.max_value()) == 0
 }
+
+test "a window that shrinks keeps its frames, and selects them as it slides up to them" {
+  var window = full_window(64)
+  window.set_size(3)
+  expect window.held == u64.max_value() and window.select(9999).frames == 0b111
+  window.remove(0b1011)
+  expect window.start == 2 and not window.has_room()
+  expect window.select(9999) == Selection { frames: 0b101, bytes: 200 }
+}
+
+test "a window that grows again selects the frames that it kept, and has room for more" {
+  var window = full_window(4)
+  window.set_size(1)
+  window.set_size(5)
+  expect window.select(9999).frames == 0b1111 and window.has_room()
+}
