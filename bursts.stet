@@ -287,6 +287,18 @@ pub fn TransmitBuffer.set_speed(edit self, device: Device, speed: Speed) fails P
   track(edit @turns, edit @deadlines, device.index, station, @pool)
 }
 
+// Sets the size of the device's window, which counts at once. The device keeps all its frames, and
+// those beyond a smaller window wait until it reaches them.
+//
+// A burst in flight carries on, unless it still has a frame that's beyond the new window. Then this
+// ends it as `set_speed` does, since the guest may have no room for that frame.
+pub fn TransmitBuffer.set_window_size(edit self, device: Device, window_size: WindowSize)
+    fails Problem {
+  edit station = station_of(edit @stations, @id, device)
+  station.set_window_size(edit @backlogs, window_size)
+  track(edit @turns, edit @deadlines, device.index, station, @pool)
+}
+
 // Holds the device's frames until it wakes, and ends any burst in flight as `set_speed` does.
 pub fn TransmitBuffer.sleep(edit self, device: Device) fails Problem {
   claim fails == ((old self).station(device) is none)
@@ -474,6 +486,7 @@ pub fn TransmitBuffer.build_burst(edit self, device: Device, airtime_limit: Dura
   retries = selection.frames & station.window.held_before(station.window.first_new)
   station.window.mark_sent(selection.frames)
   station.burst_count += 1
+  station.burst_end = station.window.start + selection.frames.bit_width()
   station.is_awaiting_reply = true
   track(edit @turns, edit @deadlines, device.index, station, @pool)
   Burst {
@@ -999,8 +1012,13 @@ spec fn TransmitBuffer.has_just_sent(self, burst: Burst, before: TransmitBuffer<
   was = before.station(burst.device) else return false
   now = @station(burst.device) else return false
   was.is_ready()
-    and now
-      == Station { ..was, window: now.window, burst_count: burst.number, is_awaiting_reply: true }
+    and now == Station {
+      ..was,
+      window: now.window,
+      burst_count: burst.number,
+      burst_end: burst.end(),
+      is_awaiting_reply: true,
+    }
     and now.window.size == was.window.size
     and now.keeps_tries_of(was)
     and burst.number > was.burst_count

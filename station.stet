@@ -5,7 +5,7 @@ import ./airtime { Speed }
 import ./backlogs { Backlogs, Queue, only_changed }
 import ./deadlines { Deadline, no_deadline }
 import ./pool { Entry, Owner, Pool, Stored, count_held }
-import ./window { Window, is_oldest_part }
+import ./window { Sequence, Window, WindowSize, is_oldest_part }
 
 pub type Tries = Int where 1 <= it <= 255
 pub type Lifetime = Duration where it > 0s
@@ -22,6 +22,7 @@ pub data Station {
   window: Window,
   backlog: Queue,
   burst_count: Int = 0,
+  burst_end: Sequence = 0,  // The number after that of its latest burst's last frame.
   is_awaiting_reply: Bool = false,
   is_asleep: Bool = false,
 }
@@ -92,6 +93,15 @@ internal fn Station.add(edit self, edit backlogs: Backlogs, entry: Entry) {
   }
 
   if @window.has_room() { @window.add(entry) } else { backlogs.push(edit @backlog, entry) }
+}
+
+// A burst in flight carries on, unless it would lend a frame from beyond the new window.
+internal fn Station.set_window_size(edit self, edit backlogs: Backlogs, size: WindowSize) {
+  proved require @agrees_with(backlogs)
+
+  @window.set_size(size)
+  if @window.has_outside_before(@burst_end) { @is_awaiting_reply = false }
+  @refill(edit backlogs)
 }
 
 // Hands over these frames of the window, oldest first, and refills the window from the backlog.
@@ -239,16 +249,29 @@ fn Station.slide(edit self, edit backlogs: Backlogs, frames: u64) {
   }
 
   @window.remove(frames)
-  spec slid = self
+  @refill(edit backlogs)
+}
+
+// Moves frames from the backlog to the window, for as long as it has room.
+fn Station.refill(edit self, edit backlogs: Backlogs) {
+  proved require backlogs.has(@backlog)
+  claim @agrees_with(backlogs) and @backlog.id == old @backlog.id
+  claim only_changed(@backlog.id, old backlogs.lines, backlogs.lines)
+  claim @window.start == old @window.start and @keeps_tries_of(old self)
+  claim @next_sequence() == (old self).next_sequence() and @window.end >= old @window.end
+  claim every sequence in 0..@next_sequence() {
+    @entry_of(sequence, backlogs) == (old self).entry_of(sequence, old backlogs)
+  }
+
   while @window.has_room() and backlogs.pop(edit @backlog) is some(entry) {
     invariant backlogs.has(@backlog) and @backlog.id == old @backlog.id
     invariant only_changed(@backlog.id, old backlogs.lines, backlogs.lines)
 
     // A frame keeps its number as it moves from the backlog to the window.
-    invariant @next_sequence() == slid.next_sequence() and @window.end >= slid.window.end
-    invariant @keeps_tries_of(slid)
+    invariant @next_sequence() == (old self).next_sequence() and @window.end >= old @window.end
+    invariant @keeps_tries_of(old self)
     invariant every sequence in 0..@next_sequence() {
-      @entry_of(sequence, backlogs) == slid.entry_of(sequence, old backlogs)
+      @entry_of(sequence, backlogs) == (old self).entry_of(sequence, old backlogs)
     }
 
     decreases @backlog.size

@@ -65,6 +65,11 @@ pub fn Window.add(edit self, entry: Entry) {
   @end += 1
 }
 
+// Whether it holds a frame that's beyond its size, and whose number is less than this one.
+pub fn Window.has_outside_before(self, sequence: Sequence) -> Bool {
+  @held_before(sequence) & ~@inside() != 0
+}
+
 // The entry for a bit of `held`.
 internal fn Window.entry(self, bit: Size) -> Entry {
   proved require bit < @end - @start
