@@ -20,6 +20,7 @@ type Step =
   | set_speed(KbitPerSecond)
   | set_preamble(u16)  // In microseconds.
   | move_time(i16)     // By this many microseconds.
+  | set_window_size(WindowSize)
   | sleep
   | wake
   | drop_oldest
@@ -208,6 +209,7 @@ fn Rig.compare(edit self) {
         for i, frame in frames {
           expect chain[i].frame == frame.id and chain[i].sequence == frame.sequence
           expect chain[i].size == frame.size
+          expect chain[i].sequence < @buffer.window_start(pair.device) + pair.plain.window_size
           expect chain[i].is_retry == (frame.first_sent_in is not none)
         }
       } else {
@@ -225,6 +227,10 @@ fn Rig.run(edit self, guest: Guest, step: Step) {
     :set_speed(rate) => @set_speed(guest, rate, @pairs[guest].plain.preamble_micros)
     :set_preamble(micros) => @set_speed(guest, @pairs[guest].plain.kbit_per_second, micros)
     :move_time(micros) => @move_time(micros)
+    :set_window_size(size) => {
+      @buffer.set_window_size(@pairs[guest].device, size)
+      @pairs[guest].plain.set_window_size(size)
+    }
     :sleep => {
       @buffer.sleep(@pairs[guest].device)
       @pairs[guest].plain.sleep()
@@ -256,6 +262,7 @@ fn Rig.expect_refusals(edit self, stranger: Pair) {
   expect @buffer.window_start(device) fails :wrong_buffer
   expect @buffer.build_burst(device, 2ms) fails :wrong_buffer
   expect @buffer.set_speed(device, Speed { kbit_per_second: 6_000 }) fails :wrong_buffer
+  expect @buffer.set_window_size(device, 1) fails :wrong_buffer
   expect @buffer.wake(device) fails :wrong_buffer
   expect @buffer.sleep(device) fails :wrong_buffer
   expect @buffer.drop_oldest(device) fails :wrong_buffer
@@ -349,6 +356,24 @@ test "it agrees with the plain version over a long run with limits" (seed: u32) 
   for _ in 0..600 {
     guest = if rng.chance(0.6) { 0 } else { rng.below(3) }
     rig.run(guest, likely_step_with_limits(edit rng, guest == 0))
+    rig.compare()
+  }
+}
+
+test "it agrees with the plain version over a long run in which windows change" (seed: u32) {
+  set_time_limit(120s)
+  var rig = Rig.new(), rng = random.new(seed)
+  rig.run(1, :reconnect(5, likely_limits(edit rng)))
+  for _ in 0..600 {
+    guest = rng.below(2)
+    step: Step = if rng.chance(0.15) {
+      // Small windows are the likeliest to land right at the edge of a burst.
+      :set_window_size(rng.between(1, if rng.chance(0.5) { 6 } else { 64 }))
+    } else {
+      likely_step_with_limits(edit rng, guest == 0)
+    }
+
+    rig.run(guest, step)
     rig.compare()
   }
 }

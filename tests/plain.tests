@@ -27,6 +27,7 @@ pub data PlainDevice {
   next_sequence: Int = 0,
   burst_count: Int = 0,
   in_flight: Int? = none,
+  last_sent: List<Int> = [],  // The ids of its latest burst's frames.
   is_asleep: Bool = false,
 }
 
@@ -60,6 +61,17 @@ pub fn PlainDevice.set_speed(edit self, kbit_per_second: Int, preamble_micros: I
   @preamble_micros = preamble_micros
 }
 
+fn PlainDevice.is_in_window(self, frame: PlainFrame) -> Bool {
+  frame.sequence < @window_start() + @window_size
+}
+
+pub fn PlainDevice.set_window_size(edit self, window_size: Int) {
+  @window_size = window_size
+  if @frames.any(frame => @last_sent.has(frame.id) and not @is_in_window(frame)) {
+    @in_flight = none
+  }
+}
+
 pub fn PlainDevice.sleep(edit self) {
   @is_asleep = true
   @in_flight = none
@@ -78,7 +90,7 @@ pub fn PlainDevice.build(edit self, limit_micros: Int) -> Outcome {
 
   missed = @frames.filter(frame => frame.first_sent_in is not none)
   new = @frames.filter(frame => frame.first_sent_in is none)
-  var chosen = (missed + new).filter(frame => frame.sequence < @frames[0].sequence + @window_size)
+  var chosen = (missed + new).filter(frame => @is_in_window(frame))
   while @micros_of(chosen) > limit_micros {
     if chosen.size == 1 { return :too_long(@micros_of(chosen)) }
     _ = chosen.pop()
@@ -87,6 +99,7 @@ pub fn PlainDevice.build(edit self, limit_micros: Int) -> Outcome {
   @burst_count += 1
   number = @burst_count
   @in_flight = number
+  @last_sent = chosen.map(frame => frame.id)
   for edit frame in @frames {
     if frame.first_sent_in is none and chosen.has(frame) { frame.first_sent_in = number }
   }

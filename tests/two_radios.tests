@@ -68,6 +68,7 @@ test "no call for another radio's guest reaches ours" {
   expect second.buffer.window_start(alice) fails :wrong_buffer
   expect second.buffer.build_burst(alice, 2ms) fails :wrong_buffer
   expect second.buffer.set_speed(alice, Speed { kbit_per_second: 6_000 }) fails :wrong_buffer
+  expect second.buffer.set_window_size(alice, 1) fails :wrong_buffer
   expect second.buffer.sleep(alice) fails :wrong_buffer
   expect second.buffer.wake(alice) fails :wrong_buffer
   expect second.buffer.drop_oldest(alice) fails :wrong_buffer
