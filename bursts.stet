@@ -134,6 +134,15 @@ pub unique type TransmitBuffer<Frame: Owned> {
       not station.is_out_of_tries()
     }
   }
+  // A burst that's in flight has no frame left that's beyond the window.
+  claim every place in @stations {
+    if place is some(station) {
+      station.burst_end <= station.window.first_new
+        and if station.is_awaiting_reply {
+          station.window.holds_none_outside_before(station.burst_end)
+        }
+    }
+  }
   claim every pub method { @id == old @id }
   claim every pub method except [set_time] { @pool.now == old @pool.now }
   // It never grows, and nothing in it goes backward.
@@ -294,6 +303,40 @@ pub fn TransmitBuffer.set_speed(edit self, device: Device, speed: Speed) fails P
 // ends it as `set_speed` does, since the guest may have no room for that frame.
 pub fn TransmitBuffer.set_window_size(edit self, device: Device, window_size: WindowSize)
     fails Problem {
+  claim fails == ((old self).station(device) is none)
+  claim if fails problem { problem == @why_unknown(device) }
+
+  // Every frame is still there under its number, with its age and its tries.
+  claim @only_changed(device, old self) and identical(@pool, old @pool)
+  claim if (old self).station(device) is some(before) {
+    @station(device) is some(after)
+      and after.window.size == window_size
+      and after.window.start == before.window.start
+      and after.window.first_new == before.window.first_new
+      and after.keeps_tries_of(before)
+      and after == Station {
+        ..before,
+        window: after.window,
+        backlog: after.backlog,
+        is_awaiting_reply: after.is_awaiting_reply,
+      }
+  }
+
+  // A burst in flight only ends if it has to.
+  claim if (old self).station(device) is some(before) {
+    @station(device) is some(after)
+      and after.is_awaiting_reply
+        == (before.is_awaiting_reply and every sequence, item in @frames(device) {
+          item is none
+            or sequence >= before.burst_end
+            or sequence < before.window.start + window_size
+        })
+  }
+
+  claim if (old self).station(device) is some(before) and before.window.size == window_size {
+    @station(device) == before
+  }
+
   edit station = station_of(edit @stations, @id, device)
   station.set_window_size(edit @backlogs, window_size)
   track(edit @turns, edit @deadlines, device.index, station, @pool)
@@ -874,7 +917,7 @@ internal spec fn TransmitBuffer.only_moved_on(
     and now.window.first_new >= was.window.first_new
     and now.burst_count >= was.burst_count
     and (not now.is_in_flight(was.burst_count)
-      or (was.is_awaiting_reply and now.speed == was.speed))
+      or (was.is_awaiting_reply and now.speed == was.speed and now.burst_end == was.burst_end))
     and @frames(device).size >= before.frames(device).size
     and every sequence, item in before.frames(device) {
       @frames(device)[sequence] is none or identical(@frames(device)[sequence], item)

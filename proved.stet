@@ -22,6 +22,7 @@ pub fn make_every_call(
 
   device = buffer.connect(speed, max_tries: max_tries, lifetime: lifetime)
   buffer.set_speed(device, speed)
+  buffer.set_window_size(device, 8)
   buffer.sleep(device)
   buffer.wake(device)
   buffer.enqueue(device, 100, 0)
@@ -45,6 +46,7 @@ pub type Call =
   | connect(Speed, WindowSize, Size?, Tries?, Lifetime?)
   | disconnect(Device)
   | set_speed(Device, Speed)
+  | set_window_size(Device, WindowSize)
   | sleep(Device)
   | wake(Device)
   | enqueue(Device, FrameSize, Int)
@@ -61,6 +63,7 @@ spec fn Call.device(self) -> Device? {
     :connect(_, _, _, _, _) | :next_ready | :set_time(_) | :collect_spent => none
     :disconnect(device) | :sleep(device) | :wake(device) | :drop_oldest(device) => device
     :set_speed(device, _) | :enqueue(device, _, _) | :build_burst(device, _) => device
+    :set_window_size(device, _) => device
     :acknowledge(burst, _) => burst.device
   }
 }
@@ -189,6 +192,52 @@ pub fn lends_only_at_its_speed(
   burst
 }
 
+// Whatever happens after a burst is built, it lends no frame from beyond the window that its device
+// has now.
+pub fn lends_only_inside_the_window(
+  edit buffer: TransmitBuffer<Int>,
+  device: Device,
+  limit: Duration,
+  calls: [Call],
+) -> Burst? {
+  claim if succeeds and result is some(burst) and buffer.chain(burst) returns chain {
+    buffer.station(device) is some(station) and every sequence: Int {
+      chain.to_lend(sequence) is none or sequence < station.window.start + station.window.size
+    }
+  }
+
+  burst = try buffer.build_burst(device, limit)
+  make_calls(edit buffer, calls)
+  burst
+}
+
+// Whatever has happened since a burst was built, a new window ends it only if it still has a frame
+// that's beyond that window.
+pub fn keeps_a_burst_that_fits(
+  edit buffer: TransmitBuffer<Int>,
+  device: Device,
+  limit: Duration,
+  calls: [Call],
+  size: WindowSize,
+) -> Burst? {
+  claim if succeeds and result is some(burst) and buffer.window_start(device) returns start {
+    (buffer.chain(burst) returns _) == every sequence, item in buffer.frames(device) {
+      item is none or not burst.has(sequence) or sequence < start + size
+    }
+  }
+
+  burst = try buffer.build_burst(device, limit)
+  make_calls(edit buffer, calls)
+  _ = buffer.chain(burst)  // This fails unless it's still in flight.
+  prove buffer.station(device)?.burst_end == burst.end()
+  prove every sequence, item in buffer.frames(device) {
+    item is none or (sequence < burst.end()) == burst.has(sequence)
+  }
+
+  buffer.set_window_size(device, size)
+  burst
+}
+
 // Whatever happens after a guest is told its window's start, it's never told an earlier one, and no
 // frame that it stopped waiting for is in the pool.
 pub fn window_start_never_goes_back(
@@ -241,6 +290,7 @@ fn make_call(edit buffer: TransmitBuffer<Int>, call: Call) {
       _ = buffer.connect(speed, window_size, max_frames, max_tries, lifetime)
     :disconnect(device) => buffer.disconnect(device, (take frame) => released.push(frame))
     :set_speed(device, speed) => buffer.set_speed(device, speed)
+    :set_window_size(device, size) => buffer.set_window_size(device, size)
     :sleep(device) => buffer.sleep(device)
     :wake(device) => buffer.wake(device)
     :enqueue(device, size, frame) => buffer.enqueue(device, size, frame)

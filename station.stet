@@ -97,7 +97,16 @@ internal fn Station.add(edit self, edit backlogs: Backlogs, entry: Entry) {
 
 // A burst in flight carries on, unless it would lend a frame from beyond the new window.
 internal fn Station.set_window_size(edit self, edit backlogs: Backlogs, size: WindowSize) {
-  proved require @agrees_with(backlogs)
+  proved require @agrees_with(backlogs) and @burst_end <= @window.first_new
+  claim @agrees_with(backlogs) and @backlog.id == old @backlog.id
+  claim only_changed(@backlog.id, old backlogs.lines, backlogs.lines)
+  claim @window.size == size and @window.start == old @window.start and @keeps_tries_of(old self)
+  claim @next_sequence() == (old self).next_sequence()
+  claim every sequence in 0..@next_sequence() {
+    @entry_of(sequence, backlogs) == (old self).entry_of(sequence, old backlogs)
+  }
+
+  claim if size == old @window.size { @window == old @window and @backlog == old @backlog }
 
   @window.set_size(size)
   if @window.has_outside_before(@burst_end) { @is_awaiting_reply = false }
@@ -263,7 +272,10 @@ fn Station.refill(edit self, edit backlogs: Backlogs) {
     @entry_of(sequence, backlogs) == (old self).entry_of(sequence, old backlogs)
   }
 
+  claim if (old self).agrees_with(old backlogs) { self == old self }
+
   while @window.has_room() and backlogs.pop(edit @backlog) is some(entry) {
+    invariant if (old self).agrees_with(old backlogs) { self == old self }
     invariant backlogs.has(@backlog) and @backlog.id == old @backlog.id
     invariant only_changed(@backlog.id, old backlogs.lines, backlogs.lines)
 

@@ -46,7 +46,13 @@ pub fn Window.set_size(edit self, size: WindowSize) { @size = size }
 pub fn Window.has_room(self) -> Bool { @end - @start < @size }
 
 // The held frames that a burst may have. That's all of them, unless the size has shrunk.
-pub fn Window.inside(self) -> u64 { @held & (u64.max_value() >> (max_size - @size)) }
+pub fn Window.inside(self) -> u64 {
+  claim every bit in 0..64 {
+    has_bit(result, bit) == (has_bit(@held, bit) and bit < @size)
+  }
+
+  @held & (u64.max_value() >> (max_size - @size))
+}
 
 pub fn Window.add(edit self, entry: Entry) {
   require @has_room()
@@ -67,6 +73,8 @@ pub fn Window.add(edit self, entry: Entry) {
 
 // Whether it holds a frame that's beyond its size, and whose number is less than this one.
 pub fn Window.has_outside_before(self, sequence: Sequence) -> Bool {
+  claim result == not @holds_none_outside_before(sequence)
+
   @held_before(sequence) & ~@inside() != 0
 }
 
@@ -83,7 +91,7 @@ internal fn Window.entry(self, bit: Size) -> Entry {
 // for a smaller one could put a new frame ahead of a missed one.
 pub fn Window.select(self, budget: BurstSize) -> Selection {
   claim result.bytes <= budget and result.bytes == @bytes_of(result.frames)
-  claim result.frames & ~@held == 0
+  claim result.frames & ~@held == 0 and result.frames & ~@inside() == 0
   claim @has_all(result.frames) and skips_none(result.frames, @held)
   claim if result.frames != 0 {
     has_bit(result.frames, 0) and result.bytes >= size_on_air(@entry(0).size)
@@ -199,6 +207,10 @@ pub fn Window.remove(edit self, frames: u64) {
 }
 
 pub spec fn Window.holds(self, sequence: Int) -> Bool { has_bit(@held, sequence - @start) }
+
+pub spec fn Window.holds_none_outside_before(self, end: Int) -> Bool {
+  every sequence in @start + @size..end { not @holds(sequence) }
+}
 
 pub spec fn Window.entry_of(self, sequence: Int) -> Entry { @entries[sequence.floor_mod(max_size)] }
 

@@ -66,14 +66,14 @@ proof fn nothing_more_fits<Frame: Owned>(
   limit: Duration,
 ) {
   require buffer.station(device) is some(station)
-    and selection.frames & ~station.window.held == 0
+    and selection.frames & ~station.window.inside() == 0
     and selection.bytes == station.window.bytes_of(selection.frames)
     and station.window.is_full_at(selection, station.speed.byte_budget(limit))
   claim buffer.is_longest(device, selection.frames, selection.bytes, limit)
 
   if buffer.station(device) is some(station) {
-    left = station.window.held ^ selection.frames
-    first_left_out(station.window.held, selection.frames)
+    left = station.window.inside() ^ selection.frames
+    first_left_out(station.window.inside(), selection.frames)
     if left != 0 {
       few_bytes(station.window, selection.frames, 64)
       size = airtime.size_on_air(
