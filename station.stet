@@ -275,13 +275,10 @@ fn Station.refill(edit self, edit backlogs: Backlogs) {
   claim if (old self).agrees_with(old backlogs) { self == old self }
 
   while @window.has_room() and backlogs.pop(edit @backlog) is some(entry) {
-    invariant if (old self).agrees_with(old backlogs) { self == old self }
-    invariant backlogs.has(@backlog) and @backlog.id == old @backlog.id
-    invariant only_changed(@backlog.id, old backlogs.lines, backlogs.lines)
-
     // A frame keeps its number as it moves from the backlog to the window.
     invariant @next_sequence() == (old self).next_sequence() and @window.end >= old @window.end
-    invariant @keeps_tries_of(old self)
+
+    // So each number stands for the frame that it did before.
     invariant every sequence in 0..@next_sequence() {
       @entry_of(sequence, backlogs) == (old self).entry_of(sequence, old backlogs)
     }
