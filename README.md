@@ -81,6 +81,7 @@ A frame is any type of yours, such as a `List<u8>` or the handle of a DMA buffer
 | `chain(burst)` | Lends the frames of a burst that's in flight, in order. |
 | `acknowledge(burst, bitmap, release)` | Releases what arrived, slides the window and ends the burst. **If no reply comes, pass 0**, or the device goes on waiting. Late and repeated replies are safe. |
 | `set_speed(device, speed)`, `sleep(device)`, `wake(device)` | A new speed or a sleep ends the burst in flight. Its frames count as missed, unless its reply still comes. |
+| `set_window_size(device, window_size)` | Changes the window to 1 to 64 frames, at once, awake or asleep. The device keeps its frames and all else, and those beyond a smaller window wait until it reaches them. A burst in flight carries on, **unless it still has a frame that's beyond the new window.** Then it ends, as at a new speed. To keep it, make the call after its reply. |
 | `collect_spent(release)` | Hands back the spent frames of every device that has no burst in flight, awake or asleep. Call it before every turn. |
 | `drop_oldest(device)`, `disconnect(device, release)` | Hand back one frame, or all of them. The buffer never drops a frame by itself. |
 | `window_start(device)` | Gives the sequence number of the device's oldest frame in the pool, or if it has none, the number that its next frame will get. **Send this to the guest after `drop_oldest`,** as in a Block Ack Request, or if it's asleep, when it wakes. There are no empty bursts, so otherwise it may wait for good for the dropped frame. |
@@ -90,7 +91,7 @@ A burst's airtime is its speed's preamble (40 us by default), plus its bytes at 
 
 ## Giving up on frames
 Guests walk out of range without a word, and some phones never wake. Without a limit, their frames take up the air or the pool for good. So `connect` takes either or both of these, and by default has neither:
-- **`max_tries`,** from 1 to 255. A frame uses a try when a burst that has it is ended by that burst's own reply, and the reply doesn't acknowledge it. A reply of 0 counts. A burst that a sleep or a new speed ended uses none, and nor does a repeated reply or a failed build.
+- **`max_tries`,** from 1 to 255. A frame uses a try when a burst that has it is ended by that burst's own reply, and the reply doesn't acknowledge it. A reply of 0 counts. A burst that a sleep, a new speed or a smaller window ended uses none, and nor does a repeated reply or a failed build.
 - **`lifetime`,** any Duration above zero. A frame's age is the buffer's time now, less its time when the frame was queued. Frames age beyond the window too, and while their phone sleeps. **So make a lifetime longer than a phone's usual sleep,** or its frames will be gone when it wakes.
 
 A frame is *spent* once it has used all its tries, or its age has reached the lifetime. It stays in the pool until you take it, and counts in `room`, `frame_count` and `window_start`. A reply can still release it, and `drop_oldest` and `disconnect` still hand it back.
@@ -123,7 +124,7 @@ These hold for any number of devices, and any calls in any order. The claims are
 **Bursts**
 - A burst fits its airtime limit at the device's current speed, going by the sizes that were given to `enqueue`. Its frames are only lent while the device is awake and still has that speed.
 - It's as long as it can be: the oldest frame that it leaves out is beyond the window, or would take it over the limit. Its `airtime` is no more than it needs.
-- It starts at the device's oldest frame, and has only frames that are in the pool and inside the window.
+- It starts at the device's oldest frame, and has only frames that are in the pool and inside the window. It never lends one from beyond the device's current window, however that has changed since.
 - It never passes over an older frame. If it has a new frame, it has every missed one ahead of that. `retries` marks just the frames that were in an earlier burst.
 - A device that's awake, has frames and has no burst in flight is ready. It gets a burst whenever it has no spent frame and its first frame fits, and no other device gets one. `next_ready` names the ready devices in turn, and returns none only if there are none.
 
@@ -133,6 +134,11 @@ These hold for any number of devices, and any calls in any order. The claims are
 - `disconnect` hands over all of a device's frames in order, and its handle never works again. `drop_oldest` returns the oldest. Only those two, a reply and `collect_spent` remove a frame, so a sleeping phone keeps all that aren't spent.
 - `window_start` is the number of the device's oldest frame in the pool, or of its next frame if it has none. It never goes back, no frame before it is in the pool, and a burst that's built now starts exactly there.
 - Each filled slot of the pool belongs to one frame of one device. `room` and `frame_count` are exact, and `enqueue` hands a frame back just when the device is another buffer's or is gone, it has `max_frames`, or the pool is full.
+
+**Changing a window**
+- `set_window_size` gives the device that size, and the rules for bursts go by it from then on. So the first burst after a change is as long as it can be.
+- It removes, reorders and renumbers no frame, and changes no frame's age or tries. The device keeps its window start, its speed, its limits and its turn, and stays asleep or awake.
+- It ends a burst in flight just when that still has a frame that's beyond the new window. Setting the size that a device already has changes nothing.
 
 **Spent frames**
 - No burst is built with a spent frame in it. Building fails with `:spent_frame` just when the device is ready and any of its frames is spent, and so never straight after collecting.
@@ -156,10 +162,10 @@ The compiler also checks that the package never copies a frame, and that your pr
 - The radio is yours. Nothing checks that a size, a reply or a time is true.
 
 ## What's tested
-The tests compare the package with a plain version (tests/plain.tests) on generated traffic for 3 devices, for 150, and for two buffers that are given each other's handles. That traffic has tries, lifetimes and collecting in it too. There are also examples for the limits and for 2,000 devices. That `set_time` and `collect_spent` stay cheap is only tested, by test/collecting.sh.
+The tests compare the package with a plain version (tests/plain.tests) on generated traffic for 3 devices, for 150, and for two buffers that are given each other's handles. That traffic has tries, lifetimes and collecting in it too, and for up to 3 devices, changes of window. There are also examples for the limits and for 2,000 devices. That `set_time` and `collect_spent` stay cheap is only tested, by test/collecting.sh.
 
 ## Checked at run time
-- A `FrameSize`, a `Speed`, a `max_tries`, a `lifetime` or another argument outside its type's range panics.
+- A `FrameSize`, a `Speed`, a `window_size`, a `max_tries`, a `lifetime` or another argument outside its type's range panics.
 - `new` stops the program if there isn't the memory for its sizes.
 - Four counters would panic if they overflowed, which takes at least 2^56 calls.
 
