@@ -119,32 +119,34 @@ bench/main.stet times a frame's whole life, from `enqueue` to its release. On on
 bench/spent.stet times `set_time` and `collect_spent` for 2,000 devices. With nothing spent, the two take 3 ns together, whether there's one frame for each device or a million in all. Collecting that million takes under 0.1 s.
 
 ## What's proved
-These hold for any number of devices, and any calls in any order. The claims are in bursts.stet, and proved.stet has those about many calls.
+These hold for any number of devices, and any calls in any order, so long as each buffer has its own id. The claims are in bursts.stet, and proved.stet has those about many calls.
 
 **Bursts**
-- A burst fits its airtime limit at the device's current speed, going by the sizes that were given to `enqueue`. Its frames are only lent while the device is awake and still has that speed.
+- A burst fits its airtime limit at the device's current speed, going by the sizes that were given to `enqueue`. `chain` only lends its frames while the device is awake and still has that speed.
 - It's as long as it can be: the oldest frame that it leaves out is beyond the window, or would take it over the limit. Its `airtime` is no more than it needs.
 - It starts at the device's oldest frame, and has only frames that are in the pool and inside the window. It never lends one from beyond the device's current window, however that has changed since.
 - It never passes over an older frame. If it has a new frame, it has every missed one ahead of that. `retries` marks just the frames that were in an earlier burst.
-- A device that's awake, has frames and has no burst in flight is ready. It gets a burst whenever it has no spent frame and its first frame fits, and no other device gets one. `next_ready` names the ready devices in turn, and returns none only if there are none.
+- A device is *ready* if it's awake, has frames and has no burst in flight. Only a ready device gets a burst, and it always does if it has no spent frame and its first frame fits. `next_ready` names the ready devices in turn, and returns none only if there are none.
 
 **Frames**
 - `chain` lends just the burst's own frames that are still in the pool, once each and in order. Each is the frame that was queued for that device under that number, with its size.
-- A reply takes out of the pool exactly the frames that it acknowledges and that had been sent by the end of its burst, however late it is. They're handed over once each and oldest first, and never come back, so they can't be sent or released again.
-- `disconnect` hands over all of a device's frames in order, and its handle never works again. `drop_oldest` returns the oldest. Only those two, a reply and `collect_spent` remove a frame, so a sleeping phone keeps all that aren't spent.
+- However late a reply is, it takes out of the pool exactly the frames that it acknowledges, ignoring any that hadn't been sent by the end of its burst. They're handed over once each and oldest first, and never come back, so they can't be sent or released again.
+- `disconnect` hands over all of a device's frames in order, and its handle never works again. `drop_oldest` returns the oldest.
+- Only `acknowledge`, `collect_spent`, `drop_oldest` and `disconnect` remove a frame. Sleeping and waking lose none.
 - `window_start` is the number of the device's oldest frame in the pool, or of its next frame if it has none. It never goes back, no frame before it is in the pool, and a burst that's built now starts exactly there.
-- Each filled slot of the pool belongs to one frame of one device. `room` and `frame_count` are exact, and `enqueue` hands a frame back just when the device is another buffer's or is gone, it has `max_frames`, or the pool is full.
+- Each filled slot of the pool belongs to one frame of one device. `room` and `frame_count` are exact.
+- `enqueue` hands a frame back if the pool is full, or if the device has reached its `max_frames`, has gone or is another buffer's. Otherwise it takes the frame.
 
 **Changing a window**
 - `set_window_size` gives the device that size, and the rules for bursts go by it from then on. So the first burst after a change is as long as it can be.
 - It removes, reorders and renumbers no frame, and changes no frame's age or tries. The device keeps its window start, its speed, its limits and its turn, and stays asleep or awake.
-- It ends a burst in flight just when that still has a frame that's beyond the new window. Setting the size that a device already has changes nothing.
+- A burst in flight ends if it still has a frame that's beyond the new window, and otherwise carries on. Setting the size that a device already has changes nothing.
 
 **Spent frames**
 - No burst is built with a spent frame in it. Building fails with `:spent_frame` just when the device is ready and any of its frames is spent, and so never straight after collecting.
 - `collect_spent` takes every spent frame whose device has no burst in flight, and no other frame. It hands them over once each, with each device's oldest first, and with the right device, number, reason and window start.
 - A frame that's been collected or acknowledged is never in the pool again, and both calls only hand over frames that are in the pool. So no frame is both.
-- A frame starts with no tries used. If its device has `max_tries`, it uses one just when a burst that has it is in flight and is given a reply that doesn't acknowledge it.
+- A frame starts with no tries used. If its device has `max_tries`, it uses one each time that a reply ends a burst that has it, and doesn't acknowledge it. Nothing else uses a try, so a burst that a sleep, a new speed or a smaller window ended uses none.
 - A frame's age counts from the buffer's time when it was queued. That time starts at zero and only `set_time` changes it, which fails just when it would go back.
 
 **Every call**
@@ -158,8 +160,8 @@ The compiler also checks that the package never copies a frame, and that your pr
 
 ### Where the proofs stop
 - They're checked with frames of type Int, and for the calls that the demo makes, `List<u8>`. The package can't look inside a frame, so other types run the same code.
-- They take it that your `release` returns. A frame is "handed over" when it reaches `hand_over` in station.stet. That your own `release` is passed down to there, and then called, is only tested.
-- The radio is yours. Nothing checks that a size, a reply or a time is true.
+- Which frames are handed over, and in what order, is proved. The last step, which calls your `release` with each one, is only tested. The proofs also assume that your `release` returns.
+- The radio is yours. Nothing checks that a size, a reply or a time is true, or that the radio has finished reading a frame that's handed back. A late reply, `drop_oldest` and `disconnect` can each hand back a frame of a burst that's in flight. A sleep, a new speed or a smaller window that ends a burst lets its spent frames be collected at once.
 
 ## What's tested
 The tests compare the package with a plain version (tests/plain.tests) on generated traffic for 3 devices, for 150, and for two buffers that are given each other's handles. That traffic has tries, lifetimes and collecting in it too, and for up to 3 devices, changes of window. There are also examples for the limits and for 2,000 devices. That `set_time` and `collect_spent` stay cheap is only tested, by test/collecting.sh.
