@@ -23,3 +23,26 @@ These look deliberate, but could hurt a user. Each was seen, with 100-byte frame
 Two more were seen, which the owner has already settled:
 - With two buffers that have the same id, one's burst lent the other guest's frame, and its reply released that frame.
 - A 1,500-byte frame at 1,000 kbit/s never fits 2 ms and uses no tries, so with only `max_tries` it holds up its guest for good.
+
+## 2027-01-07, again, at 5d5a125
+**No bug found.** This looked where the review above didn't.
+
+### What was tried
+All but the last was done from a separate program that adds the package.
+- The ticket's seven cases, written out afresh. Each gives the ticket's answer.
+- Misuse: reading a chain or a lent frame after its reply, using the buffer or failing inside `release`, forging or editing a `Burst`, and copying a buffer by `Frozen`, `List.filled` or an array. The compiler refuses each.
+- Frames that have a cleanup: 2.8 million of them, with guests roaming between two radios, refused frames, and buffers dropped with frames in them. Each was cleaned up once. That held too when `release` panicked, or waited past a deadline, in the middle of `acknowledge`, `disconnect` or `collect_spent`.
+- The same roaming traffic as a plain build, a development build, JavaScript and Wasm. All four gave the same digest of their bursts and releases.
+- Four threads that share one buffer through a locked port. Each of 4 million frames came out once.
+- One device taken past sequence number 2^32, with its window changing and a late reply to its first burst repeated all along. No frame was misnumbered, and that reply released nothing.
+- Memory after `new`, for six sizes of frame (see 1 below). Sizes too large to allocate stop the program in `new`, as README.md says.
+- The commit before `set_window_size` against this one. The demo prints the same, and bench/main.stet's best of three runs is at most 7% slower for any load.
+
+### For the owner to decide
+These are beside the four above. Each was seen, with 100-byte frames at 54,000 kbit/s and a 2 ms limit unless it says otherwise.
+
+1. **With large frames that are held inline, `new` reserves memory that the system only supplies later.** Take a pool of 1,024 frames of type `[u8; 11454]`. On Linux, the process has 9.8 MB resident after `new`, and 11.9 MB once the pool is full. With huge pages off, it goes from 4.5 to 11.9 MB, and for 4,096 of `[u8; 65535]`, from 17 to 263 MB. Frames of up to 4,096 bytes showed no such growth. Nothing is allocated after `new`, so the ticket's "all memory is still taken when the buffer is made" holds if taken means allocated. But c1fba95 mended the same thing for frames' times, and a small access point could run short in service and not at its start.
+2. **One wrong time turns lifetimes off until the true time catches up.** Queue two frames for a sleeping phone with a lifetime of 5 s, in a pool of 8, and set the time a year ahead. Both are collected as too old, and each true time then fails with `:earlier_time`. Eight more frames never age, so a day later collecting gives nothing and the pool is full. README.md doesn't say to use a monotonic clock.
+3. **A frame counts as sent once it's in a built burst, even if it was never lent.** Queue A to E, build a burst, and set the speed to 500 kbit/s before calling `chain`. The next burst has just A, marked as a retry. A reply with every bit set then releases all five, though B to E never went on the air. Without the first build, that reply releases only A. So a simulation that passes all ones for "everything arrived" can lose frames, and should pass `burst.frames`.
+4. **A wrong size breaks the airtime limit with no warning.** Queue 64 lists of 1,500 bytes, each with a size of 100. One burst takes them all and says 1,027 us, where it needs 14.3 ms. README.md does say that sizes aren't checked.
+5. **By default, one sleeping phone can shut out everyone.** In a pool of 8, queue eight frames for a sleeping phone that has `max_tries` but no `max_frames` or lifetime. A day later, another guest's frame is refused with `:pool_full`. README.md and NOTES.md both warn of this.
