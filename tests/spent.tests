@@ -2,6 +2,7 @@
 import bursts { Burst, Device, Refused, Speed, Spent, TransmitBuffer }
 
 const speed = Speed { kbit_per_second: 54_000 }
+const slower = Speed { kbit_per_second: 24_000 }
 
 type Letters = TransmitBuffer<Text>
 
@@ -66,7 +67,7 @@ test "only a burst's own reply, while it's in flight, uses a try" {
   buffer.wake(phone)
 
   second = build(edit buffer, phone)
-  buffer.set_speed(phone, Speed { kbit_per_second: 24_000 })
+  buffer.set_speed(phone, slower)
   expect buffer.build_burst(phone, 10us) fails :needs_airtime(75us)
   expect collect(edit buffer).is_empty()
 
@@ -84,6 +85,55 @@ test "a repeated reply uses no try" {
   for _ in 0..3 { expect reply(edit buffer, burst, 0) == "" }
   expect miss(edit buffer, phone) == "A"
   expect buffer.build_burst(phone, 2ms) fails :spent_frame
+}
+
+test "a reply uses a try of its own frames, even after a new speed has ended its burst" {
+  var buffer = Letters.new(8, 1, id: 1)
+  phone = buffer.connect(speed, max_tries: 1)
+  queue(edit buffer, phone, "A")
+  first = build(edit buffer, phone)
+  queue(edit buffer, phone, "B")
+  buffer.set_speed(phone, slower)
+  expect reply(edit buffer, first, 0) == ""
+  expect buffer.build_burst(phone, 2ms) fails :spent_frame
+  expect collect(edit buffer) == [out_of_tries(phone, "A", 0, 1)]
+  second = build(edit buffer, phone)
+  expect spell(buffer, second) == "B" and second.airtime == 75us
+}
+
+test "after a new speed and a failed build, a reply uses one try, however often it's repeated" {
+  var buffer = Letters.new(8, 1, id: 1)
+  phone = buffer.connect(speed, max_tries: 2)
+  queue(edit buffer, phone, "A")
+  first = build(edit buffer, phone)
+  buffer.set_speed(phone, slower)
+  expect buffer.build_burst(phone, 10us) fails :needs_airtime(75us)
+  for _ in 0..2 { expect reply(edit buffer, first, 0) == "" }
+  expect collect(edit buffer).is_empty()
+
+  second = build(edit buffer, phone)
+  buffer.set_speed(phone, speed)
+  expect reply(edit buffer, second, 0) == ""
+  expect collect(edit buffer) == [out_of_tries(phone, "A", 0, 1)]
+}
+
+test "after a new speed, a sleep or another burst still keeps a reply from using a try" {
+  var buffer = Letters.new(8, 1, id: 1)
+  phone = buffer.connect(speed, max_tries: 1)
+  queue(edit buffer, phone, "A")
+  first = build(edit buffer, phone)
+  buffer.set_speed(phone, slower)
+  buffer.sleep(phone)
+  buffer.wake(phone)
+  expect reply(edit buffer, first, 0) == "" and collect(edit buffer).is_empty()
+
+  second = build(edit buffer, phone)
+  buffer.set_speed(phone, speed)
+  third = build(edit buffer, phone)
+  buffer.set_speed(phone, slower)
+  expect reply(edit buffer, second, 0) == "" and collect(edit buffer).is_empty()
+  expect reply(edit buffer, third, 0) == ""
+  expect collect(edit buffer) == [out_of_tries(phone, "A", 0, 1)]
 }
 
 test "a missed frame that a shorter burst leaves out uses no try" {
@@ -196,11 +246,7 @@ test "a sleep or a new speed ends the burst, and so lets its old frames be colle
   buffer.set_speed(phone, speed)
   expect collect(edit buffer).is_empty()
 
-  if each(true, false) {
-    buffer.sleep(phone)
-  } else {
-    buffer.set_speed(phone, Speed { kbit_per_second: 24_000 })
-  }
+  if each(true, false) { buffer.sleep(phone) } else { buffer.set_speed(phone, slower) }
 
   expect collect(edit buffer) == [too_old(phone, "A", 0, 1)] and reply(edit buffer, burst, 1) == ""
 }
@@ -234,6 +280,23 @@ test "a guest who walks out with five frames is sent just 12 bursts" {
   expect sent.join(" ") == "01 01 01 01 23 23 23 23 4 4 4 4"
   expect collected == List.filled_by(5, i => out_of_tries(guest, "{i}", i, i + 1))
   expect buffer.next_ready() is none
+}
+
+test "a guest who walks out is given up on, though the radio changes speed before each reply" {
+  var buffer = Letters.new(8, 1, id: 1), sent = List<Text>(), collected = List<Spent<Text>>()
+  guest = buffer.connect(Speed { kbit_per_second: 6_500 }, max_tries: 4)
+  queue(edit buffer, guest, "01234", 1500)
+  for turn in 0..20 {
+    collected.append(collect(edit buffer))
+    device = buffer.next_ready() else break
+    burst = build(edit buffer, device, 4ms)
+    sent.push(spell(buffer, burst))
+    buffer.set_speed(device, Speed { kbit_per_second: [13_000, 6_500][turn % 2] })
+    expect reply(edit buffer, burst, 0) == ""
+  }
+
+  expect sent.join(" ") == "01 0123 01 0123 23 234 4 4 4"
+  expect collected == List.filled_by(5, i => out_of_tries(guest, "{i}", i, i + 1))
 }
 
 test "the shortest lifetime and the longest are exact, even at the end of time" {

@@ -153,6 +153,21 @@ test "a burst that reaches beyond a smaller window ends, and uses no tries" {
   expect send(edit buffer, laptop) == "A0* C2*"
 }
 
+test "a reply uses tries after a smaller window has ended its burst, even beyond that window" {
+  var buffer = Letters.new(8, 1, id: 1)
+  device = buffer.connect(speed, window_size: 8, max_tries: 1)
+  queue(edit buffer, device, "ABCD")
+  burst = build(edit buffer, device)
+  buffer.set_window_size(device, each(3, 1))
+  expect buffer.chain(burst) fails :burst_over
+  expect buffer.next_ready() == device
+  expect reply(edit buffer, burst, 0b1010) == "BD"
+  expect collect(edit buffer) == [
+    Spent { device, sequence: 0, reason: :out_of_tries, window_start: 2, frame: "A" },
+    Spent { device, sequence: 2, reason: :out_of_tries, window_start: 4, frame: "C" },
+  ]
+}
+
 test "a burst that a smaller window has ended stays over, and no longer holds up collecting" {
   var buffer = Letters.new(8, 1, id: 1)
   laptop = buffer.connect(speed, lifetime: 1ms)
