@@ -1126,6 +1126,10 @@ spec fn Chain.is_retry(self, sequence: Int) -> Bool { has_bit(@retries, sequence
 
 internal spec fn Burst.has(self, sequence: Int) -> Bool { has_bit(@frames, sequence - @start) }
 
+internal spec fn Burst.is_same_as(self, other: Burst) -> Bool {
+  @device == other.device and @number == other.number
+}
+
 // What frame `start + i` takes up on the air, added up for each bit i of the bitmap.
 spec fn bytes_on_air<Frame: Owned>(
   frames: [Stored<Frame>?],

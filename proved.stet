@@ -78,7 +78,7 @@ pub fn ignores_another_radios_guest(
     fails and identical(ours, old ours)
   }
 
-  make_call(edit ours, call)
+  _ = make_call(edit ours, call)
 }
 
 // Whatever happens after a frame is queued, a chain lends nothing else under its number.
@@ -157,6 +157,73 @@ pub fn uses_tries_of_its_own_frames(
   burst = try buffer.build_burst(device, limit)
   make_calls(edit buffer, calls)
   burst
+}
+
+// Of two buffers that are alike, one is given a new speed or window just before a reply, and the
+// other just after it. They're left with the same frames, which have used the same tries.
+pub fn change_and_reply_in_either_order(
+  edit early: TransmitBuffer<Int>,
+  edit late: TransmitBuffer<Int>,
+  change: Call,
+  burst: Burst,
+  reply: u64,
+) {
+  claim if identical(old early, old late) and change is :set_speed(_, _) | :set_window_size(_, _) {
+    every device: Device {
+      identical(early.frames(device), late.frames(device))
+        and every sequence, item in early.frames(device) {
+          item is none or tries_used(early, device, sequence) == tries_used(late, device, sequence)
+        }
+    }
+  }
+
+  _ = make_call(edit early, change) catch _ {}
+  early.acknowledge(burst, reply, (take _) => {}) catch _ {}
+
+  late.acknowledge(burst, reply, (take _) => {}) catch _ {}
+  _ = make_call(edit late, change) catch _ {}
+}
+
+// Whatever happens after a burst is built, a reply to it uses one try of each of its frames that's
+// left, and none of any other frame. It uses none at all if the burst has had a reply already, or
+// if its device has since slept or had another burst built.
+pub fn only_a_first_reply_uses_tries(
+  edit buffer: TransmitBuffer<Int>,
+  device: Device,
+  limit: Duration,
+  calls: [Call],
+  reply: u64,
+) -> ProofOnly<Bool> {
+  claim if succeeds { result }
+
+  burst = buffer.build_burst(device, limit) else return proof_only(true)
+  spec built = buffer
+  spec var is_counted = true
+  for call in calls {
+    invariant buffer.only_moved_on(device, built)
+    invariant if buffer.station(device) is some(station) {
+      is_counted == station.is_in_flight(built.station(device)?.burst_count else 0)
+    }
+
+    next = make_call(edit buffer, call) catch _ { continue }
+    spec has_replied = call is :acknowledge(other, _) and other.is_same_as(burst)
+    spec has_slept = call is :sleep(sleeper) and sleeper == device
+    spec has_built = next?.device == device
+    spec is_counted = is_counted and not has_replied and not has_slept and not has_built
+  }
+
+  spec before = buffer
+  spec uses_tries = is_counted and buffer.station(device)?.max_tries is not none
+  buffer.acknowledge(burst, reply, (take _) => {})
+  proof_only(
+    every owner: Device {
+      every sequence, item in buffer.frames(owner) {
+        used = if uses_tries and owner == device and burst.has(sequence) { 1 } else { 0 }
+        item is none
+          or tries_used(buffer, owner, sequence) == tries_used(before, owner, sequence) + used
+      }
+    }
+  )
 }
 
 // However late a reply comes, its burst is never taken for another buffer's.
@@ -277,11 +344,12 @@ fn make_calls(edit buffer: TransmitBuffer<Int>, calls: [Call]) {
     // What holds across each call holds across them all.
     invariant every device: Device { buffer.only_moved_on(device, old buffer) }
 
-    make_call(edit buffer, call) catch _ {}
+    _ = make_call(edit buffer, call) catch _ {}
   }
 }
 
-fn make_call(edit buffer: TransmitBuffer<Int>, call: Call) {
+// Returns the burst that the call built, if it built one.
+fn make_call(edit buffer: TransmitBuffer<Int>, call: Call) -> Burst? {
   claim every device: Device { buffer.only_moved_on(device, old buffer) }
 
   var released = List<Int>()
@@ -295,11 +363,17 @@ fn make_call(edit buffer: TransmitBuffer<Int>, call: Call) {
     :wake(device) => buffer.wake(device)
     :enqueue(device, size, frame) => buffer.enqueue(device, size, frame)
     :next_ready => _ = buffer.next_ready()
-    :build_burst(device, limit) => _ = buffer.build_burst(device, limit)
+    :build_burst(device, limit) => return buffer.build_burst(device, limit)
     :acknowledge(burst, reply) =>
       buffer.acknowledge(burst, reply, (take frame) => released.push(frame))
     :drop_oldest(device) => _ = buffer.drop_oldest(device)
     :set_time(now) => buffer.set_time(now)
     :collect_spent => buffer.collect_spent((take spent) => released.push(spent.frame))
   }
+
+  none
+}
+
+spec fn tries_used(buffer: TransmitBuffer<Int>, device: Device, sequence: Int) -> Int {
+  if buffer.station(device) is some(station) { station.tries_used(sequence) } else { 0 }
 }

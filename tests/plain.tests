@@ -27,7 +27,9 @@ pub data PlainDevice {
   next_sequence: Int = 0,
   burst_count: Int = 0,
   in_flight: Int? = none,
-  last_sent: List<Int> = [],  // The ids of its latest burst's frames.
+  last_sent: List<Int> = [],      // The ids of its latest burst's frames.
+  answered: List<Int> = [],       // The numbers of the bursts that have had a reply.
+  burst_count_at_sleep: Int = 0,  // How many had been built when it last went to sleep.
   is_asleep: Bool = false,
 }
 
@@ -75,6 +77,7 @@ pub fn PlainDevice.set_window_size(edit self, window_size: Int) {
 pub fn PlainDevice.sleep(edit self) {
   @is_asleep = true
   @in_flight = none
+  @burst_count_at_sleep = @burst_count
 }
 
 fn bytes_of(frames: [PlainFrame]) -> Int { frames.sum(frame => 4 + (frame.size + 3) / 4 * 4) }
@@ -123,8 +126,13 @@ pub fn PlainDevice.acknowledge(edit self, burst: PlainBurst, bitmap: u64) -> Lis
   }
 
   @frames.retain(frame => not released.has(frame.id))
-  if @in_flight == burst.number {
-    @in_flight = none
+  if @in_flight == burst.number { @in_flight = none }
+
+  is_first_reply = not @answered.has(burst.number)
+  has_slept_since = burst.number <= @burst_count_at_sleep
+  has_built_since = burst.number < @burst_count
+  @answered.push(burst.number)
+  if is_first_reply and not has_slept_since and not has_built_since {
     for edit frame in @frames {
       if burst.frames.any(sent => sent.id == frame.id) { frame.tries_used += 1 }
     }
