@@ -1,12 +1,7 @@
 # Notes
 
 ## Open questions
-- **Should a burst in flight outlive a window that has become too small for it?** The ticket for
-  `set_window_size` says that the new size counts at once, and that a burst in flight goes on
-  lending its frames. SPEC.md says that no burst reaches beyond its window (rule 2). They clash when
-  the burst still has a frame to lend that's beyond the new window. There, and only there, rule 2
-  wins, and the burst ends as it does at a new speed. To keep such a burst, rule 2 would have to
-  be only about the window that a burst was built for.
+None.
 
 ## Rules that must always hold
 1. No burst takes longer than its airtime limit at that device's current speed.
@@ -29,6 +24,9 @@
 14. The buffer's time never goes back.
 15. Changing a window never removes, reorders or renumbers a frame.
 16. The first burst that's built after a window is changed is as long as it can be.
+17. A new speed or window just before a burst's reply leaves the same frames, with the same used
+    tries, as one just after it.
+18. A burst uses at most one try of each of its frames, and none of any other frame.
 
 ## Other rules
 - A burst is ahead of its device's window, and so gives `:wrong_buffer` whatever its id, if it
@@ -37,7 +35,6 @@
   goes on naming its device.
 - `max_frames` is optional, so without it a sleeping phone may fill the pool.
 - A frame that's too long for the airtime limit uses no tries, so only a lifetime can make it spent.
-- A reply uses a try only of its own burst's frames, and not of missed ones that the burst left out.
 - A burst stops at the first frame that doesn't fit, even if a smaller one behind it would.
 - A reply may acknowledge a frame from an earlier burst that its own burst left out.
 - Setting the speed or the window size that a device already has, or waking one that's awake,

@@ -79,8 +79,8 @@ A frame is any type of yours, such as a `List<u8>` or the handle of a DMA buffer
 | `next_ready()` | Names the devices that can be sent a burst, in turn. |
 | `build_burst(device, airtime_limit)` | Builds the longest burst that fits, or none if the device has no frames, is asleep or has a burst in flight. If it has a spent frame, this fails with `:spent_frame`. Otherwise, if its first frame can't fit, it fails with `:needs_airtime`, and you can allow more time, raise the speed or drop the frame. After either failure, `next_ready` goes on naming the device. |
 | `chain(burst)` | Lends the frames of a burst that's in flight, in order. |
-| `acknowledge(burst, bitmap, release)` | Releases what arrived, slides the window and ends the burst. **If no reply comes, pass 0**, or the device goes on waiting. Late and repeated replies are safe. |
-| `set_speed(device, speed)`, `sleep(device)`, `wake(device)` | A new speed or a sleep ends the burst in flight. Its frames count as missed, unless its reply still comes. |
+| `acknowledge(burst, bitmap, release)` | Releases what arrived, slides the window and ends the burst. **If no reply comes, pass 0**, or the device goes on waiting. **Reply to a burst before you build that device's next,** or it uses no tries. Late and repeated replies are safe. |
+| `set_speed(device, speed)`, `sleep(device)`, `wake(device)` | A new speed or a sleep ends the burst in flight. Its frames count as missed, unless its reply still comes. That reply uses tries after a new speed, but not after a sleep. |
 | `set_window_size(device, window_size)` | Changes the window to 1 to 64 frames, at once, awake or asleep. The device keeps its frames and all else, and those beyond a smaller window wait until it reaches them. A burst in flight carries on, **unless it still has a frame that's beyond the new window.** Then it ends, as at a new speed. To keep it, make the call after its reply. |
 | `collect_spent(release)` | Hands back the spent frames of every device that has no burst in flight, awake or asleep. Call it before every turn. |
 | `drop_oldest(device)`, `disconnect(device, release)` | Hand back one frame, or all of them. The buffer never drops a frame by itself. |
@@ -91,7 +91,7 @@ A burst's airtime is its speed's preamble (40 us by default), plus its bytes at 
 
 ## Giving up on frames
 Guests walk out of range without a word, and some phones never wake. Without a limit, their frames take up the air or the pool for good. So `connect` takes either or both of these, and by default has neither:
-- **`max_tries`,** from 1 to 255. A frame uses a try when a burst that has it is ended by that burst's own reply, and the reply doesn't acknowledge it. A reply of 0 counts. A burst that a sleep, a new speed or a smaller window ended uses none, and nor does a repeated reply or a failed build.
+- **`max_tries`,** from 1 to 255. A burst's first reply uses a try of each of its frames that it doesn't acknowledge, and a reply of 0 counts. That's so even if a new speed or a smaller window has ended the burst, and for frames that are now beyond the window. The reply uses none if, since the burst was built, the device has gone to sleep or had another burst built. **So reply to a burst before you build that device's next.** A failed build isn't another burst and uses no try, and nor does a repeated reply.
 - **`lifetime`,** any Duration above zero. A frame's age is the buffer's time now, less its time when the frame was queued. Frames age beyond the window too, and while their phone sleeps. **So make a lifetime longer than a phone's usual sleep,** or its frames will be gone when it wakes.
 
 A frame is *spent* once it has used all its tries, or its age has reached the lifetime. It stays in the pool until you take it, and counts in `room`, `frame_count` and `window_start`. A reply can still release it, and `drop_oldest` and `disconnect` still hand it back.
@@ -146,7 +146,8 @@ These hold for any number of devices, and any calls in any order, so long as eac
 - No burst is built with a spent frame in it. Building fails with `:spent_frame` just when the device is ready and any of its frames is spent, and so never straight after collecting.
 - `collect_spent` takes every spent frame whose device has no burst in flight, and no other frame. It hands them over once each, with each device's oldest first, and with the right device, number, reason and window start.
 - A frame that's been collected or acknowledged is never in the pool again, and both calls only hand over frames that are in the pool. So no frame is both.
-- A frame starts with no tries used. If its device has `max_tries`, it uses one each time that a reply ends a burst that has it, and doesn't acknowledge it. Nothing else uses a try, so a burst that a sleep, a new speed or a smaller window ended uses none.
+- A frame starts with no tries used. If its device has `max_tries`, a burst's first reply uses one of each of that burst's frames that it doesn't acknowledge, unless the device has since slept or had another burst built. Nothing else uses a try, so a burst uses at most one of each of its frames, and none of any other frame.
+- A new speed or window just before a reply leaves the same frames, with the same used tries, as one just after it.
 - A frame's age counts from the buffer's time when it was queued. That time starts at zero and only `set_time` changes it, which fails just when it would go back.
 
 **Every call**

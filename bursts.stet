@@ -88,7 +88,7 @@ pub type Burst {
   pub readonly frames: u64,
   pub readonly retries: u64,  // Those that have been sent before.
 
-  number: Int,
+  internal readonly number: Int,
   first_unsent: Sequence,  // No frame from this one on had been sent by the end of this burst.
 }
   claim @start + @frames.bit_width() <= @first_unsent
@@ -119,7 +119,8 @@ pub unique type TransmitBuffer<Frame: Owned> {
   }
   claim every place in @stations {
     if place is some(station) {
-      station.serial <= @connection_count and not (station.is_asleep and station.is_awaiting_reply)
+      station.serial <= @connection_count
+        and if station.is_asleep { station.burst_state is :closed }
     }
   }
   // The deadlines are up to date.
@@ -128,9 +129,9 @@ pub unique type TransmitBuffer<Frame: Owned> {
     @deadlines.by_device[index]
       == if place is some(station) { station.due_at(@pool.ledger[index]) } else { no_deadline }
   }
-  // A frame that's in flight has a try left to use.
+  // A frame has a try left for any reply that would use one.
   claim every place in @stations {
-    if place is some(station) and station.is_awaiting_reply and station.window.held != 0 {
+    if place is some(station) and station.burst_state is not :closed and station.window.held != 0 {
       not station.is_out_of_tries()
     }
   }
@@ -138,7 +139,7 @@ pub unique type TransmitBuffer<Frame: Owned> {
   claim every place in @stations {
     if place is some(station) {
       station.burst_end <= station.window.first_new
-        and if station.is_awaiting_reply {
+        and if station.has_burst_in_flight() {
           station.window.holds_none_outside_before(station.burst_end)
         }
     }
@@ -219,8 +220,8 @@ pub fn TransmitBuffer.window_start(self, device: Device) -> Sequence fails Probl
 // `max_frames` is the most of the pool that it may hold. Without one, a phone that sleeps through a
 // download can fill the pool, and then everyone's frames are refused.
 //
-// A frame is spent once `max_tries` bursts have been ended by replies that say it was missed, or
-// once it has been queued for its `lifetime`, going by `set_time`.
+// A frame is spent once it has used `max_tries` tries, which `acknowledge` counts, or once it has
+// been queued for its `lifetime`, going by `set_time`.
 pub fn TransmitBuffer.connect(
   edit self,
   speed: Speed,
@@ -242,7 +243,7 @@ pub fn TransmitBuffer.connect(
       and station.max_tries == max_tries
       and station.lifetime == lifetime
       and not station.is_asleep
-      and not station.is_awaiting_reply
+      and station.burst_state is :closed
   }
 
   index = @stations.find_where(place => place is none) else fail :too_many_devices
@@ -277,7 +278,8 @@ pub fn TransmitBuffer.disconnect(edit self, device: Device, release: fn(take Fra
 }
 
 // Sets the speed of the device's later bursts. A burst in flight was sized for the old speed, so a
-// change ends it, and its frames count as missed unless its reply still comes.
+// change ends it, and its frames count as missed unless its reply still comes. That reply uses
+// tries as usual, so give it before you build the device's next burst.
 pub fn TransmitBuffer.set_speed(edit self, device: Device, speed: Speed) fails Problem {
   claim fails == ((old self).station(device) is none)
   claim if fails problem { problem == @why_unknown(device) }
@@ -286,12 +288,16 @@ pub fn TransmitBuffer.set_speed(edit self, device: Device, speed: Speed) fails P
     @station(device) == Station {
       ..before,
       speed,
-      is_awaiting_reply: before.is_awaiting_reply and speed == before.speed,
+      burst_state: if before.has_burst_in_flight() and speed != before.speed {
+        :cut_short
+      } else {
+        before.burst_state
+      },
     }
   }
 
   edit station = station_of(edit @stations, @id, device)
-  if speed != station.speed { station.is_awaiting_reply = false }
+  if speed != station.speed { station.burst_state = station.burst_state.ended_early() }
   station.speed = speed
   track(edit @turns, edit @deadlines, device.index, station, @pool)
 }
@@ -318,19 +324,19 @@ pub fn TransmitBuffer.set_window_size(edit self, device: Device, window_size: Wi
         ..before,
         window: after.window,
         backlog: after.backlog,
-        is_awaiting_reply: after.is_awaiting_reply,
+        burst_state: after.burst_state,
       }
   }
 
   // A burst in flight only ends if it has to.
   claim if (old self).station(device) is some(before) {
+    fits = every sequence, item in @frames(device) {
+      item is none or sequence >= before.burst_end or sequence < before.window.start + window_size
+    }
+
     @station(device) is some(after)
-      and after.is_awaiting_reply
-        == (before.is_awaiting_reply and every sequence, item in @frames(device) {
-          item is none
-            or sequence >= before.burst_end
-            or sequence < before.window.start + window_size
-        })
+      and after.burst_state
+        == if before.has_burst_in_flight() and not fits { :cut_short } else { before.burst_state }
   }
 
   claim if (old self).station(device) is some(before) and before.window.size == window_size {
@@ -342,18 +348,19 @@ pub fn TransmitBuffer.set_window_size(edit self, device: Device, window_size: Wi
   track(edit @turns, edit @deadlines, device.index, station, @pool)
 }
 
-// Holds the device's frames until it wakes, and ends any burst in flight as `set_speed` does.
+// Holds the device's frames until it wakes, and ends any burst in flight. A reply to a burst from
+// before the sleep can still release frames, but uses no tries.
 pub fn TransmitBuffer.sleep(edit self, device: Device) fails Problem {
   claim fails == ((old self).station(device) is none)
   claim if fails problem { problem == @why_unknown(device) }
   claim @only_changed(device, old self) and identical(@pool, old @pool)
   claim if (old self).station(device) is some(before) {
-    @station(device) == Station { ..before, is_asleep: true, is_awaiting_reply: false }
+    @station(device) == Station { ..before, is_asleep: true, burst_state: :closed }
   }
 
   edit station = station_of(edit @stations, @id, device)
   station.is_asleep = true
-  station.is_awaiting_reply = false
+  station.burst_state = :closed
   track(edit @turns, edit @deadlines, device.index, station, @pool)
 }
 
@@ -442,7 +449,7 @@ pub fn TransmitBuffer.next_ready(edit self) -> Device? {
 }
 
 // Builds the longest burst that fits the limit and the window, with missed frames first. Returns
-// none if the device has no frames, is asleep or hasn't replied to its last burst.
+// none if the device has no frames, is asleep or has a burst in flight.
 //
 // If the device has a spent frame, this fails with :spent_frame. Otherwise, if not even the first
 // frame fits, it fails with :needs_airtime. Either way it changes nothing.
@@ -530,7 +537,7 @@ pub fn TransmitBuffer.build_burst(edit self, device: Device, airtime_limit: Dura
   station.window.mark_sent(selection.frames)
   station.burst_count += 1
   station.burst_end = station.window.start + selection.frames.bit_width()
-  station.is_awaiting_reply = true
+  station.burst_state = :in_flight
   track(edit @turns, edit @deadlines, device.index, station, @pool)
   Burst {
     device,
@@ -553,7 +560,7 @@ pub fn TransmitBuffer.chain(self, burst: Burst) -> Chain<Frame> fails Problem {
   claim succeeds
     == (@burst_refusal(burst) is none
       and @station(burst.device) is some(station)
-      and station.is_awaiting_reply
+      and station.has_burst_in_flight()
       and station.burst_count == burst.number)
   claim if fails problem { problem == (@burst_refusal(burst) else :burst_over) }
 
@@ -581,8 +588,11 @@ pub fn TransmitBuffer.chain(self, burst: Burst) -> Chain<Frame> fails Problem {
 }
 
 // Takes the reply to a burst, in which bit i is set if frame `burst.start + i` has arrived. Each of
-// those frames goes to `release`, oldest first. The burst's others count as missed, and if it was
-// still in flight, each uses a try. If no reply came, pass 0.
+// those frames goes to `release`, oldest first. The burst's others count as missed. If no reply
+// came, pass 0.
+//
+// A burst's first reply uses a try of each missed frame, even if a new speed or a smaller window
+// has ended the burst. It uses none if the device has since slept or had another burst built.
 //
 // A reply that's late or repeated is safe. It releases what it newly acknowledges, and doesn't end
 // a later burst. Bits for frames that hadn't been sent by the end of its burst are ignored.
@@ -596,8 +606,8 @@ pub fn TransmitBuffer.acknowledge(edit self, burst: Burst, bitmap: u64, release:
   claim if succeeds and (old self).station(burst.device) is some(before) {
     @station(burst.device) is some(after)
       and after.has_settings_of(before)
-      and after.is_awaiting_reply
-        == (before.is_awaiting_reply and burst.number != before.burst_count)
+      and after.burst_state
+        == if burst.number == before.burst_count { :closed } else { before.burst_state }
   }
 
   // A frame leaves the pool if it was sent and is acknowledged, and otherwise stays as it is.
@@ -625,9 +635,9 @@ pub fn TransmitBuffer.acknowledge(edit self, burst: Burst, bitmap: u64, release:
       }
   }
 
-  // If this ends the burst, each of its frames that's left uses a try, and no other frame does.
+  // If this closes the burst, each of its frames that's left uses a try, and no other frame does.
   claim if succeeds and (old self).station(burst.device) is some(before) {
-    is_counted = before.max_tries is not none and before.is_in_flight(burst.number)
+    is_counted = before.max_tries is not none and before.awaits_reply_to(burst.number)
     @station(burst.device) is some(after)
       and every sequence in after.window.start..after.next_sequence() {
         after.tries_used(sequence)
@@ -637,14 +647,14 @@ pub fn TransmitBuffer.acknowledge(edit self, burst: Burst, bitmap: u64, release:
 
   edit station = station_of(edit @stations, @id, burst.device)
   if not fits_history(burst, station) { fail :wrong_buffer }
-  ends_burst = station.is_in_flight(burst.number)
-  if ends_burst { station.is_awaiting_reply = false }
+  is_awaited = station.awaits_reply_to(burst.number)
+  if is_awaited { station.burst_state = :closed }
   arrived = burst.arrivals(bitmap, station.window)
   proof arrivals_are_in_the_pool(old self, burst, bitmap, arrived)
   station.release(edit @pool, edit @backlogs, arrived, release)
   proof no_more_tries_than_before(station, (old self).station(burst.device))
   spec released = station
-  if ends_burst and station.max_tries is not none { station.window.use_try_before(burst.end()) }
+  if is_awaited and station.max_tries is not none { station.window.use_try_before(burst.end()) }
   proof tries_move_no_frame(released, station, @pool, @backlogs)  // This saves a long search.
   track(edit @turns, edit @deadlines, burst.device.index, station, @pool)
 }
@@ -917,7 +927,7 @@ internal spec fn TransmitBuffer.only_moved_on(
     and now.window.first_new >= was.window.first_new
     and now.burst_count >= was.burst_count
     and (not now.is_in_flight(was.burst_count)
-      or (was.is_awaiting_reply and now.speed == was.speed and now.burst_end == was.burst_end))
+      or (was.has_burst_in_flight() and now.speed == was.speed and now.burst_end == was.burst_end))
     and @frames(device).size >= before.frames(device).size
     and every sequence, item in before.frames(device) {
       @frames(device)[sequence] is none or identical(@frames(device)[sequence], item)
@@ -945,7 +955,7 @@ spec fn TransmitBuffer.keeps_settings(self, device: Device, before: TransmitBuff
     some(was) => @station(device) is some(now)
       and now.has_settings_of(was)
       and now.keeps_tries_of(was)
-      and now.is_awaiting_reply == was.is_awaiting_reply
+      and now.burst_state == was.burst_state
     none => @station(device) is none
   }
 }
@@ -954,7 +964,7 @@ spec fn TransmitBuffer.keeps_settings(self, device: Device, before: TransmitBuff
 spec fn TransmitBuffer.is_due(self, device: Device) -> Bool {
   @station(device) is some(station)
     and not station.is_asleep
-    and not station.is_awaiting_reply
+    and not station.has_burst_in_flight()
     and any item in @frames(device) { item is not none }
 }
 
@@ -970,7 +980,7 @@ spec fn TransmitBuffer.has_spent_frame(self, device: Device) -> Bool {
 // It's spent, and its device has no burst in flight.
 internal spec fn TransmitBuffer.is_collectable(self, device: Device, sequence: Int) -> Bool {
   @station(device) is some(station)
-    and not station.is_awaiting_reply
+    and not station.has_burst_in_flight()
     and @why_spent(device, sequence) is not none
 }
 
@@ -1060,7 +1070,7 @@ spec fn TransmitBuffer.has_just_sent(self, burst: Burst, before: TransmitBuffer<
       window: now.window,
       burst_count: burst.number,
       burst_end: burst.end(),
-      is_awaiting_reply: true,
+      burst_state: :in_flight,
     }
     and now.window.size == was.window.size
     and now.keeps_tries_of(was)
@@ -1125,10 +1135,6 @@ internal spec fn Chain.to_lend(self, sequence: Int) -> Stored<Frame>? {
 spec fn Chain.is_retry(self, sequence: Int) -> Bool { has_bit(@retries, sequence - @window.start) }
 
 internal spec fn Burst.has(self, sequence: Int) -> Bool { has_bit(@frames, sequence - @start) }
-
-internal spec fn Burst.is_same_as(self, other: Burst) -> Bool {
-  @device == other.device and @number == other.number
-}
 
 // What frame `start + i` takes up on the air, added up for each bit i of the bitmap.
 spec fn bytes_on_air<Frame: Owned>(

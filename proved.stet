@@ -159,29 +159,26 @@ pub fn uses_tries_of_its_own_frames(
   burst
 }
 
+pub type Change = speed(Device, Speed) | window_size(Device, WindowSize)
+
 // Of two buffers that are alike, one is given a new speed or window just before a reply, and the
 // other just after it. They're left with the same frames, which have used the same tries.
 pub fn change_and_reply_in_either_order(
   edit early: TransmitBuffer<Int>,
   edit late: TransmitBuffer<Int>,
-  change: Call,
+  change: Change,
   burst: Burst,
   reply: u64,
 ) {
-  claim if identical(old early, old late) and change is :set_speed(_, _) | :set_window_size(_, _) {
-    every device: Device {
-      identical(early.frames(device), late.frames(device))
-        and every sequence, item in early.frames(device) {
-          item is none or tries_used(early, device, sequence) == tries_used(late, device, sequence)
-        }
-    }
+  claim if identical(old early, old late) {
+    every device: Device { are_alike(early, late, device) }
   }
 
-  _ = make_call(edit early, change) catch _ {}
-  early.acknowledge(burst, reply, (take _) => {}) catch _ {}
+  make_change(edit early, change) catch _ {}
+  make_reply(edit early, burst, reply) catch _ {}
 
-  late.acknowledge(burst, reply, (take _) => {}) catch _ {}
-  _ = make_call(edit late, change) catch _ {}
+  make_reply(edit late, burst, reply) catch _ {}
+  make_change(edit late, change) catch _ {}
 }
 
 // Whatever happens after a burst is built, a reply to it uses one try of each of its frames that's
@@ -202,11 +199,12 @@ pub fn only_a_first_reply_uses_tries(
   for call in calls {
     invariant buffer.only_moved_on(device, built)
     invariant if buffer.station(device) is some(station) {
-      is_counted == station.is_in_flight(built.station(device)?.burst_count else 0)
+      is_counted == station.awaits_reply_to(burst.number)
     }
 
     next = make_call(edit buffer, call) catch _ { continue }
-    spec has_replied = call is :acknowledge(other, _) and other.is_same_as(burst)
+    spec has_replied =
+      call is :acknowledge(other, _) and other.device == device and other.number == burst.number
     spec has_slept = call is :sleep(sleeper) and sleeper == device
     spec has_built = next?.device == device
     spec is_counted = is_counted and not has_replied and not has_slept and not has_built
@@ -214,7 +212,11 @@ pub fn only_a_first_reply_uses_tries(
 
   spec before = buffer
   spec uses_tries = is_counted and buffer.station(device)?.max_tries is not none
-  buffer.acknowledge(burst, reply, (take _) => {})
+  prove every sequence, item in buffer.frames(device) {
+    item is none or (sequence < burst.end()) == burst.has(sequence)
+  }
+
+  make_reply(edit buffer, burst, reply)
   proof_only(
     every owner: Device {
       every sequence, item in buffer.frames(owner) {
@@ -352,6 +354,24 @@ fn make_calls(edit buffer: TransmitBuffer<Int>, calls: [Call]) {
 fn make_call(edit buffer: TransmitBuffer<Int>, call: Call) -> Burst? {
   claim every device: Device { buffer.only_moved_on(device, old buffer) }
 
+  // Only a build starts a burst, and only its reply or a sleep closes it.
+  claim every device: Device {
+    if (old buffer).station(device) is some(before) and buffer.station(device) is some(after) {
+      if succeeds and result?.device == device {
+        after.burst_count > before.burst_count
+      } else {
+        is_closing = succeeds and match call {
+          :acknowledge(burst, _) => burst.device == device and burst.number == before.burst_count
+          :sleep(sleeper) => sleeper == device
+          else => false
+        }
+
+        after.burst_count == before.burst_count
+          and (after.burst_state is :closed) == (before.burst_state is :closed or is_closing)
+      }
+    }
+  }
+
   var released = List<Int>()
   match call {
     :connect(speed, window_size, max_frames, max_tries, lifetime) =>
@@ -376,4 +396,51 @@ fn make_call(edit buffer: TransmitBuffer<Int>, call: Call) -> Burst? {
 
 spec fn tries_used(buffer: TransmitBuffer<Int>, device: Device, sequence: Int) -> Int {
   if buffer.station(device) is some(station) { station.tries_used(sequence) } else { 0 }
+}
+
+// A change keeps all that a reply goes by.
+fn make_change(edit buffer: TransmitBuffer<Int>, change: Change) {
+  claim every device: Device { are_alike(buffer, old buffer, device) }
+  claim every device: Device {
+    match (old buffer).station(device) {
+      some(before) => buffer.station(device) is some(after)
+        and after.max_tries == before.max_tries
+        and after.burst_count == before.burst_count
+        and (after.burst_state is :closed) == (before.burst_state is :closed)
+        and after.window.start == before.window.start
+        and after.window.first_new == before.window.first_new
+      none => buffer.station(device) is none
+    }
+  }
+
+  claim buffer.id == old buffer.id
+
+  match change {
+    :speed(device, speed) => buffer.set_speed(device, speed)
+    :window_size(device, size) => buffer.set_window_size(device, size)
+  }
+}
+
+// Its claim is `acknowledge`'s about tries, but for every frame in the pool.
+fn make_reply(edit buffer: TransmitBuffer<Int>, burst: Burst, reply: u64) {
+  spec is_counted = (old buffer).station(burst.device) is some(before)
+    and before.max_tries is not none
+    and before.awaits_reply_to(burst.number)
+  claim every device: Device {
+    every sequence, item in buffer.frames(device) {
+      is_used = succeeds and is_counted and device == burst.device and sequence < burst.end()
+      item is none
+        or tries_used(buffer, device, sequence)
+          == tries_used(old buffer, device, sequence) + if is_used { 1 } else { 0 }
+    }
+  }
+
+  buffer.acknowledge(burst, reply, (take _) => {})
+}
+
+spec fn are_alike(one: TransmitBuffer<Int>, other: TransmitBuffer<Int>, device: Device) -> Bool {
+  identical(one.frames(device), other.frames(device))
+    and every sequence, item in one.frames(device) {
+      item is none or tries_used(one, device, sequence) == tries_used(other, device, sequence)
+    }
 }

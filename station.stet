@@ -12,6 +12,17 @@ pub type Lifetime = Duration where it > 0s
 
 pub type SpentReason = out_of_tries | too_old
 
+// What has become of a device's latest burst. Until it's closed, a reply to it uses tries.
+pub type BurstState =
+  | in_flight
+  | cut_short  // A new speed or a smaller window has ended it, and it has had no reply.
+  | closed     // It has had a reply, the device has slept since, or there's been no burst yet.
+
+// The state once a new speed or a smaller window has ended the burst, if it was in flight.
+pub fn BurstState.ended_early(self) -> BurstState {
+  if self is :in_flight { :cut_short } else { self }
+}
+
 // The backlog has the frames that are beyond the window. It's empty whenever the window has room.
 pub data Station {
   serial: Int,
@@ -23,7 +34,7 @@ pub data Station {
   backlog: Queue,
   burst_count: Int = 0,
   burst_end: Sequence = 0,  // The number after that of its latest burst's last frame.
-  is_awaiting_reply: Bool = false,
+  burst_state: BurstState = :closed,
   is_asleep: Bool = false,
 }
 
@@ -33,12 +44,19 @@ pub fn Station.is_full(self) -> Bool { @max_frames is some(limit) and @frame_cou
 
 // Whether it has frames, and may be sent them now.
 pub fn Station.is_ready(self) -> Bool {
-  @window.held != 0 and not @is_awaiting_reply and not @is_asleep
+  @window.held != 0 and not @has_burst_in_flight() and not @is_asleep
 }
+
+pub fn Station.has_burst_in_flight(self) -> Bool { @burst_state is :in_flight }
 
 // Whether this is its latest burst, and nothing has ended that yet.
 pub fn Station.is_in_flight(self, burst_number: Int) -> Bool {
-  @is_awaiting_reply and burst_number == @burst_count
+  @has_burst_in_flight() and burst_number == @burst_count
+}
+
+// Whether a reply to this burst would count as a try, even if the burst is no longer in flight.
+pub fn Station.awaits_reply_to(self, burst_number: Int) -> Bool {
+  @burst_state is not :closed and burst_number == @burst_count
 }
 
 pub fn Station.has_limits(self) -> Bool { @max_tries is not none or @lifetime is not none }
@@ -65,7 +83,7 @@ internal fn Station.deadline<Frame: Owned>(self, pool: Pool<Frame>) -> Deadline 
   proved require @finds_its_oldest(pool)
   claim result == @due_at(pool.ledger[@backlog.id])
 
-  if @window.held == 0 or @is_awaiting_reply { return no_deadline }
+  if @window.held == 0 or @has_burst_in_flight() { return no_deadline }
   if @is_out_of_tries() { return 0 }
   lifetime = @lifetime else return no_deadline
   @time_of_oldest(pool).micros() + lifetime.micros()
@@ -109,7 +127,7 @@ internal fn Station.set_window_size(edit self, edit backlogs: Backlogs, size: Wi
   claim if size == old @window.size { @window == old @window and @backlog == old @backlog }
 
   @window.set_size(size)
-  if @window.has_outside_before(@burst_end) { @is_awaiting_reply = false }
+  if @window.has_outside_before(@burst_end) { @burst_state = @burst_state.ended_early() }
   @refill(edit backlogs)
 }
 
@@ -289,14 +307,9 @@ fn Station.refill(edit self, edit backlogs: Backlogs) {
   }
 }
 
-// Whether it differs only in which frames it has, and whether it's awaiting a reply.
+// Whether it differs only in which frames it has, and in its latest burst's state.
 pub spec fn Station.has_settings_of(self, before: Station) -> Bool {
-  self == Station {
-    ..before,
-    window: @window,
-    backlog: @backlog,
-    is_awaiting_reply: @is_awaiting_reply,
-  }
+  self == Station { ..before, window: @window, backlog: @backlog, burst_state: @burst_state }
     and @window.size == before.window.size
     and @window.first_new == before.window.first_new
 }
@@ -331,7 +344,7 @@ pub spec fn Station.why_spent<Frame: Owned>(
 
 // What `deadline` returns, going by the ledger.
 pub spec fn Station.due_at<Frame: Owned>(self, frames: [Stored<Frame>?]) -> Int {
-  if @window.held == 0 or @is_awaiting_reply { return no_deadline }
+  if @window.held == 0 or @has_burst_in_flight() { return no_deadline }
   if @is_out_of_tries() { return 0 }
   if @lifetime is some(lifetime) and frames.get(@window.start) is some(some(oldest)) {
     oldest.queued_at.micros() + lifetime.micros()

@@ -57,7 +57,7 @@ test "a frame gets just as many tries as its device was given" {
   expect buffer.next_ready() == phone
 }
 
-test "only a burst's own reply, while it's in flight, uses a try" {
+test "a sleep, a new speed, a failed build and a reply to an earlier burst use no try" {
   var buffer = Letters.new(8, 1, id: 1)
   phone = buffer.connect(speed, max_tries: 1)
   queue(edit buffer, phone, "A")

@@ -136,9 +136,9 @@ test "a guest who has gone, or is another radio's, can't change our guest's wind
   expect send(edit buffer, laptop) == "A0 B1"
 }
 
-test "a burst that reaches beyond a smaller window ends, and uses no tries" {
+test "a burst that reaches beyond a smaller window ends, and its missed frames are sent again" {
   var buffer = Letters.new(8, 1, id: 1)
-  laptop = buffer.connect(speed, max_tries: 1)
+  laptop = buffer.connect(speed, max_tries: 2)
   queue(edit buffer, laptop, "ABCD")
   burst = build(edit buffer, laptop)
   buffer.set_window_size(laptop, each(64, 4))
