@@ -1,5 +1,6 @@
 #!/bin/sh
-# Once a buffer is made its memory is resident, so using all of it adds less than 1 MB.
+# Once a buffer is made its memory is resident, so using all of it adds less than 1 MB, whatever
+# its frames and its sizes are.
 set -eu
 
 if [ ! -r /proc/self/smaps_rollup ] || ! command -v python3 > /dev/null; then
@@ -27,25 +28,41 @@ fn resident_kb() -> Int {
   line.words().get(1)?.to_int() else panic("no number")
 }
 
-fn fill<Frame: Owned + Copy>(frame: Frame, pool_size: Int) -> Int {
-  var buffer = TransmitBuffer<Frame>.new(pool_size, 1, id: 1)
+// Uses every place for a device, every slot and its time, and the backlogs beyond the windows.
+fn fill<Frame: Owned + Copy>(frame: Frame, pool_size: Int, device_count: Int) -> Int {
+  var buffer = TransmitBuffer<Frame>.new(pool_size, device_count, id: 1)
   before = resident_kb()
-  phone = buffer.connect(Speed { kbit_per_second: 54_000 })
-  for _ in 0..pool_size { buffer.enqueue(phone, 100, frame) catch _ { panic("it had room") } }
+  for i in 0..device_count {
+    phone = buffer.connect(Speed { kbit_per_second: 54_000 }, 1, lifetime: 1ms)
+    for _ in 0..buffer.room() / (device_count - i) {
+      buffer.enqueue(phone, 100, frame) catch _ { panic("it had room") }
+    }
+  }
+
   growth = resident_kb() - before
-  buffer.disconnect(phone, (take _) => {})
+  if buffer.room() != 0 { panic("the pool isn't full") }
+  buffer.set_time(1ms)
+  buffer.collect_spent((take _) => {})
   growth
 }
 
+data Packet { header: Int, body: [u8; 20_000]?, options: List<u8> }
+type Message = beacon | short(Text) | long([u64; 2000])
+
 fn main() -> u8 {
-  name = "{Env.args()[0]}"
-  growth = match name {
-    "page" => fill([u8(1); 4096], 4096)
-    "largest" => fill([u8(1); 11_454], 4096)
-    else => panic("no such case")
+  [kind, pool_size, device_count] = Env.args() else panic("it takes three arguments")
+  slots = pool_size.to_int() else panic("not a number")
+  devices = device_count.to_int() else panic("not a number")
+  growth = match "{kind}" {
+    "number" => fill(1, slots, devices)
+    "4096" => fill([u8(1); 4096], slots, devices)
+    "11454" => fill([u8(1); 11_454], slots, devices)
+    "record" => fill(Packet { header: 1, body: [u8(1); 20_000], options: [] }, slots, devices)
+    "variant" => fill(Message.long([1; 2000]), slots, devices)
+    else => panic("no such kind of frame")
   }
 
-  Console.print("{name}: grew by {growth} KB")
+  Console.print("frame {kind}, {slots} slots, {devices} devices: grew by {growth} KB")
   if growth * 1024 < 1_000_000 { 0 } else { 1 }
 }
 END
@@ -61,5 +78,10 @@ os.execv(sys.argv[1], sys.argv[1:])' "$@"
 
 # Each has its own process, so that it can't reuse memory that another has made resident.
 status=0
-for name in page largest; do without_huge_pages ./fill "$name" || status=1; done
+for kind in number 4096 11454 record variant; do
+  for sizes in "4096 1" "1001 7" "4096 20000"; do
+    without_huge_pages ./fill $kind $sizes || status=1
+  done
+done
+without_huge_pages ./fill number 1000000 2000 || status=1
 exit "$status"
