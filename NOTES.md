@@ -12,7 +12,8 @@ None.
    acknowledged or the caller takes it back. A buffer can't be copied either.
 6. Nothing is sent to a sleeping phone, and its frames are all there when it wakes, except for
    spent ones that the caller has collected.
-7. The pool never grows. A frame that doesn't fit is handed back.
+7. The pool never grows, and its memory is resident once the buffer is made. A frame that doesn't
+   fit is handed back.
 8. A call for one device leaves the others alone, and a call that fails changes nothing.
 9. A device's window start never goes back. No frame before it is still in the pool, and a burst
    that's built now starts exactly there.

@@ -72,7 +72,7 @@ A frame is any type of yours, such as a `List<u8>` or the handle of a DMA buffer
 
 | Call | What it does |
 |-|-|
-| `new(pool_size, max_devices, id)` | Takes all the memory that the buffer will use. The `id` is any Int that no other buffer has had. |
+| `new(pool_size, max_devices, id)` | Takes all the memory that the buffer will use, and writes to it so that it's resident. Memory that a frame points to, such as a List's items, is yours. The `id` is any Int that no other buffer has had. |
 | `connect(speed, window_size, max_frames, max_tries, lifetime)` | Adds a device. The window is 1 to 64 frames, and 64 by default. Give `max_frames`, or one sleeping phone can fill the pool. The last two are the limits under "Giving up on frames". |
 | `set_time(now)` | Sets the buffer's time, a Duration that starts at zero. Call it before you queue. The same time again is fine, and an earlier one fails with `:earlier_time`. |
 | `enqueue(device, size, frame)` | Queues a frame, or fails with `Refused`, which hands it back. |
@@ -165,7 +165,7 @@ The compiler also checks that the package never copies a frame, and that your pr
 - The radio is yours. Nothing checks that a size, a reply or a time is true, or that the radio has finished reading a frame that's handed back. A late reply, `drop_oldest` and `disconnect` can each hand back a frame of a burst that's in flight. A sleep, a new speed or a smaller window that ends a burst lets its spent frames be collected at once.
 
 ## What's tested
-The tests compare the package with a plain version (tests/plain.tests) on generated traffic for 3 devices, for 150, and for two buffers that are given each other's handles. That traffic has tries, lifetimes and collecting in it too, and for up to 3 devices, changes of window. There are also examples for the limits and for 2,000 devices. That `set_time` and `collect_spent` stay cheap is only tested, by test/collecting.sh.
+The tests compare the package with a plain version (tests/plain.tests) on generated traffic for 3 devices, for 150, and for two buffers that are given each other's handles. That traffic has tries, lifetimes and collecting in it too, and for up to 3 devices, changes of window. There are also examples for the limits and for 2,000 devices. That `set_time` and `collect_spent` stay cheap is only tested, by test/collecting.sh. So is that a new buffer's memory is resident, by test/memory.sh, for native builds on Linux with huge pages off.
 
 ## Checked at run time
 - A `FrameSize`, a `Speed`, a `window_size`, a `max_tries`, a `lifetime` or another argument outside its type's range panics.

@@ -160,7 +160,7 @@ pub unique type TransmitBuffer<Frame: Owned> {
     if fails { identical(self, old self) }
   }
 
-// Takes all the memory that the buffer will ever use.
+// Takes all the memory that the buffer will ever use, and writes to it so that it's resident.
 //
 // The id is how it tells its own devices and bursts from another buffer's. So each buffer needs its
 // own, even one that's made to replace another.

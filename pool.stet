@@ -71,7 +71,7 @@ pub fn Pool.new(capacity: PoolSize, _device_count: Size) -> Pool<Frame> {
   claim every frames in result.ledger { frames.size == 0 }
 
   Pool {
-    slots: List<Frame?>.filled_by(capacity, _ => none),
+    slots: resident_slots<Frame>(capacity),
     vacant: List.filled_by(capacity, i => u32(capacity - 1 - i)),
     room: capacity,
     now: 0s,
@@ -79,6 +79,19 @@ pub fn Pool.new(capacity: PoolSize, _device_count: Size) -> Pool<Frame> {
     ledger: proof_only(range_list(0, _device_count).map(_ => no_frames<Frame>())),
     owners: proof_only(range_list(0, capacity).map(_ => Owner { index: 0, sequence: 0 })),
   }
+}
+
+// Returns empty slots whose memory has all been written, since the system may not supply a page
+// until then. Storing none only writes a tag, which misses most of a large frame's pages, but
+// moving a slot writes all of it. test/memory.sh checks that the compiler keeps these moves.
+fn resident_slots<Frame: Owned>(count: PoolSize) -> List<Frame?> {
+  claim result.size == count and every slot in result { slot is none }
+
+  // Reversing an odd number would leave the middle one where it is.
+  var slots = List<Frame?>.filled_by(count.round_up(2), _ => none)
+  slots.reverse()
+  slots.truncate(count)
+  slots
 }
 
 internal fn Pool.set_time(edit self, now: Duration) {
