@@ -70,6 +70,8 @@ a burst of 42 us
 
 A frame is any type of yours, such as a `List<u8>` or the handle of a DMA buffer, so long as it isn't `must finish`. You give its size in bytes. It's moved in once, lent to each burst and moved out once. The buffer can't be copied either, so pass it with `edit`.
 
+**Don't reuse a frame until the radio has finished every burst that it was lent to,** whichever call hands it back. Only the radio knows when that is. A late reply can release a frame that a later burst has on the air, and `drop_oldest`, `disconnect` and `collect_spent` can hand one back too. A DMA buffer that's refilled then could send one guest's data to another.
+
 | Call | What it does |
 |-|-|
 | `new(pool_size, max_devices, id)` | Takes all the memory that the buffer will use, and writes to it so that it's resident. Memory that a frame points to, such as a List's items, is yours. The `id` is any Int that no other buffer has had. |
@@ -79,7 +81,7 @@ A frame is any type of yours, such as a `List<u8>` or the handle of a DMA buffer
 | `next_ready()` | Names the devices that can be sent a burst, in turn. |
 | `build_burst(device, airtime_limit)` | Builds the longest burst that fits, or none if the device has no frames, is asleep or has a burst in flight. If it has a spent frame, this fails with `:spent_frame`. Otherwise, if its first frame can't fit, it fails with `:needs_airtime`, and you can allow more time, raise the speed or drop the frame. After either failure, `next_ready` goes on naming the device. |
 | `chain(burst)` | Lends the frames of a burst that's in flight, in order. |
-| `acknowledge(burst, bitmap, release)` | Releases what arrived, slides the window and ends the burst. **If no reply comes, pass 0**, or the device goes on waiting. **Reply to a burst before you build that device's next,** or it uses no tries. Late and repeated replies are safe. |
+| `acknowledge(burst, bitmap, release)` | Releases what arrived, slides the window and ends the burst. **If no reply comes, pass 0**, or the device goes on waiting. **Reply to a burst before you build that device's next,** or it uses no tries. A late or repeated reply releases just the frames that it newly acknowledges, and never ends a later burst. It can release frames that a later burst has on the air. |
 | `set_speed(device, speed)`, `sleep(device)`, `wake(device)` | A new speed or a sleep ends the burst in flight. Its frames count as missed, unless its reply still comes. That reply uses tries after a new speed, but not after a sleep. |
 | `set_window_size(device, window_size)` | Changes the window to 1 to 64 frames, at once, awake or asleep. The device keeps its frames and all else, and those beyond a smaller window wait until it reaches them. A burst in flight carries on, **unless it still has a frame that's beyond the new window.** Then it ends, as at a new speed. To keep it, make the call after its reply. |
 | `collect_spent(release)` | Hands back the spent frames of every device that has no burst in flight, awake or asleep. Call it before every turn. |

@@ -2,6 +2,8 @@
 // fit an airtime limit, and builds the next burst around the frames that a reply says were missed.
 //
 // A Frame is any type of yours. It's moved in once, lent to each burst and moved out once.
+// Whichever call hands it back, don't reuse it until the radio has finished every burst that it was
+// lent to.
 
 pub module
 
@@ -594,8 +596,10 @@ pub fn TransmitBuffer.chain(self, burst: Burst) -> Chain<Frame> fails Problem {
 // A burst's first reply uses a try of each missed frame, even if a new speed or a smaller window
 // has ended the burst. It uses none if the device has since slept or had another burst built.
 //
-// A reply that's late or repeated is safe. It releases what it newly acknowledges, and doesn't end
-// a later burst. Bits for frames that hadn't been sent by the end of its burst are ignored.
+// A reply that's late or repeated releases what it newly acknowledges, and doesn't end a later
+// burst. That burst may have those frames on the air, so don't reuse one until the radio is done.
+//
+// Bits for frames that hadn't been sent by the end of its burst are ignored.
 pub fn TransmitBuffer.acknowledge(edit self, burst: Burst, bitmap: u64, release: fn(take Frame))
     fails Problem {
   claim if (old self).may_have_built(burst) and fails problem { problem != :wrong_buffer }

@@ -96,6 +96,20 @@ test "a late reply takes its frames out of the burst in flight" {
   expect reply(edit buffer, second, 0b111) == "bc"
 }
 
+test "a burst that a late reply has emptied is still in flight until its own reply" {
+  var buffer = Letters.new(8, 1, id: 1)
+  phone = buffer.connect(Speed { kbit_per_second: 54_000 })
+  for letter in ["a", "b"] { buffer.enqueue(phone, 100, letter) }
+  first = build(edit buffer, phone, 2ms)
+  expect reply(edit buffer, first, 0) == ""
+  second = build(edit buffer, phone, 2ms)
+  buffer.enqueue(phone, 100, "c")
+  expect spell(buffer, second) == "AB" and reply(edit buffer, first, 0b11) == "ab"
+  expect spell(buffer, second) == "" and buffer.next_ready() is none
+  expect reply(edit buffer, second, each(0, 0b11)) == "" and buffer.next_ready() == phone
+  expect spell_next(edit buffer, phone, 2ms) == "c"
+}
+
 test "a frame that's too long for the limit is reported, and isn't overtaken" {
   var buffer = Letters.new(8, 1, id: 1)
   phone = buffer.connect(slow)
