@@ -37,7 +37,6 @@ None.
 - `max_frames` is optional, so without it a sleeping phone may fill the pool.
 - A frame that's too long for the airtime limit uses no tries, so only a lifetime can make it spent.
 - A burst stops at the first frame that doesn't fit, even if a smaller one behind it would.
-- A reply may acknowledge a frame from an earlier burst that its own burst left out.
 - Setting the speed or the window size that a device already has, or waking one that's awake,
   changes nothing.
 - A missed frame that's beyond a smaller window waits until the window reaches it, and is then sent

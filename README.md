@@ -89,6 +89,8 @@ A frame is any type of yours, such as a `List<u8>` or the handle of a DMA buffer
 | `window_start(device)` | Gives the sequence number of the device's oldest frame in the pool, or if it has none, the number that its next frame will get. **Send this to the guest after `drop_oldest`,** as in a Block Ack Request, or if it's asleep, when it wakes. There are no empty bursts, so otherwise it may wait for good for the dropped frame. |
 | `room()`, `frame_count(device)` | Count the pool's free slots, and a device's frames. |
 
+**A frame counts as sent once it's in a built burst,** whether or not you put that burst on the air. From then on it's marked as a retry, and a reply to that burst or a later one can release it, even if the later one left it out. So to say that everything arrived, **reply with `burst.frames`,** and not with every bit set.
+
 A burst's airtime is its speed's preamble (40 us by default), plus its bytes at that speed, rounded up to a microsecond. Each frame takes a 4-byte delimiter and is padded to a multiple of 4, as in an 802.11 A-MPDU. The wait for the channel and the reply aren't counted. Sequence numbers start at 0 and, unlike 802.11's, never wrap.
 
 ## Giving up on frames
@@ -132,7 +134,7 @@ These hold for any number of devices, and any calls in any order, so long as eac
 
 **Frames**
 - `chain` lends just the burst's own frames that are still in the pool, once each and in order. Each is the frame that was queued for that device under that number, with its size.
-- However late a reply is, it takes out of the pool exactly the frames that it acknowledges, ignoring any that hadn't been sent by the end of its burst. They're handed over once each and oldest first, and never come back, so they can't be sent or released again.
+- However late a reply is, it takes out of the pool exactly the frames that it acknowledges, ignoring any that weren't in its burst or one built earlier. They're handed over once each and oldest first, and never come back, so they can't be sent or released again.
 - `disconnect` hands over all of a device's frames in order, and its handle never works again. `drop_oldest` returns the oldest.
 - Only `acknowledge`, `collect_spent`, `drop_oldest` and `disconnect` remove a frame. Sleeping and waking lose none.
 - `window_start` is the number of the device's oldest frame in the pool, or of its next frame if it has none. It never goes back, no frame before it is in the pool, and a burst that's built now starts exactly there.

@@ -88,7 +88,7 @@ pub type Burst {
 
   // Bit i is set if it has frame `start + i`, so this is also the reply if they all arrive.
   pub readonly frames: u64,
-  pub readonly retries: u64,  // Those that have been sent before.
+  pub readonly retries: u64,  // Those that were in an earlier burst.
 
   internal readonly number: Int,
   first_unsent: Sequence,  // No frame from this one on had been sent by the end of this burst.
@@ -599,7 +599,9 @@ pub fn TransmitBuffer.chain(self, burst: Burst) -> Chain<Frame> fails Problem {
 // A reply that's late or repeated releases what it newly acknowledges, and doesn't end a later
 // burst. That burst may have those frames on the air, so don't reuse one until the radio is done.
 //
-// Bits for frames that hadn't been sent by the end of its burst are ignored.
+// A frame counts as sent once it's in a built burst, even one that never went on the air. Only bits
+// for frames that weren't in this burst or an earlier one are ignored, so to say that everything
+// arrived, pass `burst.frames`.
 pub fn TransmitBuffer.acknowledge(edit self, burst: Burst, bitmap: u64, release: fn(take Frame))
     fails Problem {
   claim if (old self).may_have_built(burst) and fails problem { problem != :wrong_buffer }

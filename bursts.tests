@@ -178,6 +178,18 @@ test "missed frames are fitted again at the new speed" {
   expect spell_next(edit buffer, phone, 440us) == "CDe"
 }
 
+test "a frame counts as sent once it's in a built burst, so a reply should name only its own" {
+  var buffer = Letters.new(8, 1, id: 1)
+  phone = buffer.connect(Speed { kbit_per_second: 54_000 })
+  for letter in ["a", "b", "c", "d", "e"] { buffer.enqueue(phone, 100, letter) }
+  _ = build(edit buffer, phone, 2ms)
+  buffer.set_speed(phone, Speed { kbit_per_second: 500 })
+  burst = build(edit buffer, phone, 2ms)
+  expect spell(buffer, burst) == "A" and burst.airtime == 1_704us
+  (bitmap, released, left) = each((burst.frames, "a", 4), (everything, "abcde", 0))
+  expect reply(edit buffer, burst, bitmap) == released and buffer.frame_count(phone) == left
+}
+
 test "a new preamble alone ends the burst in flight" {
   var buffer = Letters.new(8, 1, id: 1)
   phone = buffer.connect(slow)
