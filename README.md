@@ -76,7 +76,7 @@ A frame is any type of yours, such as a `List<u8>` or the handle of a DMA buffer
 |-|-|
 | `new(pool_size, max_devices, id)` | Takes all the memory that the buffer will use, and writes to it so that it's resident. Memory that a frame points to, such as a List's items, is yours. The `id` is any Int that no other buffer has had. |
 | `connect(speed, window_size, max_frames, max_tries, lifetime)` | Adds a device. The window is 1 to 64 frames, and 64 by default. Give `max_frames`, or one sleeping phone can fill the pool. The last two are the limits under "Giving up on frames". |
-| `set_time(now)` | Sets the buffer's time, a Duration that starts at zero. Call it before you queue. The same time again is fine, and an earlier one fails with `:earlier_time`. |
+| `set_time(now)` | Sets the buffer's time, a Duration that starts at zero. Call it before you queue. The same time again is fine, and an earlier one fails with `:earlier_time`. **Use a monotonic clock.** One time that's far ahead ages the waiting frames by that much, and every true time then fails until it catches up. Meanwhile no frame ages, so a sleeping phone's new frames can fill the pool. |
 | `enqueue(device, size, frame)` | Queues a frame, or fails with `Refused`, which hands it back. |
 | `next_ready()` | Names the devices that can be sent a burst, in turn. |
 | `build_burst(device, airtime_limit)` | Builds the longest burst that fits, or none if the device has no frames, is asleep or has a burst in flight. If it has a spent frame, this fails with `:spent_frame`. Otherwise, if its first frame can't fit, it fails with `:needs_airtime`, and you can allow more time, raise the speed or drop the frame. After either failure, `next_ready` goes on naming the device. |

@@ -381,6 +381,9 @@ pub fn TransmitBuffer.wake(edit self, device: Device) fails Problem {
 
 // Sets the buffer's time, which starts at zero and can't go back. Frames age by this alone, so set
 // it before you queue any.
+//
+// Use a monotonic clock. After one time that's far ahead, every true time fails, and no frame ages
+// until the true time catches up.
 pub fn TransmitBuffer.set_time(edit self, now: Duration) fails Problem {
   claim fails == (now < old @pool.now)
   claim if fails problem { problem == :earlier_time } else { @pool.now == now }

@@ -165,6 +165,22 @@ test "the time starts at zero, and can stand still but not go back" {
   buffer.set_time(1000ms)
 }
 
+test "after a time that's far ahead, no frame ages until the true time catches up" {
+  var buffer = Letters.new(8, 1, id: 1)
+  phone = buffer.connect(speed, lifetime: 5s)
+  buffer.sleep(phone)
+  queue(edit buffer, phone, "A")
+  year = 365 * 24h
+  buffer.set_time(year)
+  expect collect(edit buffer) == [too_old(phone, "A", 0, 1)]
+
+  queue(edit buffer, phone, "B")
+  expect buffer.set_time(24h) fails :earlier_time
+  expect collect(edit buffer).is_empty()
+  buffer.set_time(year + 5s)
+  expect collect(edit buffer) == [too_old(phone, "B", 1, 2)]
+}
+
 test "a frame is spent just as its age reaches the lifetime, and that's reported ahead of airtime" {
   var buffer = Letters.new(8, 1, id: 1)
   phone = buffer.connect(Speed { kbit_per_second: 1_000 }, lifetime: 50ms)
