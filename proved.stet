@@ -212,11 +212,9 @@ pub fn only_a_first_reply_uses_tries(
 
   spec before = buffer
   spec uses_tries = is_counted and buffer.station(device)?.max_tries is not none
-  prove every sequence, item in buffer.frames(device) {
-    item is none or (sequence < burst.end()) == burst.has(sequence)
-  }
-
+  prove has_all_up_to_its_end(buffer, burst)
   make_reply(edit buffer, burst, reply)
+  prove has_all_up_to_its_end(buffer, burst)  // These two steps save a long search.
   proof_only(
     every owner: Device {
       every sequence, item in buffer.frames(owner) {
@@ -421,7 +419,7 @@ fn make_change(edit buffer: TransmitBuffer<Int>, change: Change) {
   }
 }
 
-// Its claim is `acknowledge`'s about tries, but for every frame in the pool.
+// Its first claim is `acknowledge`'s about tries, but for every frame in the pool.
 fn make_reply(edit buffer: TransmitBuffer<Int>, burst: Burst, reply: u64) {
   spec is_counted = (old buffer).station(burst.device) is some(before)
     and before.max_tries is not none
@@ -435,7 +433,15 @@ fn make_reply(edit buffer: TransmitBuffer<Int>, burst: Burst, reply: u64) {
     }
   }
 
+  claim if has_all_up_to_its_end(old buffer, burst) { has_all_up_to_its_end(buffer, burst) }
+
   buffer.acknowledge(burst, reply, (take _) => {})
+}
+
+spec fn has_all_up_to_its_end(buffer: TransmitBuffer<Int>, burst: Burst) -> Bool {
+  every sequence, item in buffer.frames(burst.device) {
+    item is none or (sequence < burst.end()) == burst.has(sequence)
+  }
 }
 
 spec fn are_alike(one: TransmitBuffer<Int>, other: TransmitBuffer<Int>, device: Device) -> Bool {
