@@ -1,50 +1,8 @@
 // Guests walk off or stay asleep, and their frames run out of tries or grow too old.
-import bursts { Burst, Device, Refused, Speed, Spent, TransmitBuffer }
-
-const speed = Speed { kbit_per_second: 54_000 }
-const slower = Speed { kbit_per_second: 24_000 }
-
-type Letters = TransmitBuffer<Text>
-
-fn queue(edit buffer: Letters, device: Device, letters: Str, size: Int = 100) {
-  for letter in letters.chars { buffer.enqueue(device, size, "{letter}") }
-}
-
-fn build(edit buffer: Letters, device: Device, limit: Duration = 2ms) -> Burst {
-  buffer.build_burst(device, limit) else panic("expected a burst")
-}
-
-fn spell(buffer: Letters, burst: Burst) -> Text {
-  buffer.chain(burst).map(sub => "{sub.frame}").join("")
-}
-
-// Returns the frames that were released.
-fn reply(edit buffer: Letters, burst: Burst, bitmap: u64) -> Text {
-  var released = ""
-  buffer.acknowledge(burst, bitmap, (take letter) => released.add(letter))
-  released
-}
-
-// Sends a burst that gets no reply, and returns its frames.
-fn miss(edit buffer: Letters, device: Device, limit: Duration = 2ms) -> Text {
-  burst = build(edit buffer, device, limit)
-  sent = spell(buffer, burst)
-  expect reply(edit buffer, burst, 0) == ""
-  sent
-}
-
-fn collect(edit buffer: Letters) -> List<Spent<Text>> {
-  var collected = List<Spent<Text>>()
-  buffer.collect_spent((take spent) => collected.push(spent))
-  collected
-}
-
-fn out_of_tries(device: Device, frame: Str, sequence: Int, window_start: Int) -> Spent<Text> {
-  Spent { device, sequence, reason: :out_of_tries, window_start, frame }
-}
-
-fn too_old(device: Device, frame: Str, sequence: Int, window_start: Int) -> Spent<Text> {
-  Spent { device, sequence, reason: :too_old, window_start, frame }
+import bursts { Refused, Speed, Spent }
+import ./helpers {
+  Letters, build, collect, everything, out_of_tries, queue, reply, send, slower, speed, spell,
+  too_old,
 }
 
 test "a frame gets just as many tries as its device was given" {
@@ -52,7 +10,8 @@ test "a frame gets just as many tries as its device was given" {
   max_tries = each(1, 2, 254, 255)
   phone = buffer.connect(speed, max_tries: max_tries)
   queue(edit buffer, phone, "A")
-  for _ in 0..max_tries { expect miss(edit buffer, phone) == "A" }
+  expect send(edit buffer, phone, 0) == "A0"
+  for _ in 1..max_tries { expect send(edit buffer, phone, 0) == "A0*" }
   expect buffer.build_burst(phone, each(2ms, 0us)) fails :spent_frame
   expect buffer.next_ready() == phone
 }
@@ -83,7 +42,7 @@ test "a repeated reply uses no try" {
   queue(edit buffer, phone, "A")
   burst = build(edit buffer, phone)
   for _ in 0..3 { expect reply(edit buffer, burst, 0) == "" }
-  expect miss(edit buffer, phone) == "A"
+  expect send(edit buffer, phone, 0) == "A0*"
   expect buffer.build_burst(phone, 2ms) fails :spent_frame
 }
 
@@ -98,7 +57,7 @@ test "a reply uses a try of its own frames, even after a new speed has ended its
   expect buffer.build_burst(phone, 2ms) fails :spent_frame
   expect collect(edit buffer) == [out_of_tries(phone, "A", 0, 1)]
   second = build(edit buffer, phone)
-  expect spell(buffer, second) == "B" and second.airtime == 75us
+  expect spell(buffer, second) == "B1" and second.airtime == 75us
 }
 
 test "after a new speed and a failed build, a reply uses one try, however often it's repeated" {
@@ -140,8 +99,8 @@ test "a missed frame that a shorter burst leaves out uses no try" {
   var buffer = Letters.new(8, 1, id: 1)
   phone = buffer.connect(speed, max_tries: 2)
   queue(edit buffer, phone, "AB")
-  expect miss(edit buffer, phone) == "AB" and miss(edit buffer, phone, 60us) == "A"
-  expect buffer.drop_oldest(phone) == "A" and miss(edit buffer, phone) == "B"
+  expect send(edit buffer, phone, 0) == "A0 B1" and send(edit buffer, phone, 0, 60us) == "A0*"
+  expect buffer.drop_oldest(phone) == "A" and send(edit buffer, phone, 0) == "B1*"
   expect buffer.build_burst(phone, 2ms) fails :spent_frame
 }
 
@@ -150,9 +109,9 @@ test "a frame doesn't inherit the tries of one that was 64 before it" {
   phone = buffer.connect(speed, max_tries: 2)
   for _ in 0..3 {
     queue(edit buffer, phone, "A".repeat(64))
-    expect miss(edit buffer, phone).size == 64
+    expect send(edit buffer, phone, 0).words().count() == 64
     burst = build(edit buffer, phone)
-    expect reply(edit buffer, burst, u64.max_value()).size == 64
+    expect reply(edit buffer, burst, everything).size == 64
   }
 }
 
@@ -196,7 +155,7 @@ test "a frame is spent just as its age reaches the lifetime, and that's reported
   expect buffer.build_burst(phone, 2ms) fails :spent_frame
   expect collect(edit buffer) == [too_old(phone, "A", 0, 1)]
   burst = build(edit buffer, phone)
-  expect spell(buffer, burst) == "B" and burst.airtime == 872us
+  expect spell(buffer, burst) == "B1" and burst.airtime == 872us
 }
 
 test "a spent frame holds its device up until it's collected" {
@@ -215,7 +174,7 @@ test "a spent frame holds its device up until it's collected" {
   expect collect(edit buffer) == [out_of_tries(phone, "A", 0, 2)]
 
   third = build(edit buffer, phone)
-  expect spell(buffer, third) == "C" and third.retries == 1 and reply(edit buffer, third, 0) == ""
+  expect spell(buffer, third) == "C2*" and third.retries == 1 and reply(edit buffer, third, 0) == ""
   expect collect(edit buffer) == [out_of_tries(phone, "C", 2, 3)]
   expect buffer.room() == 8 and buffer.next_ready() is none
 }
@@ -238,7 +197,7 @@ test "a sleeping phone's frames age, even beyond its window, and collecting free
   buffer.enqueue(laptop, 100, "X")
   buffer.wake(phone)
   burst = build(edit buffer, phone)
-  expect burst.start == 2 and spell(buffer, burst) == "C"
+  expect burst.start == 2 and spell(buffer, burst) == "C2"
 }
 
 test "a device with a burst in flight is left alone until its reply" {
@@ -247,7 +206,7 @@ test "a device with a burst in flight is left alone until its reply" {
   queue(edit buffer, phone, "ABC")
   burst = build(edit buffer, phone)
   buffer.set_time(20ms)
-  expect collect(edit buffer).is_empty() and spell(buffer, burst) == "AB"
+  expect collect(edit buffer).is_empty() and spell(buffer, burst) == "A0 B1"
   expect reply(edit buffer, burst, 0b10) == "B"
   expect collect(edit buffer) == [out_of_tries(phone, "A", 0, 2), too_old(phone, "C", 2, 3)]
   expect reply(edit buffer, burst, 0b11) == ""
@@ -278,30 +237,36 @@ test "dropping and disconnecting hand back spent frames, and the next guest has 
 
   arriving = buffer.connect(speed)
   queue(edit buffer, arriving, "X")
-  for _ in 0..300 { expect miss(edit buffer, arriving) == "X" }
+  expect send(edit buffer, arriving, 0) == "X0"
+  for _ in 1..300 { expect send(edit buffer, arriving, 0) == "X0*" }
   buffer.set_time(365 * 24h)
-  expect collect(edit buffer).is_empty() and miss(edit buffer, arriving) == "X"
+  expect collect(edit buffer).is_empty() and send(edit buffer, arriving, 0) == "X0*"
 }
 
 test "a guest who walks out with five frames is sent just 12 bursts" {
   var buffer = Letters.new(8, 1, id: 1), sent = List<Text>(), collected = List<Spent<Text>>()
   guest = buffer.connect(Speed { kbit_per_second: 6_500 }, max_tries: 4)
-  queue(edit buffer, guest, "01234", 1500)
+  queue(edit buffer, guest, "ABCDE", 1500)
   for _ in 0..20 {
     collected.append(collect(edit buffer))
     device = buffer.next_ready() else break
-    sent.push(miss(edit buffer, device, 4ms))
+    sent.push(send(edit buffer, device, 0, 4ms))
   }
 
-  expect sent.join(" ") == "01 01 01 01 23 23 23 23 4 4 4 4"
-  expect collected == List.filled_by(5, i => out_of_tries(guest, "{i}", i, i + 1))
+  expect sent == [
+    "A0 B1", "A0* B1*", "A0* B1*", "A0* B1*",
+    "C2 D3", "C2* D3*", "C2* D3*", "C2* D3*",
+    "E4", "E4*", "E4*", "E4*",
+  ]
+
+  expect collected == List.filled_by(5, i => out_of_tries(guest, "ABCDE"[i..i + 1], i, i + 1))
   expect buffer.next_ready() is none
 }
 
 test "a guest who walks out is given up on, though the radio changes speed before each reply" {
   var buffer = Letters.new(8, 1, id: 1), sent = List<Text>(), collected = List<Spent<Text>>()
   guest = buffer.connect(Speed { kbit_per_second: 6_500 }, max_tries: 4)
-  queue(edit buffer, guest, "01234", 1500)
+  queue(edit buffer, guest, "ABCDE", 1500)
   for turn in 0..20 {
     collected.append(collect(edit buffer))
     device = buffer.next_ready() else break
@@ -311,8 +276,12 @@ test "a guest who walks out is given up on, though the radio changes speed befor
     expect reply(edit buffer, burst, 0) == ""
   }
 
-  expect sent.join(" ") == "01 0123 01 0123 23 234 4 4 4"
-  expect collected == List.filled_by(5, i => out_of_tries(guest, "{i}", i, i + 1))
+  expect sent == [
+    "A0 B1", "A0* B1* C2 D3", "A0* B1*", "A0* B1* C2* D3*",
+    "C2* D3*", "C2* D3* E4", "E4*", "E4*", "E4*",
+  ]
+
+  expect collected == List.filled_by(5, i => out_of_tries(guest, "ABCDE"[i..i + 1], i, i + 1))
 }
 
 test "the shortest lifetime and the longest are exact, even at the end of time" {
@@ -330,5 +299,5 @@ test "the shortest lifetime and the longest are exact, even at the end of time" 
   queue(edit buffer, hasty, "Y")
   expect collect(edit buffer).sorted_by(spent => spent.frame[..])
     == [too_old(patient, "A", 0, 1), too_old(hasty, "X", 0, 1)]
-  expect miss(edit buffer, patient) == "B" and miss(edit buffer, hasty) == "Y"
+  expect send(edit buffer, patient, 0) == "B1" and send(edit buffer, hasty, 0) == "Y1"
 }

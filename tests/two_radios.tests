@@ -1,7 +1,6 @@
 // An access point has a buffer for each radio, and the guests' handles get mixed up between them.
 import bursts { Burst, Device, Refused, Speed, TransmitBuffer }
-
-const speed = Speed { kbit_per_second: 54_000 }
+import ./helpers { build, speed }
 
 // A buffer, and its first device.
 data Radio { buffer: TransmitBuffer<Text>, guest: Device }
@@ -14,9 +13,7 @@ fn Radio.new(id: Int) -> Radio {
 
 fn Radio.queue(edit self, frame: Str) { @buffer.enqueue(@guest, 100, frame) }
 
-fn Radio.build(edit self) -> Burst {
-  @buffer.build_burst(@guest, 2ms) else panic("expected a burst")
-}
+fn Radio.build(edit self) -> Burst { build(edit @buffer, @guest) }
 
 fn Radio.lent(self, burst: Burst) -> List<Text> { @buffer.chain(burst).map(sub => sub.frame) }
 

@@ -1,44 +1,7 @@
 // Guests agree a new window after they've joined, and sometimes in the middle of a download.
-import bursts { Burst, Device, Speed, Spent, TransmitBuffer }
-
-const speed = Speed { kbit_per_second: 54_000 }
-
-type Letters = TransmitBuffer<Text>
-
-fn queue(edit buffer: Letters, device: Device, letters: Str) {
-  for letter in letters.chars { buffer.enqueue(device, 100, "{letter}") }
-}
-
-fn build(edit buffer: Letters, device: Device, limit: Duration = 2ms) -> Burst {
-  buffer.build_burst(device, limit) else panic("expected a burst")
-}
-
-// Each frame with its number, and a star if it's a retry.
-fn spell(buffer: Letters, burst: Burst) -> Text {
-  buffer.chain(burst)
-    .map(sub => "{sub.frame}{sub.sequence}{if sub.is_retry { "*" } else { "" }}")
-    .join(" ")
-}
-
-// Returns the frames that were released.
-fn reply(edit buffer: Letters, burst: Burst, bitmap: u64) -> Text {
-  var released = ""
-  buffer.acknowledge(burst, bitmap, (take letter) => released.add(letter))
-  released
-}
-
-// Builds a burst and gives it this reply. Returns the frames that it had.
-fn send(edit buffer: Letters, device: Device, bitmap: u64 = u64.max_value()) -> Text {
-  burst = build(edit buffer, device)
-  sent = spell(buffer, burst)
-  _ = reply(edit buffer, burst, bitmap)
-  sent
-}
-
-fn collect(edit buffer: Letters) -> List<Spent<Text>> {
-  var collected = List<Spent<Text>>()
-  buffer.collect_spent((take spent) => collected.push(spent))
-  collected
+import bursts { Device }
+import ./helpers {
+  Letters, build, collect, out_of_tries, queue, reply, send, speed, spell, too_old,
 }
 
 test "a larger window takes in the frames that were waiting beyond the old one" {
@@ -86,10 +49,7 @@ test "a burst that fits a smaller window carries on, and its reply uses tries" {
   buffer.set_window_size(device, 3)
   expect spell(buffer, burst) == "A0 B1" and reply(edit buffer, burst, 0) == ""
   expect send(edit buffer, device, 0) == "A0* B1* C2"
-  expect collect(edit buffer) == [
-    Spent { device, sequence: 0, reason: :out_of_tries, window_start: 1, frame: "A" },
-    Spent { device, sequence: 1, reason: :out_of_tries, window_start: 2, frame: "B" },
-  ]
+  expect collect(edit buffer) == [out_of_tries(device, "A", 0, 1), out_of_tries(device, "B", 1, 2)]
 
   expect send(edit buffer, device) == "C2* D3"
 }
@@ -106,8 +66,7 @@ test "a sleeping phone stays asleep, and its frames keep their ages" {
   expect buffer.next_ready() is none
 
   buffer.set_time(10ms)
-  expect collect(edit buffer)
-    == [Spent { device: phone, sequence: 0, reason: :too_old, window_start: 1, frame: "A" }]
+  expect collect(edit buffer) == [too_old(phone, "A", 0, 1)]
   buffer.wake(phone)
   expect send(edit buffer, phone) == "B1 C2"
 }
@@ -162,10 +121,7 @@ test "a reply uses tries after a smaller window has ended its burst, even beyond
   expect buffer.chain(burst) fails :burst_over
   expect buffer.next_ready() == device
   expect reply(edit buffer, burst, 0b1010) == "BD"
-  expect collect(edit buffer) == [
-    Spent { device, sequence: 0, reason: :out_of_tries, window_start: 2, frame: "A" },
-    Spent { device, sequence: 2, reason: :out_of_tries, window_start: 4, frame: "C" },
-  ]
+  expect collect(edit buffer) == [out_of_tries(device, "A", 0, 2), out_of_tries(device, "C", 2, 4)]
 }
 
 test "a burst that a smaller window has ended stays over, and no longer holds up collecting" {
