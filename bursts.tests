@@ -1,44 +1,15 @@
-// At this speed a byte takes 1 us, so a frame of 96 bytes and its delimiter take 100 us.
-const slow = Speed { kbit_per_second: 8_000, preamble: 40us }
-const everything = u64.max_value()
+import ./tests/helpers { Letters, build, everything, queue, reply, send, speed, spell }
 
-type Letters = TransmitBuffer<Text>
-
-fn queue(edit buffer: Letters, device: Device, letters: Str) {
-  for letter in letters.chars { buffer.enqueue(device, 96, "{letter}") }
-}
-
-fn build(edit buffer: Letters, device: Device, limit: Duration = 1s) -> Burst {
-  buffer.build_burst(device, limit) else panic("expected a burst")
-}
-
-// A burst's frames, with retries in upper case.
-fn spell(buffer: Letters, burst: Burst) -> Text {
-  var letters = ""
-  for sub in buffer.chain(burst) {
-    if sub.is_retry { letters.add(sub.frame.upper_ascii()) } else { letters.add(sub.frame) }
-  }
-
-  letters
-}
-
-fn spell_next(edit buffer: Letters, device: Device, limit: Duration = 1s) -> Text {
-  burst = build(edit buffer, device, limit)
-  spell(buffer, burst)
-}
-
-// Returns the frames that were released.
-fn reply(edit buffer: Letters, burst: Burst, bitmap: u64) -> Text {
-  var released = ""
-  buffer.acknowledge(burst, bitmap, (take letter) => released.add(letter))
-  released
-}
+// At this speed a frame of 100 bytes and its delimiter take 100 us, and one of 1,556 takes 1,500.
+const slow = Speed { kbit_per_second: 8_320, preamble: 40us }
 
 test "a burst is filled right up to its airtime limit" {
   var buffer = Letters.new(8, 1, id: 1)
   phone = buffer.connect(slow)
   queue(edit buffer, phone, "abcde")
-  (limit, letters, taken) = each((340us, "abc", 340us), (339us, "ab", 240us), (1s, "abcde", 540us))
+  (limit, letters, taken) =
+    each((340us, "a0 b1 c2", 340us), (339us, "a0 b1", 240us), (1s, "a0 b1 c2 d3 e4", 540us))
+
   burst = build(edit buffer, phone, limit)
   expect spell(buffer, burst) == letters and burst.airtime == taken
 }
@@ -48,17 +19,17 @@ test "missed frames lead the next burst, and hold the window back" {
   phone = buffer.connect(slow, window_size: 4)
   queue(edit buffer, phone, "abcdefgh")
   first = build(edit buffer, phone)
-  expect spell(buffer, first) == "abcd"
+  expect spell(buffer, first) == "a0 b1 c2 d3"
   expect reply(edit buffer, first, 0b1011) == "abd"
 
   second = build(edit buffer, phone)
-  expect spell(buffer, second) == "Cef" and second.start == 2 and second.frames == 0b1101
+  expect spell(buffer, second) == "c2* e4 f5" and second.start == 2 and second.frames == 0b1101
   expect reply(edit buffer, second, 0b1100) == "ef"
 
   third = build(edit buffer, phone)
-  expect spell(buffer, third) == "C"
+  expect spell(buffer, third) == "c2*"
   expect reply(edit buffer, third, 0b1) == "c"
-  expect spell_next(edit buffer, phone) == "gh"
+  expect send(edit buffer, phone) == "g6 h7"
 }
 
 test "a device has one burst in flight at a time" {
@@ -70,7 +41,7 @@ test "a device has one burst in flight at a time" {
   expect buffer.build_burst(phone, 1s) is none
   expect reply(edit buffer, burst, 0) == ""
   expect buffer.chain(burst) fails :burst_over
-  expect spell_next(edit buffer, phone) == "Ab"
+  expect send(edit buffer, phone) == "a0* b1"
 }
 
 test "a repeated reply releases nothing more, even with every bit set" {
@@ -81,7 +52,7 @@ test "a repeated reply releases nothing more, even with every bit set" {
   expect reply(edit buffer, first, everything) == "ab"
   second = build(edit buffer, phone)
   expect reply(edit buffer, first, everything) == ""
-  expect spell(buffer, second) == "cd"
+  expect spell(buffer, second) == "c2 d3"
 }
 
 test "a late reply takes its frames out of the burst in flight" {
@@ -92,31 +63,31 @@ test "a late reply takes its frames out of the burst in flight" {
   _ = reply(edit buffer, first, 0)
   second = build(edit buffer, phone)
   expect reply(edit buffer, first, 0b01) == "a"
-  expect spell(buffer, second) == "Bc"
+  expect spell(buffer, second) == "b1* c2"
   expect reply(edit buffer, second, 0b111) == "bc"
 }
 
 test "a burst that a late reply has emptied is still in flight until its own reply" {
   var buffer = Letters.new(8, 1, id: 1)
-  phone = buffer.connect(Speed { kbit_per_second: 54_000 })
-  for letter in ["a", "b"] { buffer.enqueue(phone, 100, letter) }
-  first = build(edit buffer, phone, 2ms)
+  phone = buffer.connect(speed)
+  queue(edit buffer, phone, "ab")
+  first = build(edit buffer, phone)
   expect reply(edit buffer, first, 0) == ""
-  second = build(edit buffer, phone, 2ms)
-  buffer.enqueue(phone, 100, "c")
-  expect spell(buffer, second) == "AB" and reply(edit buffer, first, 0b11) == "ab"
+  second = build(edit buffer, phone)
+  queue(edit buffer, phone, "c")
+  expect spell(buffer, second) == "a0* b1*" and reply(edit buffer, first, 0b11) == "ab"
   expect spell(buffer, second) == "" and buffer.next_ready() is none
   expect reply(edit buffer, second, each(0, 0b11)) == "" and buffer.next_ready() == phone
-  expect spell_next(edit buffer, phone, 2ms) == "c"
+  expect send(edit buffer, phone) == "c2"
 }
 
 test "a frame that's too long for the limit is reported, and isn't overtaken" {
   var buffer = Letters.new(8, 1, id: 1)
   phone = buffer.connect(slow)
-  buffer.enqueue(phone, 1496, "a")
+  buffer.enqueue(phone, 1556, "a")
   queue(edit buffer, phone, "b")
   expect buffer.build_burst(phone, each(1539us, 0us, -1s)) fails :needs_airtime(1540us)
-  expect spell_next(edit buffer, phone, 1540us) == "a"
+  expect send(edit buffer, phone, limit: 1540us) == "a0"
 }
 
 test "devices share the pool, and a frame that doesn't fit is handed back" {
@@ -126,13 +97,13 @@ test "devices share the pool, and a frame that doesn't fit is handed back" {
   expect buffer.connect(slow) fails :too_many_devices
   queue(edit buffer, phone, "ab")
   queue(edit buffer, laptop, "x")
-  expect buffer.enqueue(laptop, 96, "y") fails Refused { reason: :pool_full, frame: "y" }
+  expect buffer.enqueue(laptop, 100, "y") fails Refused { reason: :pool_full, frame: "y" }
 
   burst = build(edit buffer, phone)
   expect reply(edit buffer, burst, 0b10) == "b"
   expect buffer.room() == 1 and buffer.frame_count(phone) == 1
   queue(edit buffer, laptop, "y")
-  expect spell_next(edit buffer, laptop) == "xy"
+  expect send(edit buffer, laptop) == "x0 y1"
 }
 
 test "a sleeping phone's frames wait in the pool, and others' still go" {
@@ -143,9 +114,9 @@ test "a sleeping phone's frames wait in the pool, and others' still go" {
   queue(edit buffer, phone, "abc")
   queue(edit buffer, laptop, "x")
   expect buffer.room() == 0 and buffer.build_burst(phone, 1s) is none
-  expect spell_next(edit buffer, laptop) == "x"
+  expect send(edit buffer, laptop) == "x0"
   buffer.wake(phone)
-  expect spell_next(edit buffer, phone) == "ab"
+  expect send(edit buffer, phone) == "a0 b1"
 }
 
 test "a phone that falls asleep during a burst gets the rest when it wakes" {
@@ -158,7 +129,7 @@ test "a phone that falls asleep during a burst gets the rest when it wakes" {
   did_reply = each(true, false)
   if did_reply { expect reply(edit buffer, burst, 0b01) == "a" }
   buffer.wake(phone)
-  expect spell_next(edit buffer, phone) == if did_reply { "Bc" } else { "ABc" }
+  expect send(edit buffer, phone) == if did_reply { "b1* c2" } else { "a0* b1* c2" }
 }
 
 test "missed frames are fitted again at the new speed" {
@@ -167,25 +138,25 @@ test "missed frames are fitted again at the new speed" {
   queue(edit buffer, phone, "abcde")
   burst = build(edit buffer, phone, 440us)
   buffer.set_speed(phone, slow)
-  expect spell(buffer, burst) == "abcd"
+  expect spell(buffer, burst) == "a0 b1 c2 d3"
 
-  buffer.set_speed(phone, Speed { kbit_per_second: 4_000 })
+  buffer.set_speed(phone, Speed { kbit_per_second: 4_160 })
   expect buffer.chain(burst) fails :burst_over
   halved = build(edit buffer, phone, 440us)
-  expect spell(buffer, halved) == "AB" and halved.airtime == 440us
+  expect spell(buffer, halved) == "a0* b1*" and halved.airtime == 440us
   expect reply(edit buffer, halved, 0b11) == "ab"
   buffer.set_speed(phone, slow)
-  expect spell_next(edit buffer, phone, 440us) == "CDe"
+  expect send(edit buffer, phone, limit: 440us) == "c2* d3* e4"
 }
 
 test "a frame counts as sent once it's in a built burst, so a reply should name only its own" {
   var buffer = Letters.new(8, 1, id: 1)
-  phone = buffer.connect(Speed { kbit_per_second: 54_000 })
-  for letter in ["a", "b", "c", "d", "e"] { buffer.enqueue(phone, 100, letter) }
-  _ = build(edit buffer, phone, 2ms)
+  phone = buffer.connect(speed)
+  queue(edit buffer, phone, "abcde")
+  _ = build(edit buffer, phone)
   buffer.set_speed(phone, Speed { kbit_per_second: 500 })
-  burst = build(edit buffer, phone, 2ms)
-  expect spell(buffer, burst) == "A" and burst.airtime == 1_704us
+  burst = build(edit buffer, phone)
+  expect spell(buffer, burst) == "a0*" and burst.airtime == 1_704us
   (bitmap, released, left) = each((burst.frames, "a", 4), (everything, "abcde", 0))
   expect reply(edit buffer, burst, bitmap) == released and buffer.frame_count(phone) == left
 }
@@ -197,19 +168,19 @@ test "a new preamble alone ends the burst in flight" {
   burst = build(edit buffer, phone, 240us)
   buffer.set_speed(phone, Speed { ..slow, preamble: 41us })
   expect buffer.chain(burst) fails :burst_over
-  expect spell_next(edit buffer, phone, 240us) == "A"
+  expect send(edit buffer, phone, limit: 240us) == "a0*"
 }
 
 test "dropping the oldest frame lets the rest through" {
   var buffer = Letters.new(8, 1, id: 1)
   phone = buffer.connect(slow, window_size: 2)
   expect buffer.drop_oldest(phone) is none
-  buffer.enqueue(phone, 1496, "a")
+  buffer.enqueue(phone, 1556, "a")
   queue(edit buffer, phone, "bcd")
   expect buffer.build_burst(phone, 1ms) fails :needs_airtime(1540us)
   expect buffer.drop_oldest(phone) == "a"
   burst = build(edit buffer, phone, 1ms)
-  expect spell(buffer, burst) == "bc" and burst.start == 1
+  expect spell(buffer, burst) == "b1 c2" and burst.start == 1
 
   // It may be in flight, and then it isn't released again by the reply.
   expect buffer.drop_oldest(phone) == "b"
@@ -218,30 +189,30 @@ test "dropping the oldest frame lets the rest through" {
 
 test "the window's start tells a guest of a dropped frame when no burst will" {
   var buffer = Letters.new(8, 1, id: 1)
-  phone = buffer.connect(Speed { kbit_per_second: 54_000 })
+  phone = buffer.connect(speed)
   expect buffer.window_start(phone) == 0
-  for letter in ["a", "b", "c"] { buffer.enqueue(phone, 100, letter) }
-  burst = build(edit buffer, phone, 2ms)
+  queue(edit buffer, phone, "abc")
+  burst = build(edit buffer, phone)
   expect reply(edit buffer, burst, 0b110) == "bc" and buffer.window_start(phone) == 0
 
   expect buffer.drop_oldest(phone) == "a" and buffer.window_start(phone) == 3
   expect buffer.next_ready() is none and buffer.build_burst(phone, 2ms) is none
-  buffer.enqueue(phone, 100, "d")
-  expect buffer.window_start(phone) == 3 and build(edit buffer, phone, 2ms).start == 3
+  queue(edit buffer, phone, "d")
+  expect buffer.window_start(phone) == 3 and build(edit buffer, phone).start == 3
 }
 
 test "the window's start is known while a phone sleeps or has a burst in flight" {
   var buffer = Letters.new(8, 1, id: 1)
-  phone = buffer.connect(Speed { kbit_per_second: 54_000 }, window_size: 3)
-  for letter in ["a", "b", "c", "d", "e"] { buffer.enqueue(phone, 100, letter) }
-  first = build(edit buffer, phone, 2ms)
-  expect spell(buffer, first) == "abc" and reply(edit buffer, first, 0b010) == "b"
+  phone = buffer.connect(speed, window_size: 3)
+  queue(edit buffer, phone, "abcde")
+  first = build(edit buffer, phone)
+  expect spell(buffer, first) == "a0 b1 c2" and reply(edit buffer, first, 0b010) == "b"
   expect buffer.drop_oldest(phone) == "a" and buffer.window_start(phone) == 2
   buffer.sleep(phone)
   expect buffer.window_start(phone) == 2
 
   buffer.wake(phone)
-  second = build(edit buffer, phone, 2ms)
+  second = build(edit buffer, phone)
   expect buffer.chain(second).map(sub => sub.sequence) == [2, 3, 4]
   expect buffer.window_start(phone) == 2
   expect buffer.drop_oldest(phone) == "c" and buffer.window_start(phone) == 3
@@ -263,14 +234,14 @@ test "a guest who leaves gets every frame back, and can't reach the next guest's
   arriving = buffer.connect(slow)
   queue(edit buffer, arriving, "xy")
   burst = build(edit buffer, arriving)
-  expect buffer.enqueue(leaving, 96, "f") fails Refused { reason: :not_connected, frame: "f" }
+  expect buffer.enqueue(leaving, 100, "f") fails Refused { reason: :not_connected, frame: "f" }
   expect buffer.chain(old_burst) fails :not_connected
   expect reply(edit buffer, old_burst, everything) fails :not_connected
   expect buffer.build_burst(leaving, 1s) fails :not_connected
   expect buffer.drop_oldest(leaving) fails :not_connected
   expect buffer.sleep(leaving) fails :not_connected
   expect buffer.disconnect(leaving, (take _) => {}) fails :not_connected
-  expect spell(buffer, burst) == "xy"
+  expect spell(buffer, burst) == "x0 y1"
 }
 
 test "max_frames keeps a sleeping phone from filling the pool" {
@@ -279,13 +250,13 @@ test "max_frames keeps a sleeping phone from filling the pool" {
   laptop = buffer.connect(slow)
   buffer.sleep(phone)
   queue(edit buffer, phone, "abc")
-  expect buffer.enqueue(phone, 96, "d") fails Refused { reason: :device_full, frame: "d" }
+  expect buffer.enqueue(phone, 100, "d") fails Refused { reason: :device_full, frame: "d" }
   queue(edit buffer, laptop, "x")
 
   // A frame counts until it's acknowledged, and not just until it's sent.
   buffer.wake(phone)
   burst = build(edit buffer, phone)
-  expect buffer.enqueue(phone, 96, "d") fails Refused { reason: :device_full, .. }
+  expect buffer.enqueue(phone, 100, "d") fails Refused { reason: :device_full, .. }
   expect reply(edit buffer, burst, 0b10) == "b"
   queue(edit buffer, phone, "d")
 }
@@ -293,7 +264,7 @@ test "max_frames keeps a sleeping phone from filling the pool" {
 test "a max_frames of 0 refuses every frame, whether or not the pool has room" {
   var buffer = Letters.new(each(0, 4), 1, id: 1)
   phone = buffer.connect(slow, max_frames: 0)
-  expect buffer.enqueue(phone, 96, "a") fails Refused { reason: :device_full, frame: "a" }
+  expect buffer.enqueue(phone, 100, "a") fails Refused { reason: :device_full, frame: "a" }
 }
 
 test "a device whose frame can't be sent doesn't hold up the others" {
@@ -302,7 +273,7 @@ test "a device whose frame can't be sent doesn't hold up the others" {
   _ = buffer.connect(slow)
   laptop = buffer.connect(slow)
   expect buffer.next_ready() is none
-  buffer.enqueue(stuck, 1496, "a")
+  buffer.enqueue(stuck, 1556, "a")
   queue(edit buffer, laptop, "x")
   expect buffer.next_ready() == stuck
   expect buffer.build_burst(stuck, 1ms) fails :needs_airtime(1540us)
@@ -313,7 +284,7 @@ test "each of 2,000 devices can have frames beyond its window, and gets its own 
   var buffer = Letters.new(4000, 2000, id: 1), devices = List<Device>()
   for _ in 0..2000 { devices.push(buffer.connect(slow, window_size: 1)) }
   for round in ["a", "b"] {
-    for i, device in devices { buffer.enqueue(device, 96, "{round}{i}") }
+    for i, device in devices { buffer.enqueue(device, 100, "{round}{i}") }
   }
 
   for round in ["a", "b"] {
@@ -340,7 +311,7 @@ test "a window of the largest frames fits at the lowest speed and at the highest
 test "every bit of a frame's size counts, even after it has waited beyond the window" {
   var buffer = Letters.new(2, 1, id: 1)
   size = 1 << each(2..32)
-  phone = buffer.connect(slow, window_size: 1)
+  phone = buffer.connect(Speed { kbit_per_second: 8_000 }, window_size: 1)  // A byte takes 1 us.
   for _ in 0..2 { buffer.enqueue(phone, size, "a") }
   for _ in 0..2 {
     burst = build(edit buffer, phone, 1h)
@@ -360,7 +331,7 @@ test "a buffer with no room refuses everything" {
 
 test "a reply from thousands of frames ago acknowledges nothing" {
   var buffer = Letters.new(64, 1, id: 1)
-  phone = buffer.connect(slow)
+  phone = buffer.connect(speed)
   queue(edit buffer, phone, "a".repeat(64))
   first = build(edit buffer, phone)
   var latest = first
@@ -386,7 +357,7 @@ test "a burst that's ahead of this buffer's window is refused before it releases
   burst = build(edit theirs, stranger, if starts_later { 140us } else { 340us })
   expect ours.chain(burst) fails :wrong_buffer
   expect reply(edit ours, burst, everything) fails :wrong_buffer
-  expect spell(ours, in_flight) == "ab" and ours.frame_count(phone) == 3
+  expect spell(ours, in_flight) == "a0 b1" and ours.frame_count(phone) == 3
 }
 
 expect "{Problem.needs_airtime(2ms)}"
