@@ -14,6 +14,15 @@ test "a burst is filled right up to its airtime limit" {
   expect spell(buffer, burst) == letters and burst.airtime == taken
 }
 
+test "each frame takes a delimiter and its padding, and is lent with its own size" {
+  var buffer = Letters.new(8, 1, id: 1)
+  phone = buffer.connect(speed)
+  for size in [0, 1, 4, 5] { queue(edit buffer, phone, "a", size) }
+  burst = build(edit buffer, phone)
+  expect burst.frames == 0b1111 and burst.bytes == 32 and burst.airtime == 45us
+  expect buffer.chain(burst).map(sub => sub.size) == [0, 1, 4, 5]
+}
+
 test "missed frames lead the next burst, and hold the window back" {
   var buffer = Letters.new(8, 1, id: 1)
   phone = buffer.connect(slow, window_size: 4)
@@ -244,6 +253,16 @@ test "a guest who leaves gets every frame back, and can't reach the next guest's
   expect spell(buffer, burst) == "x0 y1"
 }
 
+test "a guest who leaves gets back the missed frames and then the new, and none that arrived" {
+  var buffer = Letters.new(8, 1, id: 1), returned = ""
+  leaving = buffer.connect(speed, window_size: 4)
+  queue(edit buffer, leaving, "abcdef")
+  burst = build(edit buffer, leaving)
+  expect reply(edit buffer, burst, 0b0110) == "bc"
+  buffer.disconnect(leaving, (take letter) => returned.add(letter))
+  expect returned == "adef" and buffer.room() == 8
+}
+
 test "max_frames keeps a sleeping phone from filling the pool" {
   var buffer = Letters.new(4, 2, id: 1)
   phone = buffer.connect(slow, window_size: 2, max_frames: 3)
@@ -362,6 +381,10 @@ test "a burst that's ahead of this buffer's window is refused before it releases
 
 expect "{Problem.needs_airtime(2ms)}"
   == "the next frame needs 2ms of airtime, which is over the limit"
+
+expect "{Problem.not_connected}" == "the device isn't connected"
+expect "{Problem.burst_over}" == "the burst is no longer in flight"
+expect "{Problem.spent_frame}" == "the device has a spent frame, which has to be collected first"
 
 // This test would stop compiling if the package ever copied a frame.
 unique type Descriptor { address: Int }

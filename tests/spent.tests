@@ -36,6 +36,17 @@ test "a sleep, a new speed, a failed build and a reply to an earlier burst use n
   expect reply(edit buffer, first, 1) == "A" and collect(edit buffer).is_empty()
 }
 
+test "waking a device that's awake leaves its burst in flight, and its reply uses a try" {
+  var buffer = Letters.new(8, 1, id: 1)
+  phone = buffer.connect(speed, max_tries: 1)
+  queue(edit buffer, phone, "A")
+  burst = build(edit buffer, phone)
+  buffer.wake(phone)
+  expect buffer.next_ready() is none and spell(buffer, burst) == "A0"
+  expect reply(edit buffer, burst, 0) == ""
+  expect collect(edit buffer) == [out_of_tries(phone, "A", 0, 1)]
+}
+
 test "a repeated reply uses no try" {
   var buffer = Letters.new(8, 1, id: 1)
   phone = buffer.connect(speed, max_tries: 2)
@@ -93,6 +104,24 @@ test "after a new speed, a sleep or another burst still keeps a reply from using
   expect reply(edit buffer, second, 0) == "" and collect(edit buffer).is_empty()
   expect reply(edit buffer, third, 0) == ""
   expect collect(edit buffer) == [out_of_tries(phone, "A", 0, 1)]
+}
+
+test "after a new speed and collecting, a reply uses a try of just what's left of its burst" {
+  var buffer = Letters.new(8, 1, id: 1)
+  phone = buffer.connect(speed, max_tries: 1, lifetime: 10ms)
+  queue(edit buffer, phone, "A")
+  buffer.set_time(5ms)
+  queue(edit buffer, phone, "B")
+  first = build(edit buffer, phone)
+  buffer.set_time(10ms)
+  buffer.set_speed(phone, slower)
+  expect collect(edit buffer) == [too_old(phone, "A", 0, 1)]
+
+  queue(edit buffer, phone, "C")
+  expect reply(edit buffer, first, 0) == ""
+  expect collect(edit buffer) == [out_of_tries(phone, "B", 1, 2)]
+  second = build(edit buffer, phone)
+  expect spell(buffer, second) == "C2" and second.airtime == 75us
 }
 
 test "a missed frame that a shorter burst leaves out uses no try" {
@@ -179,6 +208,17 @@ test "a spent frame holds its device up until it's collected" {
   expect buffer.room() == 8 and buffer.next_ready() is none
 }
 
+test "spent frames count toward max_frames until they're collected" {
+  var buffer = Letters.new(8, 1, id: 1)
+  phone = buffer.connect(speed, max_frames: 2, max_tries: 1)
+  queue(edit buffer, phone, "AB")
+  expect send(edit buffer, phone, 0) == "A0 B1"
+  expect buffer.enqueue(phone, 100, "C") fails Refused { reason: :device_full, frame: "C" }
+  expect collect(edit buffer) == [out_of_tries(phone, "A", 0, 1), out_of_tries(phone, "B", 1, 2)]
+  queue(edit buffer, phone, "C")
+  expect send(edit buffer, phone) == "C2"
+}
+
 test "a sleeping phone's frames age, even beyond its window, and collecting frees their slots" {
   var buffer = Letters.new(3, 2, id: 1)
   phone = buffer.connect(speed, window_size: 1, lifetime: 500ms)
@@ -210,6 +250,19 @@ test "a device with a burst in flight is left alone until its reply" {
   expect reply(edit buffer, burst, 0b10) == "B"
   expect collect(edit buffer) == [out_of_tries(phone, "A", 0, 2), too_old(phone, "C", 2, 3)]
   expect reply(edit buffer, burst, 0b11) == ""
+}
+
+test "one device's burst in flight doesn't hold up collecting another's frames" {
+  var buffer = Letters.new(8, 2, id: 1)
+  phone = buffer.connect(speed, lifetime: 1ms)
+  laptop = buffer.connect(speed, lifetime: 1ms)
+  queue(edit buffer, phone, "A")
+  queue(edit buffer, laptop, "X")
+  burst = build(edit buffer, phone)
+  buffer.set_time(1ms)
+  expect collect(edit buffer) == [too_old(laptop, "X", 0, 1)] and spell(buffer, burst) == "A0"
+  expect reply(edit buffer, burst, 0) == ""
+  expect collect(edit buffer) == [too_old(phone, "A", 0, 1)] and buffer.room() == 8
 }
 
 test "a sleep or a new speed ends the burst, and so lets its old frames be collected" {

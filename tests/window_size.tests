@@ -1,7 +1,7 @@
 // Guests agree a new window after they've joined, and sometimes in the middle of a download.
 import bursts { Device }
 import ./helpers {
-  Letters, build, collect, out_of_tries, queue, reply, send, speed, spell, too_old,
+  Letters, build, collect, out_of_tries, queue, reply, send, slower, speed, spell, too_old,
 }
 
 test "a larger window takes in the frames that were waiting beyond the old one" {
@@ -69,6 +69,20 @@ test "a sleeping phone stays asleep, and its frames keep their ages" {
   expect collect(edit buffer) == [too_old(phone, "A", 0, 1)]
   buffer.wake(phone)
   expect send(edit buffer, phone) == "B1 C2"
+}
+
+test "a phone wakes to the speed and the window that it was given while it slept" {
+  var buffer = Letters.new(8, 1, id: 1)
+  phone = buffer.connect(speed)
+  buffer.sleep(phone)
+  queue(edit buffer, phone, "ABC")
+  buffer.set_speed(phone, slower)
+  buffer.set_window_size(phone, 2)
+  expect buffer.next_ready() is none
+
+  buffer.wake(phone)
+  burst = build(edit buffer, phone)
+  expect spell(buffer, burst) == "A0 B1" and burst.airtime == 110us
 }
 
 test "a window can grow from 1 to 64, and bursts still fit their limit" {
