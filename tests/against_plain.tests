@@ -317,14 +317,27 @@ fn likely_step(edit rng: random.Rng, is_busy: Bool) -> Step {
   }
 }
 
+// Takes 600 steps that `draw` gives, and compares after each.
+fn Rig.run_long(edit self, draw: fn() -> (Guest, Step)) {
+  for _ in 0..600 {
+    (guest, step) = draw()
+    @run(guest, step)
+    @compare()
+  }
+}
+
+// Guest 0 is the busy one.
+fn likely_guest(edit rng: random.Rng) -> Guest {
+  if rng.chance(0.6) { 0 } else { rng.below(3) }
+}
+
 test "it agrees with the plain version over a long run" (seed: u32) {
   set_time_limit(120s)
   var rig = Rig.new(), rng = random.new(seed)
-  for _ in 0..600 {
-    guest = if rng.chance(0.6) { 0 } else { rng.below(3) }
-    rig.run(guest, likely_step(edit rng, guest == 0))
-    rig.compare()
-  }
+  rig.run_long(() => {
+    guest = likely_guest(edit rng)
+    (guest, likely_step(edit rng, guest == 0))
+  })
 }
 
 // They're tight enough that frames are often spent.
@@ -353,29 +366,26 @@ test "it agrees with the plain version over a long run with limits" (seed: u32) 
     rig.run(guest, :reconnect(window_size, likely_limits(edit rng)))
   }
 
-  for _ in 0..600 {
-    guest = if rng.chance(0.6) { 0 } else { rng.below(3) }
-    rig.run(guest, likely_step_with_limits(edit rng, guest == 0))
-    rig.compare()
-  }
+  rig.run_long(() => {
+    guest = likely_guest(edit rng)
+    (guest, likely_step_with_limits(edit rng, guest == 0))
+  })
+}
+
+// That traffic with new windows too. Small ones are the likeliest to land at the edge of a burst.
+fn likely_step_with_windows(edit rng: random.Rng, is_busy: Bool) -> Step {
+  if not rng.chance(0.15) { return likely_step_with_limits(edit rng, is_busy) }
+  :set_window_size(rng.between(1, if rng.chance(0.5) { 6 } else { 64 }))
 }
 
 test "it agrees with the plain version over a long run in which windows change" (seed: u32) {
   set_time_limit(120s)
   var rig = Rig.new(), rng = random.new(seed)
   rig.run(1, :reconnect(5, likely_limits(edit rng)))
-  for _ in 0..600 {
+  rig.run_long(() => {
     guest = rng.below(2)
-    step: Step = if rng.chance(0.15) {
-      // Small windows are the likeliest to land right at the edge of a burst.
-      :set_window_size(rng.between(1, if rng.chance(0.5) { 6 } else { 64 }))
-    } else {
-      likely_step_with_limits(edit rng, guest == 0)
-    }
-
-    rig.run(guest, step)
-    rig.compare()
-  }
+    (guest, likely_step_with_windows(edit rng, guest == 0))
+  })
 }
 
 // There are more guests than fit in two words of a bitmap, and many have frames beyond their
