@@ -4,22 +4,15 @@
 # a `proved require`.
 set -eu
 
-package=$PWD
-project=$(mktemp -d)
-trap 'rm -rf "$project"' EXIT
-cd "$project"
+. test/new_project.sh
 
 readme_block() { sed -n "/^\`\`\`$1\$/,/^\`\`\`\$/p" "$package/README.md" | sed '1d;$d'; }
 
-stet new . tool empty
-rm -f src/main.tests
 readme_block stet > src/main.stet
 readme_block text > expected.txt
 
-stet add "$package" hotel/bursts > added.txt 2>&1
-cat added.txt
-
 # proved.stet only covers guards. No handle or burst may end a user's program by a `panic` either.
+cat added.txt
 if grep 'of `panic`' added.txt; then exit 1; fi
 grep -q 'has 20 unproved guards that could panic and 1 loop that may not' added.txt
 

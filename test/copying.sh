@@ -3,14 +3,7 @@
 # being asked, so each way of ending up with two has to be refused.
 set -eu
 
-package=$PWD
-project=$(mktemp -d)
-trap 'rm -rf "$project"' EXIT
-cd "$project"
-
-stet new . tool empty > /dev/null
-rm -f src/main.tests
-stet add "$package" hotel/bursts > /dev/null 2>&1
+. test/new_project.sh
 
 # Runs a program that queues one frame, and then has these lines to acknowledge it.
 run() {

@@ -8,15 +8,8 @@ if [ ! -r /proc/self/smaps_rollup ] || ! command -v python3 > /dev/null; then
   exit 0
 fi
 
-package=$PWD
-project=$(mktemp -d)
-trap 'rm -rf "$project"' EXIT
-cd "$project"
-
-stet new . tool empty > /dev/null
-rm -f src/main.tests
-echo '  may read /proc/self/smaps_rollup' >> package.stet
-stet add "$package" hotel/bursts > /dev/null 2>&1
+. test/new_project.sh
+sed -i '/^limits /a\  may read /proc/self/smaps_rollup' package.stet
 
 cat > src/main.stet <<'END'
 import hotel/bursts { Speed, TransmitBuffer }

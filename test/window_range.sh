@@ -2,14 +2,7 @@
 # A window size outside 1 to 64 panics, whether it's given to `connect` or to `set_window_size`.
 set -eu
 
-package=$PWD
-project=$(mktemp -d)
-trap 'rm -rf "$project"' EXIT
-cd "$project"
-
-stet new . tool empty > /dev/null
-rm -f src/main.tests
-stet add "$package" hotel/bursts > /dev/null 2>&1
+. test/new_project.sh
 
 cat > src/main.stet <<'END'
 import hotel/bursts { Speed, TransmitBuffer }
