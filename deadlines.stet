@@ -2,6 +2,8 @@
 
 must only panic explicitly
 
+part proofs/deadlines
+
 // In microseconds of the buffer's time. A time plus a lifetime can be too much for a Duration.
 pub type Deadline = Int
 
@@ -83,14 +85,4 @@ spec fn is_settled(earliest: [Deadline], by_device: [Deadline], node: Int) -> Bo
   nodes.get(2 * node) is some(left)
     and nodes.get(2 * node + 1) is some(right)
     and earliest.get(node) == min(left, right)
-}
-
-proof fn root_is_earliest(tree: Deadlines, node: Int) {
-  spec nodes = tree.earliest + tree.by_device
-
-  require 1 <= node < nodes.size
-
-  claim nodes[1] <= nodes[node]
-
-  if node > 1 { root_is_earliest(tree, node / 2) }
 }

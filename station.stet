@@ -5,7 +5,7 @@ import ./airtime { Speed }
 import ./backlogs { Backlogs, Queue, only_changed }
 import ./deadlines { Deadline, no_deadline }
 import ./pool { Entry, Owner, Pool, Stored, count_held }
-import ./window { Sequence, Window, WindowSize, is_oldest_part }
+import ./window { Sequence, Window, WindowSize, clearing_the_lowest_bit, is_oldest_part }
 
 pub type Tries = Int where 1 <= it <= 255
 pub type Lifetime = Duration where it > 0s

@@ -9,6 +9,8 @@
 
 must only panic explicitly
 
+part proofs/window
+
 import ./airtime { BurstSize, size_on_air }
 import ./pool { Entry, no_entry }
 
@@ -116,7 +118,7 @@ pub fn Window.select(self, budget: BurstSize) -> Selection {
 
     with_next = bytes + size_on_air(@entry(rest.trailing_zeros()).size)
     if with_next > budget { break }
-    proof taking_the_next_frame(inside, rest)
+    proof clearing_the_lowest_bit(inside, rest)
     proof one_more_frame(
       self,
       inside ^ rest,
@@ -260,42 +262,4 @@ pub spec fn skips_none(taken: u64, held: u64) -> Bool {
 pub spec fn is_oldest_part(part: u64, whole: u64) -> Bool {
   left = whole ^ part
   part & ~whole == 0 and (left == 0 or part < left & ~(left -% 1))
-}
-
-proof fn oldest_part_skips_none(part: u64, whole: u64) {
-  require is_oldest_part(part, whole)
-  claim skips_none(part, whole) by bits
-  claim every bit in 0..64 {
-    if has_bit(part, bit) { bit < whole.bit_width() and has_bit(whole, bit) }
-  } by bits
-}
-
-// Clearing the lowest bit of `rest` moves just that frame into the part that's taken.
-proof fn taking_the_next_frame(held: u64, rest: u64) {
-  require rest != 0, is_oldest_part(held ^ rest, held)
-
-  spec taken = held ^ (rest & (rest - 1))
-  claim is_oldest_part(taken, held) by bits
-  claim not has_bit(held ^ rest, rest.trailing_zeros()) by bits
-  claim every bit in 0..64 {
-    has_bit(taken, bit) == (has_bit(held ^ rest, bit) or bit == rest.trailing_zeros())
-  } by bits
-}
-
-proof fn no_frames(window: Window, count: Int) {
-  claim window.bytes_below(0, count) == 0
-
-  if count > 0 { no_frames(window, count - 1) }
-}
-
-proof fn one_more_frame(window: Window, before: u64, after: u64, added: Int, count: Int) {
-  require 0 <= added < 64, count <= 64, not has_bit(before, added)
-  require every bit in 0..64 {
-    has_bit(after, bit) == (has_bit(before, bit) or bit == added)
-  }
-
-  claim window.bytes_below(after, count)
-    == window.bytes_below(before, count) + if added < count { window.bytes_at(added) } else { 0 }
-
-  if count > 0 { one_more_frame(window, before, after, added, count - 1) }
 }

@@ -22,21 +22,6 @@ proof fn one_more_gone<Frame: Owned>(
   if count > 0 { one_more_gone(before, so_far, sequence, count - 1) }
 }
 
-proof fn clearing_the_lowest_bit(frames: u64, rest: u64) {
-  require rest != 0, is_oldest_part(frames ^ rest, frames)
-
-  spec lowest = rest.trailing_zeros()
-  claim is_oldest_part(frames ^ (rest & (rest - 1)), frames) by bits
-  claim every bit in 0..64 {
-    if has_bit(frames ^ rest, bit) { bit < lowest }
-  } by bits
-
-  claim has_bit(frames, lowest) and not has_bit(frames ^ rest, lowest) by bits
-  claim every bit in 0..64 {
-    has_bit(frames ^ (rest & (rest - 1)), bit) == (has_bit(frames ^ rest, bit) or bit == lowest)
-  } by bits
-}
-
 proof fn all_gone<Frame: Owned>(before: [Stored<Frame>?], after: [Stored<Frame>?], count: Int) {
   require every item in after { item is none }
   claim identical(gone(before, after, count), gone(before, [], count))
