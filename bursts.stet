@@ -396,7 +396,7 @@ pub fn TransmitBuffer.set_time(edit self, now: Duration) fails Problem {
 // Queues a frame. The size comes first, so `enqueue(device, bytes.size, bytes)` can move the bytes.
 pub fn TransmitBuffer.enqueue(edit self, device: Device, size: FrameSize, take frame: Frame)
     fails Refused<Frame> {
-  claim @only_changed(device, old self) and @keeps_settings(device, old self)
+  claim @only_changed(device, old self) and @only_gained_or_lost_frames(device, old self)
   claim fails == ((old self).refusal(device) is not none)
   claim if fails refused {
     refused.reason == (old self).refusal(device) and identical(refused.frame, frame)
@@ -433,9 +433,9 @@ pub fn TransmitBuffer.enqueue(edit self, device: Device, size: FrameSize, take f
 pub fn TransmitBuffer.next_ready(edit self) -> Device? {
   claim identical(self, TransmitBuffer { ..old self, turns: @turns })
   claim if result is some(device) {
-    @is_due(device)
+    @is_ready(device)
   } else {
-    every device: Device { not @is_due(device) }
+    every device: Device { not @is_ready(device) }
   }
 
   claim if result is some(device) {
@@ -462,7 +462,7 @@ pub fn TransmitBuffer.build_burst(edit self, device: Device, airtime_limit: Dura
     fails Problem {
   claim @only_changed(device, old self) and identical(@pool, old @pool)
   claim (succeeds and result is none)
-    == ((old self).station(device) is not none and not (old self).is_due(device))
+    == ((old self).station(device) is not none and not (old self).is_ready(device))
   claim if succeeds and result is none { identical(self, old self) }
   claim if succeeds and result is some(burst) {
     (old self).station(device) is some(before)
@@ -497,7 +497,7 @@ pub fn TransmitBuffer.build_burst(edit self, device: Device, airtime_limit: Dura
     }
   }
 
-  claim (fails :spent_frame) == ((old self).is_due(device) and (old self).has_spent_frame(device))
+  claim (fails :spent_frame) == ((old self).is_ready(device) and (old self).has_spent_frame(device))
 
   // It wastes no turn and no time.
   claim if succeeds and result is some(burst) {
@@ -519,7 +519,7 @@ pub fn TransmitBuffer.build_burst(edit self, device: Device, airtime_limit: Dura
     }
   }
 
-  proof ready_means_due(self)
+  proof ready_means_has_a_frame(self)
   proof oldest_is_spent_first(self, device)
   edit station = station_of(edit @stations, @id, device)
   if not station.is_ready() { return none }
@@ -614,7 +614,7 @@ pub fn TransmitBuffer.acknowledge(edit self, burst: Burst, bitmap: u64, release:
   claim @only_changed(burst.device, old self)
   claim if succeeds and (old self).station(burst.device) is some(before) {
     @station(burst.device) is some(after)
-      and after.has_settings_of(before)
+      and after.differs_only_in_frames_and_burst_state(before)
       and after.burst_state
         == if burst.number == before.burst_count { :closed } else { before.burst_state }
   }
@@ -676,7 +676,7 @@ pub fn TransmitBuffer.drop_oldest(edit self, device: Device) -> Frame? fails Pro
   spec before = (old self).frames(device)
   claim fails == ((old self).station(device) is none)
   claim if fails problem { problem == @why_unknown(device) }
-  claim @only_changed(device, old self) and @keeps_settings(device, old self)
+  claim @only_changed(device, old self) and @only_gained_or_lost_frames(device, old self)
   claim if succeeds {
     match before.find_where(item => item is not none) {
       some(oldest) => identical(result, before[oldest]?.frame)
@@ -702,7 +702,7 @@ pub fn TransmitBuffer.collect_spent(edit self, release: fn(take Spent<Frame>)) {
   // A frame leaves the pool if it's spent and its device has no burst in flight, and otherwise
   // stays as it is.
   claim every device: Device {
-    @keeps_settings(device, old self)
+    @only_gained_or_lost_frames(device, old self)
       and @frames(device).size == (old self).frames(device).size
       and every sequence, before in (old self).frames(device) {
         after = @frames(device)[sequence]
@@ -727,7 +727,7 @@ pub fn TransmitBuffer.collect_spent(edit self, release: fn(take Spent<Frame>)) {
   }
 
   loop {
-    invariant @has_settings_of(old self)
+    invariant @keeps_shared_state_of(old self)
     invariant every device: Device { @has_only_collected(device, old self) }
     invariant @has_given(collected<Frame>(), old self)
     decreases @pool.capacity() - @pool.room
@@ -958,11 +958,16 @@ spec fn TransmitBuffer.only_changed(self, device: Device, before: TransmitBuffer
   }
 }
 
-// Whether nothing about this device has changed, other than which frames it has.
-spec fn TransmitBuffer.keeps_settings(self, device: Device, before: TransmitBuffer<Frame>) -> Bool {
+// Whether nothing about this device has changed, other than which frames it has. Those that it
+// still has have used no more tries.
+spec fn TransmitBuffer.only_gained_or_lost_frames(
+  self,
+  device: Device,
+  before: TransmitBuffer<Frame>,
+) -> Bool {
   match before.station(device) {
     some(was) => @station(device) is some(now)
-      and now.has_settings_of(was)
+      and now.differs_only_in_frames_and_burst_state(was)
       and now.keeps_tries_of(was)
       and now.burst_state == was.burst_state
     none => @station(device) is none
@@ -970,7 +975,7 @@ spec fn TransmitBuffer.keeps_settings(self, device: Device, before: TransmitBuff
 }
 
 // It has a frame in the pool, is awake and has no burst in flight.
-spec fn TransmitBuffer.is_due(self, device: Device) -> Bool {
+spec fn TransmitBuffer.is_ready(self, device: Device) -> Bool {
   @station(device) is some(station)
     and not station.is_asleep
     and not station.has_burst_in_flight()
@@ -1100,10 +1105,10 @@ spec fn TransmitBuffer.has_just_taken(
   before: TransmitBuffer<Frame>,
 ) -> Bool {
   device = spent.device
-  @has_settings_of(before)
+  @keeps_shared_state_of(before)
     and @pool.room > before.pool.room
     and @only_changed(device, before)
-    and @keeps_settings(device, before)
+    and @only_gained_or_lost_frames(device, before)
     and before.station(device)?.window.start == spent.sequence
     and @station(device)?.window.start == spent.window_start
     and 0 <= spent.sequence < before.frames(device).size
@@ -1125,8 +1130,9 @@ spec fn is_among<Frame: Owned>(given: [Spent<Frame>], device: Device, sequence: 
   any spent in given { spent.device == device and spent.sequence == sequence }
 }
 
-// Whether all that isn't about one device is the same.
-spec fn TransmitBuffer.has_settings_of(self, before: TransmitBuffer<Frame>) -> Bool {
+// Whether all that the devices share is the same: the id, the sizes, the time, whose turn it is and
+// the count of connections.
+spec fn TransmitBuffer.keeps_shared_state_of(self, before: TransmitBuffer<Frame>) -> Bool {
   @id == before.id
     and @connection_count == before.connection_count
     and @stations.size == before.stations.size

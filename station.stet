@@ -23,7 +23,9 @@ pub fn BurstState.ended_early(self) -> BurstState {
   if self is :in_flight { :cut_short } else { self }
 }
 
-// The backlog has the frames that are beyond the window. It's empty whenever the window has room.
+// A device's oldest frames are in its window, and the rest wait in its backlog, which is empty
+// whenever the window has room. A window that has shrunk keeps the frames that it had, so some that
+// are beyond its size may be in it and not in the backlog.
 pub data Station {
   serial: Int,
   speed: Speed,
@@ -31,7 +33,7 @@ pub data Station {
   max_tries: Tries?,
   lifetime: Lifetime?,
   window: Window,
-  backlog: Queue,
+  backlog: Queue,  // Its id is the device's index, in the buffer's stations and the pool's ledger.
   burst_count: Int = 0,
   burst_end: Sequence = 0,  // The number after that of its latest burst's last frame.
   burst_state: BurstState = :closed,
@@ -307,8 +309,8 @@ fn Station.refill(edit self, edit backlogs: Backlogs) {
   }
 }
 
-// Whether it differs only in which frames it has, and in its latest burst's state.
-pub spec fn Station.has_settings_of(self, before: Station) -> Bool {
+// Whether it differs only in which frames it has, in their tries and in its latest burst's state.
+pub spec fn Station.differs_only_in_frames_and_burst_state(self, before: Station) -> Bool {
   self == Station { ..before, window: @window, backlog: @backlog, burst_state: @burst_state }
     and @window.size == before.window.size
     and @window.first_new == before.window.first_new

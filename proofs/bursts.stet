@@ -147,10 +147,10 @@ proof fn arrivals_are_in_the_pool<Frame: Owned>(
 }
 
 // A window is only empty if its device has no frames at all.
-proof fn ready_means_due<Frame: Owned>(buffer: TransmitBuffer<Frame>) {
+proof fn ready_means_has_a_frame<Frame: Owned>(buffer: TransmitBuffer<Frame>) {
   claim every device: Device {
     if buffer.station(device) is some(station) {
-      station.is_ready() == buffer.is_due(device)
+      station.is_ready() == buffer.is_ready(device)
         and if station.window.held != 0 {
           buffer.frames(device).get(station.window.start) is some(some(_))
         }
@@ -243,7 +243,7 @@ spec fn TransmitBuffer.has_only_collected(
 ) -> Bool {
   was = first.station(device) else return @station(device) is none
   now = @station(device) else return false
-  @keeps_settings(device, first)
+  @only_gained_or_lost_frames(device, first)
     and now.window.start >= was.window.start
     and @frames(device).size == first.frames(device).size
     and every sequence, item in first.frames(device) {
@@ -284,7 +284,7 @@ proof fn one_more_collected<Frame: Owned>(
   after: TransmitBuffer<Frame>,
   spent: Spent<Frame>,
 ) {
-  require before.has_settings_of(first),
+  require before.keeps_shared_state_of(first),
     every device: Device { before.has_only_collected(device, first) }
   require before.would_give(spent), after.has_just_taken(spent, before)
   claim first.would_give(spent)
@@ -312,7 +312,7 @@ proof fn one_more_given<Frame: Owned>(
 }
 
 proof fn all_collected<Frame: Owned>(first: TransmitBuffer<Frame>, last: TransmitBuffer<Frame>) {
-  require last.has_settings_of(first), last.has_nothing_to_collect()
+  require last.keeps_shared_state_of(first), last.has_nothing_to_collect()
   require every device: Device { last.has_only_collected(device, first) }
   claim every device: Device {
     every sequence: Int {
