@@ -1,6 +1,46 @@
 // Lemmas for the claims in bursts.stet.
 part of bursts
 
+// --- For `enqueue` ---
+
+// Each entry of a backlog is for a frame in the pool, so the pool fills before the backlogs do.
+proof fn backlogs_have_room<Frame: Owned>(buffer: TransmitBuffer<Frame>) {
+  require buffer.pool.room > 0
+  claim buffer.backlogs.has_room()
+
+  prove every index, line in buffer.backlogs.lines {
+    line.entries.size <= count_held(buffer.pool.ledger[index])
+  } by {
+    if buffer.stations[index] is some(station) {
+      counts_agree(station, buffer.pool, buffer.backlogs)
+    }
+  }
+}
+
+// --- For `build_burst` ---
+
+// A window is only empty if its device has no frames at all.
+proof fn ready_means_has_a_frame<Frame: Owned>(buffer: TransmitBuffer<Frame>) {
+  claim every device: Device {
+    if buffer.station(device) is some(station) {
+      station.is_ready() == buffer.is_ready(device)
+        and if station.window.held != 0 {
+          buffer.frames(device).get(station.window.start) is some(some(_))
+        }
+    }
+  }
+}
+
+// No frame has used more tries or waited longer than its device's oldest.
+proof fn oldest_is_spent_first<Frame: Owned>(buffer: TransmitBuffer<Frame>, device: Device) {
+  claim if buffer.station(device) is some(station) {
+    every sequence: Int {
+      buffer.why_spent(device, sequence) is none
+        or buffer.why_spent(device, station.window.start) is not none
+    }
+  }
+}
+
 proof fn sizes_agree<Frame: Owned>(
   window: Window,
   frames: [Stored<Frame>?],
@@ -110,19 +150,7 @@ proof fn over_the_budget(bytes: BurstSize, speed: Speed, limit: Duration) {
   claim is_over_limit(bytes, speed, limit)
 }
 
-// Each entry of a backlog is for a frame in the pool, so the pool fills before the backlogs do.
-proof fn backlogs_have_room<Frame: Owned>(buffer: TransmitBuffer<Frame>) {
-  require buffer.pool.room > 0
-  claim buffer.backlogs.has_room()
-
-  prove every index, line in buffer.backlogs.lines {
-    line.entries.size <= count_held(buffer.pool.ledger[index])
-  } by {
-    if buffer.stations[index] is some(station) {
-      counts_agree(station, buffer.pool, buffer.backlogs)
-    }
-  }
-}
+// --- For `acknowledge` ---
 
 // A reply can only acknowledge what has been sent, and those frames are all in the window.
 proof fn arrivals_are_in_the_pool<Frame: Owned>(
@@ -144,41 +172,6 @@ proof fn arrivals_are_in_the_pool<Frame: Owned>(
       has_bit(arrived, sequence - station.window.start)
         == (item is not none and burst.is_acknowledged(sequence, bitmap))
     }
-}
-
-// A window is only empty if its device has no frames at all.
-proof fn ready_means_has_a_frame<Frame: Owned>(buffer: TransmitBuffer<Frame>) {
-  claim every device: Device {
-    if buffer.station(device) is some(station) {
-      station.is_ready() == buffer.is_ready(device)
-        and if station.window.held != 0 {
-          buffer.frames(device).get(station.window.start) is some(some(_))
-        }
-    }
-  }
-}
-
-// No frame has used more tries or waited longer than its device's oldest.
-proof fn oldest_is_spent_first<Frame: Owned>(buffer: TransmitBuffer<Frame>, device: Device) {
-  claim if buffer.station(device) is some(station) {
-    every sequence: Int {
-      buffer.why_spent(device, sequence) is none
-        or buffer.why_spent(device, station.window.start) is not none
-    }
-  }
-}
-
-// A device's deadline has come just when it has a frame to collect, and then that's its oldest.
-proof fn due_means_collectable<Frame: Owned>(buffer: TransmitBuffer<Frame>) {
-  claim every device: Device {
-    if buffer.station(device) is some(station) {
-      if buffer.deadlines.by_device[device.index] <= buffer.pool.now.micros() {
-        buffer.is_collectable(device, station.window.start)
-      } else {
-        every sequence: Int { not buffer.is_collectable(device, sequence) }
-      }
-    }
-  }
 }
 
 // The frame that's now the oldest has used no more tries than the one that was.
@@ -209,6 +202,30 @@ proof fn tries_move_no_frame<Frame: Owned>(
   claim after.finds_its_frames(pool, backlogs) and after.finds_its_oldest(pool)
 }
 
+// --- For `drop_oldest` and `collect_spent` ---
+
+proof fn starts_at_the_oldest<Frame: Owned>(buffer: TransmitBuffer<Frame>, device: Device) {
+  spec frames = buffer.frames(device)
+  claim if buffer.station(device) is some(station) {
+    station.window.start <= frames.size
+      and frames.get(station.window.start) is not some(none)
+      and every earlier in 0..station.window.start { frames[earlier] is none }
+  }
+}
+
+// A device's deadline has come just when it has a frame to collect, and then that's its oldest.
+proof fn due_means_collectable<Frame: Owned>(buffer: TransmitBuffer<Frame>) {
+  claim every device: Device {
+    if buffer.station(device) is some(station) {
+      if buffer.deadlines.by_device[device.index] <= buffer.pool.now.micros() {
+        buffer.is_collectable(device, station.window.start)
+      } else {
+        every sequence: Int { not buffer.is_collectable(device, sequence) }
+      }
+    }
+  }
+}
+
 // A window starts at its oldest frame, so once that has gone it starts at the next.
 proof fn window_moves_to_the_next<Frame: Owned>(
   before: TransmitBuffer<Frame>,
@@ -224,57 +241,6 @@ proof fn window_moves_to_the_next<Frame: Owned>(
   claim every between in spent.sequence + 1..spent.window_start { frames[between] is none }
 
   starts_at_the_oldest(after, spent.device)
-}
-
-proof fn starts_at_the_oldest<Frame: Owned>(buffer: TransmitBuffer<Frame>, device: Device) {
-  spec frames = buffer.frames(device)
-  claim if buffer.station(device) is some(station) {
-    station.window.start <= frames.size
-      and frames.get(station.window.start) is not some(none)
-      and every earlier in 0..station.window.start { frames[earlier] is none }
-  }
-}
-
-// Whether the device's window has only moved past frames that were there to collect.
-spec fn TransmitBuffer.has_only_collected(
-  self,
-  device: Device,
-  first: TransmitBuffer<Frame>,
-) -> Bool {
-  was = first.station(device) else return @station(device) is none
-  now = @station(device) else return false
-  @only_gained_or_lost_frames(device, first)
-    and now.window.start >= was.window.start
-    and @frames(device).size == first.frames(device).size
-    and every sequence, item in first.frames(device) {
-      if sequence < now.window.start {
-        @frames(device)[sequence] is none
-          and (item is none or first.is_collectable(device, sequence))
-      } else {
-        identical(@frames(device)[sequence], item)
-      }
-    }
-}
-
-spec fn TransmitBuffer.has_passed(self, device: Device, sequence: Int) -> Bool {
-  @station(device) is some(station) and sequence < station.window.start
-}
-
-// Whether these are just the frames that the windows have moved past.
-spec fn TransmitBuffer.has_given(
-  self,
-  given: [Spent<Frame>],
-  first: TransmitBuffer<Frame>,
-) -> Bool {
-  are_oldest_first(given)
-    and (every spent in given {
-      first.would_give(spent) and @has_passed(spent.device, spent.sequence)
-    })
-    and every device: Device {
-      every sequence, item in first.frames(device) {
-        item is none or not @has_passed(device, sequence) or is_among(given, device, sequence)
-      }
-    }
 }
 
 // Taking a frame changes neither the time nor another frame's tries, so it makes no frame spent.
