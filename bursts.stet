@@ -463,62 +463,23 @@ pub fn TransmitBuffer.next_ready(edit self) -> Device? {
 pub fn TransmitBuffer.build_burst(edit self, device: Device, airtime_limit: Duration) -> Burst?
     fails Problem {
   claim @only_changed(device, old self) and identical(@pool, old @pool)
-  claim (succeeds and result is none)
-    == ((old self).station(device) is not none and not (old self).is_ready(device))
+  claim fails == ((old self).build_refusal(device, airtime_limit) is not none)
+  claim if fails problem { problem == (old self).build_refusal(device, airtime_limit) }
+  claim if succeeds { (result is not none) == (old self).is_ready(device) }
   claim if succeeds and result is none { identical(self, old self) }
-  claim if succeeds and result is some(burst) {
-    (old self).station(device) is some(before)
-      and not before.is_asleep
-      and fits_airtime(burst, before, airtime_limit)
-      and fits_window(burst, before)
-      and window.skips_none(burst.frames, before.window.held)
-  }
 
-  // The same rules again, going by the frames and the sizes that were given to `enqueue`.
+  // These are the rules for a burst.
   claim if succeeds and result is some(burst) {
     burst.device == device
-      and burst.bytes == bytes_on_air(@frames(device), burst.start, burst.frames, 64)
+      and (old self).fits_airtime(burst, airtime_limit)
       and (old self).has_in_window(burst)
       and (old self).puts_missed_first(device, burst.frames)
+      and (old self).is_longest(device, burst.frames, burst.bytes, airtime_limit)
       and (old self).marks_its_retries(burst)
+      and @has_all_up_to_its_end(burst)
+      and @has_none_spent(burst)
       and @has_just_sent(burst, old self)
       and @may_have_built(burst)
-  }
-
-  // It has every frame up to its last.
-  claim if succeeds and result is some(burst) {
-    every sequence, item in @frames(device) {
-      item is none or (sequence < burst.end()) == burst.has(sequence)
-    }
-  }
-
-  // No burst has a spent frame. A device that has one, wherever it is in its queue, gets no burst.
-  claim if succeeds and result is some(burst) {
-    every sequence: Int {
-      not burst.has(sequence) or @why_spent(device, sequence) is none
-    }
-  }
-
-  claim (fails :spent_frame) == ((old self).is_ready(device) and (old self).has_spent_frame(device))
-
-  // It wastes no turn and no time.
-  claim if succeeds and result is some(burst) {
-    (old self).is_longest(device, burst.frames, burst.bytes, airtime_limit)
-      and burst.airtime == burst.speed.airtime(burst.bytes)
-  }
-
-  // Any other device that's ready gets a burst, unless not even its first frame fits. Then the
-  // failure has the least limit that would do.
-  claim if (old self).station(device) is none { fails problem and problem == @why_unknown(device) }
-  claim if (old self).station(device) is some(before)
-      and before.is_ready()
-      and not (old self).has_spent_frame(device) {
-    needed = before.speed.airtime(airtime.size_on_air(before.window.entry(0).size))
-    if needed <= airtime_limit {
-      succeeds and result is not none
-    } else {
-      fails problem and problem == :needs_airtime(needed)
-    }
   }
 
   proof ready_means_has_a_frame(self)
@@ -609,10 +570,10 @@ pub fn TransmitBuffer.chain(self, burst: Burst) -> Chain<Frame> fails Problem {
 // arrived, pass `burst.frames`.
 pub fn TransmitBuffer.acknowledge(edit self, burst: Burst, bitmap: u64, release: fn(take Frame))
     fails Problem {
-  claim if (old self).may_have_built(burst) and fails problem { problem != :wrong_buffer }
-  claim if succeeds { burst.first_unsent <= @frames(burst.device).size }
   claim fails == ((old self).burst_refusal(burst) is not none)
   claim if fails problem { problem == (old self).burst_refusal(burst) }
+  claim if (old self).may_have_built(burst) and fails problem { problem != :wrong_buffer }
+  claim if succeeds { burst.first_unsent <= @frames(burst.device).size }
   claim @only_changed(burst.device, old self)
   claim if succeeds and (old self).station(burst.device) is some(before) {
     @station(burst.device) is some(after)
@@ -635,16 +596,6 @@ pub fn TransmitBuffer.acknowledge(edit self, burst: Burst, bitmap: u64, release:
   // Those that leave are what `release` gets, once each and oldest first.
   spec queued = (old self).frames(burst.device)
   claim identical(handed_over<Frame>(), gone(queued, @frames(burst.device), queued.size))
-
-  // The frames that leave the window are exactly those that were sent and are acknowledged.
-  claim if succeeds {
-    (old self).station(burst.device) is some(before)
-      and @station(burst.device) is some(after)
-      and every sequence in 0..before.window.end {
-        is_acknowledged = sequence < burst.first_unsent and has_bit(bitmap, sequence - burst.start)
-        after.window.holds(sequence) == (before.window.holds(sequence) and not is_acknowledged)
-      }
-  }
 
   // If this closes the burst, each of its frames that's left uses a try, and no other frame does.
   claim if succeeds and (old self).station(burst.device) is some(before) {

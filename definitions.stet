@@ -53,6 +53,17 @@ spec fn TransmitBuffer.refusal(self, device: Device) -> Problem? {
   if @total_held() >= @pool.capacity() { :pool_full } else { none }
 }
 
+// Why building a burst for this device fails, if it does. A spent frame counts wherever it is in
+// the queue, and :needs_airtime has the least limit that would do.
+spec fn TransmitBuffer.build_refusal(self, device: Device, limit: Duration) -> Problem? {
+  station = @station(device) else return @why_unknown(device)
+  if not @is_ready(device) { return none }
+  if @has_spent_frame(device) { return :spent_frame }
+  oldest = station.window.entry_of(station.window.start)
+  needed = station.speed.airtime(airtime.size_on_air(oldest.size))
+  if needed > limit { :needs_airtime(needed) } else { none }
+}
+
 // Why it won't act on this burst at all, if it won't.
 spec fn TransmitBuffer.burst_refusal(self, burst: Burst) -> Problem? {
   station = @station(burst.device) else return @why_unknown(burst.device)
@@ -126,13 +137,16 @@ internal spec fn TransmitBuffer.only_moved_on(
 
 // --- A burst that has just been built ---
 
-// There's time for the preamble and every bit, at the speed that the device has now.
-spec fn fits_airtime(burst: Burst, station: Station, limit: Duration) -> Bool {
-  sending = burst.airtime.micros() - station.speed.preamble.micros()
-  burst.speed == station.speed
+// Going by the sizes that were given to `enqueue`, there's time for the preamble and every bit at
+// the speed that the device has now. That time is within the limit, and no more than it needs.
+spec fn TransmitBuffer.fits_airtime(self, burst: Burst, limit: Duration) -> Bool {
+  speed = @station(burst.device)?.speed else return false
+  sending = burst.airtime.micros() - speed.preamble.micros()
+  burst.speed == speed
+    and burst.bytes == bytes_on_air(@frames(burst.device), burst.start, burst.frames, 64)
+    and burst.bytes * 8 * 1000 <= sending * speed.kbit_per_second
     and burst.airtime <= limit
-    and burst.bytes == station.window.bytes_of(burst.frames)
-    and burst.bytes * 8 * 1000 <= sending * station.speed.kbit_per_second
+    and burst.airtime == speed.airtime(burst.bytes)
 }
 
 // What frame `start + i` takes up on the air, added up for each bit i of the bitmap.
@@ -152,24 +166,18 @@ spec fn bytes_on_air<Frame: Owned>(
   }
 }
 
-// It has only frames that are still held, and none that's a whole window past the oldest of those.
-spec fn fits_window(burst: Burst, station: Station) -> Bool {
-  burst.start == station.window.start and has_bit(burst.frames, 0) and every bit in 0..64 {
-    if has_bit(burst.frames, bit) {
-      bit < station.window.size and station.window.holds(burst.start + bit)
-    }
-  }
-}
-
-// It starts at the device's oldest frame, and has only frames that are in the pool and the window.
+// It starts with the device's oldest frame, and has only frames that are in the pool and the
+// window.
 spec fn TransmitBuffer.has_in_window(self, burst: Burst) -> Bool {
   frames = @frames(burst.device)
   station = @station(burst.device) else return false
-  frames.find_where(item => item is not none) == burst.start and every bit in 0..64 {
-    if has_bit(burst.frames, bit) {
-      bit < station.window.size and frames.get(burst.start + bit) is some(some(_))
+  frames.find_where(item => item is not none) == burst.start
+    and burst.has(burst.start)
+    and every bit in 0..64 {
+      if has_bit(burst.frames, bit) {
+        bit < station.window.size and frames.get(burst.start + bit) is some(some(_))
+      }
     }
-  }
 }
 
 // If the bitmap has any new frame, it has every frame that was missed, and has those first.
@@ -215,6 +223,19 @@ spec fn TransmitBuffer.marks_its_retries(self, burst: Burst) -> Bool {
   every bit in 0..64 {
     has_bit(burst.retries, bit)
       == (has_bit(burst.frames, bit) and @has_sent(burst.device, burst.start + bit))
+  }
+}
+
+// It passes over no frame, so of those in the pool, it has just the ones before its end.
+internal spec fn TransmitBuffer.has_all_up_to_its_end(self, burst: Burst) -> Bool {
+  every sequence, item in @frames(burst.device) {
+    item is none or (sequence < burst.end()) == burst.has(sequence)
+  }
+}
+
+spec fn TransmitBuffer.has_none_spent(self, burst: Burst) -> Bool {
+  every sequence: Int {
+    not burst.has(sequence) or @why_spent(burst.device, sequence) is none
   }
 }
 

@@ -149,9 +149,7 @@ pub fn uses_tries_of_its_own_frames(
   calls: [Call],
 ) -> Burst? {
   claim if succeeds and result is some(burst) {
-    every sequence, item in buffer.frames(device) {
-      item is none or (sequence < burst.end()) == burst.has(sequence)
-    }
+    burst.device == device and buffer.has_all_up_to_its_end(burst)
   }
 
   burst = try buffer.build_burst(device, limit)
@@ -212,9 +210,9 @@ pub fn only_a_first_reply_uses_tries(
 
   spec before = buffer
   spec uses_tries = is_counted and buffer.station(device)?.max_tries is not none
-  prove has_all_up_to_its_end(buffer, burst)
+  prove buffer.has_all_up_to_its_end(burst)
   make_reply(edit buffer, burst, reply)
-  prove has_all_up_to_its_end(buffer, burst)  // These two steps save a long search.
+  prove buffer.has_all_up_to_its_end(burst)  // These two steps save a long search.
   proof_only(
     every owner: Device {
       every sequence, item in buffer.frames(owner) {
@@ -297,10 +295,7 @@ pub fn keeps_a_burst_that_fits(
   make_calls(edit buffer, calls)
   _ = buffer.chain(burst)  // This fails unless it's still in flight.
   prove buffer.station(device)?.burst_end == burst.end()
-  prove every sequence, item in buffer.frames(device) {
-    item is none or (sequence < burst.end()) == burst.has(sequence)
-  }
-
+  prove buffer.has_all_up_to_its_end(burst)
   buffer.set_window_size(device, size)
   burst
 }
@@ -433,15 +428,9 @@ fn make_reply(edit buffer: TransmitBuffer<Int>, burst: Burst, reply: u64) {
     }
   }
 
-  claim if has_all_up_to_its_end(old buffer, burst) { has_all_up_to_its_end(buffer, burst) }
+  claim if (old buffer).has_all_up_to_its_end(burst) { buffer.has_all_up_to_its_end(burst) }
 
   buffer.acknowledge(burst, reply, (take _) => {})
-}
-
-spec fn has_all_up_to_its_end(buffer: TransmitBuffer<Int>, burst: Burst) -> Bool {
-  every sequence, item in buffer.frames(burst.device) {
-    item is none or (sequence < burst.end()) == burst.has(sequence)
-  }
 }
 
 spec fn are_alike(one: TransmitBuffer<Int>, other: TransmitBuffer<Int>, device: Device) -> Bool {
