@@ -124,7 +124,7 @@ pub unique type TransmitBuffer<Frame: Owned> {
   claim every place in @stations {
     if place is some(station) {
       station.serial <= @connection_count
-        and if station.is_asleep { station.burst_state is :closed }
+        and if station.is_asleep { station.latest_burst.state is :closed }
     }
   }
   // The deadlines are up to date.
@@ -135,16 +135,18 @@ pub unique type TransmitBuffer<Frame: Owned> {
   }
   // A frame has a try left for any reply that would use one.
   claim every place in @stations {
-    if place is some(station) and station.burst_state is not :closed and station.window.held != 0 {
+    if place is some(station)
+        and station.latest_burst.state is not :closed
+        and station.window.held != 0 {
       not station.is_out_of_tries()
     }
   }
   // A burst that's in flight has no frame left that's beyond the window.
   claim every place in @stations {
     if place is some(station) {
-      station.burst_end <= station.window.first_new
+      station.latest_burst.end <= station.window.first_new
         and if station.has_burst_in_flight() {
-          station.window.holds_none_outside_before(station.burst_end)
+          station.window.holds_none_outside_before(station.latest_burst.end)
         }
     }
   }
@@ -247,7 +249,7 @@ pub fn TransmitBuffer.connect(
       and station.max_tries == max_tries
       and station.lifetime == lifetime
       and not station.is_asleep
-      and station.burst_state is :closed
+      and station.latest_burst.state is :closed
   }
 
   index = @stations.find_where(place => place is none) else fail :too_many_devices
@@ -289,19 +291,12 @@ pub fn TransmitBuffer.set_speed(edit self, device: Device, speed: Speed) fails P
   claim if fails problem { problem == @why_unknown(device) }
   claim @only_changed(device, old self) and identical(@pool, old @pool)
   claim if (old self).station(device) is some(before) {
-    @station(device) == Station {
-      ..before,
-      speed,
-      burst_state: if before.has_burst_in_flight() and speed != before.speed {
-        :cut_short
-      } else {
-        before.burst_state
-      },
-    }
+    latest_burst = before.latest_burst.cut_short_if(speed != before.speed)
+    @station(device) == Station { ..before, speed, latest_burst }
   }
 
   edit station = station_of(edit @stations, @id, device)
-  if speed != station.speed { station.burst_state = station.burst_state.ended_early() }
+  if speed != station.speed { station.latest_burst.cut_short() }
   station.speed = speed
   track(edit @turns, edit @deadlines, device.index, station, @pool)
 }
@@ -328,19 +323,19 @@ pub fn TransmitBuffer.set_window_size(edit self, device: Device, window_size: Wi
         ..before,
         window: after.window,
         backlog: after.backlog,
-        burst_state: after.burst_state,
+        latest_burst: after.latest_burst,
       }
   }
 
   // A burst in flight only ends if it has to.
   claim if (old self).station(device) is some(before) {
     fits = every sequence, item in @frames(device) {
-      item is none or sequence >= before.burst_end or sequence < before.window.start + window_size
+      item is none
+        or sequence >= before.latest_burst.end
+        or sequence < before.window.start + window_size
     }
 
-    @station(device) is some(after)
-      and after.burst_state
-        == if before.has_burst_in_flight() and not fits { :cut_short } else { before.burst_state }
+    @station(device)?.latest_burst == before.latest_burst.cut_short_if(not fits)
   }
 
   claim if (old self).station(device) is some(before) and before.window.size == window_size {
@@ -349,6 +344,10 @@ pub fn TransmitBuffer.set_window_size(edit self, device: Device, window_size: Wi
 
   edit station = station_of(edit @stations, @id, device)
   station.set_window_size(edit @backlogs, window_size)
+  if station.window.has_outside_before(station.latest_burst.end) {
+    station.latest_burst.cut_short()
+  }
+
   track(edit @turns, edit @deadlines, device.index, station, @pool)
 }
 
@@ -359,12 +358,13 @@ pub fn TransmitBuffer.sleep(edit self, device: Device) fails Problem {
   claim if fails problem { problem == @why_unknown(device) }
   claim @only_changed(device, old self) and identical(@pool, old @pool)
   claim if (old self).station(device) is some(before) {
-    @station(device) == Station { ..before, is_asleep: true, burst_state: :closed }
+    latest_burst = before.latest_burst.closed_if(true)
+    @station(device) == Station { ..before, is_asleep: true, latest_burst }
   }
 
   edit station = station_of(edit @stations, @id, device)
   station.is_asleep = true
-  station.burst_state = :closed
+  station.latest_burst.close()
   track(edit @turns, edit @deadlines, device.index, station, @pool)
 }
 
@@ -503,9 +503,7 @@ pub fn TransmitBuffer.build_burst(edit self, device: Device, airtime_limit: Dura
   proof nothing_more_fits(old self, device, selection, airtime_limit)
   retries = selection.frames & station.window.held_before(station.window.first_new)
   station.window.mark_sent(selection.frames)
-  station.burst_count += 1
-  station.burst_end = station.window.start + selection.frames.bit_width()
-  station.burst_state = :in_flight
+  station.latest_burst.begin_next(station.window.start + selection.frames.bit_width())
   track(edit @turns, edit @deadlines, device.index, station, @pool)
   Burst {
     device,
@@ -515,7 +513,7 @@ pub fn TransmitBuffer.build_burst(edit self, device: Device, airtime_limit: Dura
     start: station.window.start,
     frames: selection.frames,
     retries,
-    number: station.burst_count,
+    number: station.latest_burst.number,
     first_unsent: station.window.first_new,
   }
 }
@@ -529,7 +527,7 @@ pub fn TransmitBuffer.chain(self, burst: Burst) -> Chain<Frame> fails Problem {
     == (@burst_refusal(burst) is none
       and @station(burst.device) is some(station)
       and station.has_burst_in_flight()
-      and station.burst_count == burst.number)
+      and station.latest_burst.number == burst.number)
   claim if fails problem { problem == (@burst_refusal(burst) else :burst_over) }
 
   // It has the burst's own frames that are still in the pool, and no others.
@@ -545,7 +543,7 @@ pub fn TransmitBuffer.chain(self, burst: Burst) -> Chain<Frame> fails Problem {
 
   station = station_of(@stations, @id, burst.device)
   if not fits_history(burst, station) { fail :wrong_buffer }
-  if not station.is_in_flight(burst.number) { fail :burst_over }
+  if not station.latest_burst.may_lend(burst.number) { fail :burst_over }
   Chain {
     pool: @pool,
     window: station.window,
@@ -576,10 +574,9 @@ pub fn TransmitBuffer.acknowledge(edit self, burst: Burst, bitmap: u64, release:
   claim if succeeds { burst.first_unsent <= @frames(burst.device).size }
   claim @only_changed(burst.device, old self)
   claim if succeeds and (old self).station(burst.device) is some(before) {
+    latest_burst = before.latest_burst.closed_if(burst.number == before.latest_burst.number)
     @station(burst.device) is some(after)
-      and after.differs_only_in_frames_and_burst_state(before)
-      and after.burst_state
-        == if burst.number == before.burst_count { :closed } else { before.burst_state }
+      and after.differs_only_in_frames(Station { ..before, latest_burst })
   }
 
   // A frame leaves the pool if it was sent and is acknowledged, and otherwise stays as it is.
@@ -599,7 +596,7 @@ pub fn TransmitBuffer.acknowledge(edit self, burst: Burst, bitmap: u64, release:
 
   // If this closes the burst, each of its frames that's left uses a try, and no other frame does.
   claim if succeeds and (old self).station(burst.device) is some(before) {
-    is_counted = before.max_tries is not none and before.awaits_reply_to(burst.number)
+    is_counted = before.max_tries is not none and before.latest_burst.awaits_reply_to(burst.number)
     @station(burst.device) is some(after)
       and every sequence in after.window.start..after.next_sequence() {
         after.tries_used(sequence)
@@ -609,14 +606,13 @@ pub fn TransmitBuffer.acknowledge(edit self, burst: Burst, bitmap: u64, release:
 
   edit station = station_of(edit @stations, @id, burst.device)
   if not fits_history(burst, station) { fail :wrong_buffer }
-  is_awaited = station.awaits_reply_to(burst.number)
-  if is_awaited { station.burst_state = :closed }
+  has_closed = station.latest_burst.close_by_reply(burst.number)
   arrived = burst.arrivals(bitmap, station.window)
   proof arrivals_are_in_the_pool(old self, burst, bitmap, arrived)
   station.release(edit @pool, edit @backlogs, arrived, release)
   proof no_more_tries_than_before(station, (old self).station(burst.device))
   spec released = station
-  if is_awaited and station.max_tries is not none { station.window.use_try_before(burst.end()) }
+  if has_closed and station.max_tries is not none { station.window.use_try_before(burst.end()) }
   proof tries_move_no_frame(released, station, @pool, @backlogs)  // This saves a long search.
   track(edit @turns, edit @deadlines, burst.device.index, station, @pool)
 }

@@ -95,10 +95,8 @@ spec fn TransmitBuffer.only_gained_or_lost_frames(
   before: TransmitBuffer<Frame>,
 ) -> Bool {
   match before.station(device) {
-    some(was) => @station(device) is some(now)
-      and now.differs_only_in_frames_and_burst_state(was)
-      and now.keeps_tries_of(was)
-      and now.burst_state == was.burst_state
+    some(was) =>
+      @station(device) is some(now) and now.differs_only_in_frames(was) and now.keeps_tries_of(was)
     none => @station(device) is none
   }
 }
@@ -126,9 +124,10 @@ internal spec fn TransmitBuffer.only_moved_on(
   was = before.station(device) else return false
   now.window.start >= was.window.start
     and now.window.first_new >= was.window.first_new
-    and now.burst_count >= was.burst_count
-    and (not now.is_in_flight(was.burst_count)
-      or (was.has_burst_in_flight() and now.speed == was.speed and now.burst_end == was.burst_end))
+    and now.latest_burst.number >= was.latest_burst.number
+    and if now.has_burst_in_flight() and now.latest_burst.number == was.latest_burst.number {
+      now.latest_burst == was.latest_burst and now.speed == was.speed
+    }
     and @frames(device).size >= before.frames(device).size
     and every sequence, item in before.frames(device) {
       @frames(device)[sequence] is none or identical(@frames(device)[sequence], item)
@@ -244,16 +243,13 @@ spec fn TransmitBuffer.has_just_sent(self, burst: Burst, before: TransmitBuffer<
   was = before.station(burst.device) else return false
   now = @station(burst.device) else return false
   was.is_ready()
-    and now == Station {
-      ..was,
-      window: now.window,
-      burst_count: burst.number,
-      burst_end: burst.end(),
-      burst_state: :in_flight,
-    }
+    and now == Station { ..was, window: now.window, latest_burst: now.latest_burst }
+    and now.latest_burst.number == burst.number
+    and now.latest_burst.end == burst.end()
+    and now.latest_burst.state is :in_flight
     and now.window.size == was.window.size
     and now.keeps_tries_of(was)
-    and burst.number > was.burst_count
+    and burst.number > was.latest_burst.number
     and burst.first_unsent == now.window.first_new
     and every sequence, item in @frames(burst.device) {
       if item is not none {

@@ -197,7 +197,7 @@ pub fn only_a_first_reply_uses_tries(
   for call in calls {
     invariant buffer.only_moved_on(device, built)
     invariant if buffer.station(device) is some(station) {
-      is_counted == station.awaits_reply_to(burst.number)
+      is_counted == station.latest_burst.awaits_reply_to(burst.number)
     }
 
     next = make_call(edit buffer, call) catch _ { continue }
@@ -294,7 +294,7 @@ pub fn keeps_a_burst_that_fits(
   burst = try buffer.build_burst(device, limit)
   make_calls(edit buffer, calls)
   _ = buffer.chain(burst)  // This fails unless it's still in flight.
-  prove buffer.station(device)?.burst_end == burst.end()
+  prove buffer.station(device)?.latest_burst.end == burst.end()
   prove buffer.has_all_up_to_its_end(burst)
   buffer.set_window_size(device, size)
   burst
@@ -351,16 +351,18 @@ fn make_call(edit buffer: TransmitBuffer<Int>, call: Call) -> Burst? {
   claim every device: Device {
     if (old buffer).station(device) is some(before) and buffer.station(device) is some(after) {
       if succeeds and result?.device == device {
-        after.burst_count > before.burst_count
+        after.latest_burst.number > before.latest_burst.number
       } else {
         is_closing = succeeds and match call {
-          :acknowledge(burst, _) => burst.device == device and burst.number == before.burst_count
+          :acknowledge(burst, _) =>
+            burst.device == device and burst.number == before.latest_burst.number
           :sleep(sleeper) => sleeper == device
           else => false
         }
 
-        after.burst_count == before.burst_count
-          and (after.burst_state is :closed) == (before.burst_state is :closed or is_closing)
+        after.latest_burst.number == before.latest_burst.number
+          and (after.latest_burst.state is :closed)
+            == (before.latest_burst.state is :closed or is_closing)
       }
     }
   }
@@ -398,8 +400,8 @@ fn make_change(edit buffer: TransmitBuffer<Int>, change: Change) {
     match (old buffer).station(device) {
       some(before) => buffer.station(device) is some(after)
         and after.max_tries == before.max_tries
-        and after.burst_count == before.burst_count
-        and (after.burst_state is :closed) == (before.burst_state is :closed)
+        and after.latest_burst.number == before.latest_burst.number
+        and (after.latest_burst.state is :closed) == (before.latest_burst.state is :closed)
         and after.window.start == before.window.start
         and after.window.first_new == before.window.first_new
       none => buffer.station(device) is none
@@ -418,7 +420,7 @@ fn make_change(edit buffer: TransmitBuffer<Int>, change: Change) {
 fn make_reply(edit buffer: TransmitBuffer<Int>, burst: Burst, reply: u64) {
   spec is_counted = (old buffer).station(burst.device) is some(before)
     and before.max_tries is not none
-    and before.awaits_reply_to(burst.number)
+    and before.latest_burst.awaits_reply_to(burst.number)
   claim every device: Device {
     every sequence, item in buffer.frames(device) {
       is_used = succeeds and is_counted and device == burst.device and sequence < burst.end()

@@ -4,6 +4,7 @@ part proofs/station
 import ./airtime { Speed }
 import ./backlogs { Backlogs, Queue, only_changed }
 import ./deadlines { Deadline, no_deadline }
+import ./latest_burst { LatestBurst }
 import ./pool { Entry, Owner, Pool, Stored, count_held }
 import ./window { Sequence, Window, WindowSize, clearing_the_lowest_bit, is_oldest_part }
 
@@ -11,17 +12,6 @@ pub type Tries = Int where 1 <= it <= 255
 pub type Lifetime = Duration where it > 0s
 
 pub type SpentReason = out_of_tries | too_old
-
-// What has become of a device's latest burst. Until it's closed, a reply to it uses tries.
-pub type BurstState =
-  | in_flight
-  | cut_short  // A new speed or a smaller window has ended it, and it has had no reply.
-  | closed     // It has had a reply, the device has slept since, or there's been no burst yet.
-
-// The state once a new speed or a smaller window has ended the burst, if it was in flight.
-pub fn BurstState.ended_early(self) -> BurstState {
-  if self is :in_flight { :cut_short } else { self }
-}
 
 // A device's oldest frames are in its window, and the rest wait in its backlog, which is empty
 // whenever the window has room. A window that has shrunk keeps the frames that it had, so some that
@@ -34,9 +24,7 @@ pub data Station {
   lifetime: Lifetime?,
   window: Window,
   backlog: Queue,  // Its id is the device's index, in the buffer's stations and the pool's ledger.
-  burst_count: Int = 0,
-  burst_end: Sequence = 0,  // The number after that of its latest burst's last frame.
-  burst_state: BurstState = :closed,
+  latest_burst: LatestBurst = LatestBurst.new(),
   is_asleep: Bool = false,
 }
 
@@ -49,17 +37,7 @@ pub fn Station.is_ready(self) -> Bool {
   @window.held != 0 and not @has_burst_in_flight() and not @is_asleep
 }
 
-pub fn Station.has_burst_in_flight(self) -> Bool { @burst_state is :in_flight }
-
-// Whether this is its latest burst, and nothing has ended that yet.
-pub fn Station.is_in_flight(self, burst_number: Int) -> Bool {
-  @has_burst_in_flight() and burst_number == @burst_count
-}
-
-// Whether a reply to this burst would count as a try, even if the burst is no longer in flight.
-pub fn Station.awaits_reply_to(self, burst_number: Int) -> Bool {
-  @burst_state is not :closed and burst_number == @burst_count
-}
+pub fn Station.has_burst_in_flight(self) -> Bool { @latest_burst.state is :in_flight }
 
 pub fn Station.has_limits(self) -> Bool { @max_tries is not none or @lifetime is not none }
 
@@ -115,9 +93,8 @@ internal fn Station.add(edit self, edit backlogs: Backlogs, entry: Entry) {
   if @window.has_room() { @window.add(entry) } else { backlogs.push(edit @backlog, entry) }
 }
 
-// A burst in flight carries on, unless it would lend a frame from beyond the new window.
 internal fn Station.set_window_size(edit self, edit backlogs: Backlogs, size: WindowSize) {
-  proved require @agrees_with(backlogs) and @burst_end <= @window.first_new
+  proved require @agrees_with(backlogs)
   claim @agrees_with(backlogs) and @backlog.id == old @backlog.id
   claim only_changed(@backlog.id, old backlogs.lines, backlogs.lines)
   claim @window.size == size and @window.start == old @window.start and @keeps_tries_of(old self)
@@ -129,7 +106,6 @@ internal fn Station.set_window_size(edit self, edit backlogs: Backlogs, size: Wi
   claim if size == old @window.size { @window == old @window and @backlog == old @backlog }
 
   @window.set_size(size)
-  if @window.has_outside_before(@burst_end) { @burst_state = @burst_state.ended_early() }
   @refill(edit backlogs)
 }
 
@@ -309,9 +285,11 @@ fn Station.refill(edit self, edit backlogs: Backlogs) {
   }
 }
 
-// Whether it differs only in which frames it has, in their tries and in its latest burst's state.
-pub spec fn Station.differs_only_in_frames_and_burst_state(self, before: Station) -> Bool {
-  self == Station { ..before, window: @window, backlog: @backlog, burst_state: @burst_state }
+// --- The terms that claims are written in ---
+
+// Whether it differs only in which frames it has, and in their tries.
+pub spec fn Station.differs_only_in_frames(self, before: Station) -> Bool {
+  self == Station { ..before, window: @window, backlog: @backlog }
     and @window.size == before.window.size
     and @window.first_new == before.window.first_new
 }
