@@ -435,13 +435,9 @@ pub fn TransmitBuffer.enqueue(edit self, device: Device, size: FrameSize, take f
 pub fn TransmitBuffer.next_ready(edit self) -> Device? {
   claim identical(self, TransmitBuffer { ..old self, turns: @turns })
   claim if result is some(device) {
-    @is_ready(device)
+    @is_ready(device) and @turns.from == device.index + 1
   } else {
     every device: Device { not @is_ready(device) }
-  }
-
-  claim if result is some(device) {
-    @station(device) is some(station) and station.is_ready() and @turns.from == device.index + 1
   }
 
   claim every other: Size {
